@@ -1,0 +1,20 @@
+// When one block is on the air. Time is counted in slots, and a slot carries one block.
+
+pub type Positive = Int where it >= 1
+
+// A block that's sent in slot `first`, and every `period` slots before and after that.
+pub data Beat { first: Int, period: Positive }
+
+pub spec fn Beat.falls_on(self, slot: Int) -> Bool { (slot - @first).floor_mod(@period) == 0 }
+
+// Returns the first slot that has the block, from `slot` on.
+pub fn Beat.next(self, slot: Int) -> Int {
+  claim slot <= result < slot + @period and @falls_on(result)
+
+  slot + (@first - slot).floor_mod(@period)
+}
+
+test "the next airing may be now, and may come before `first`" {
+  beat = Beat { first: 13, period: 5 }
+  expect [0, 3, 4, 13, 14].map(slot => beat.next(slot)) == [3, 3, 8, 13, 18]
+}

@@ -1,0 +1,116 @@
+// Which block goes in which slot.
+//
+// A cycle is a run of equal frames, and each lane owns the same few slots of every frame. A lane
+// sends its blocks in order, and starts again after a whole number of frames. Here lane A takes one
+// frame, B takes two and C takes four:
+//
+//   A0 B0 B1 C0 C1 | A0 B2 B3 C2 C3 | A0 B0 B1 C4 C5 | A0 B2 B3 C6 --
+//
+// So every block has an exact period, and a receiver can work out when any of them comes next.
+import ./beat { Beat, Positive }
+
+pub data Lane {
+  blocks: Size,
+  frames: Positive,  // how many frames it takes to come around
+  offset: Size,      // its first slot in each frame
+  width: Size,       // how many slots of each frame it has
+}
+
+// A block, named by its lane and its position among that lane's blocks.
+pub data Seat { lane: Size, position: Size }
+
+pub type Schedule { pub readonly lanes: List<Lane>, pub readonly frame_slots: Positive }
+  claim @lanes.size > 0
+  claim every lane in @lanes {
+    lane.blocks <= lane.width * lane.frames and lane.offset + lane.width <= @frame_slots
+  }
+  claim every later in 0..@lanes.size {
+    every earlier in 0..later {
+      @lanes[earlier].offset + @lanes[earlier].width <= @lanes[later].offset
+    }
+  }
+  // A lane comes around a whole number of times while any later one does so once.
+  claim every later in 0..@lanes.size {
+    every earlier in 0..=later { @lanes[later].frames % @lanes[earlier].frames == 0 }
+  }
+
+// Starts a schedule with a lane that's sent whole at the head of every frame.
+pub fn Schedule.new(blocks: Positive) -> Schedule {
+  Schedule { lanes: [Lane { blocks, frames: 1, offset: 0, width: blocks }], frame_slots: blocks }
+}
+
+// Adds a lane that takes `slowdown` times as long to come around as the last one.
+pub fn Schedule.add_lane(edit self, blocks: Size, slowdown: Positive) {
+  frames = @cycle_frames() * slowdown
+  width = blocks.ceil_div(frames)
+  @lanes.push(Lane { blocks, frames, offset: @frame_slots, width })
+  @frame_slots += width
+}
+
+pub fn Schedule.cycle_frames(self) -> Positive { @lanes[@lanes.size - 1].frames }
+
+pub fn Schedule.cycle_slots(self) -> Positive { @period(@lanes.size - 1) }
+
+// Returns how many slots pass between two airings of any one block in the lane.
+pub fn Schedule.period(self, lane: Size) -> Positive { @lanes[lane].frames * @frame_slots }
+
+pub spec fn Schedule.has(self, seat: Seat) -> Bool {
+  seat.lane < @lanes.size and seat.position < @lanes[seat.lane].blocks
+}
+
+// Returns the block to send in a slot, or none if the slot is idle.
+pub fn Schedule.seat_at(self, slot: Size) -> Seat? {
+  column = slot % @frame_slots
+  number = try @lanes.find_where(lane => lane.offset <= column < lane.offset + lane.width)
+  lane = @lanes[number]
+  position = slot / @frame_slots % lane.frames * lane.width + column - lane.offset
+  if position < lane.blocks { Seat { lane: number, position } } else { none }
+}
+
+pub fn Schedule.beat(self, seat: Seat) -> Beat {
+  lane = @lanes[seat.lane]
+  first = seat.position / lane.width * @frame_slots + lane.offset + seat.position % lane.width
+  Beat { first, period: @period(seat.lane) }
+}
+
+// A block is really sent in each slot that its beat names.
+pub proof fn beats_are_kept(schedule: Schedule, seat: Seat, slot: Size) {
+  require schedule.has(seat), schedule.beat(seat).falls_on(slot)
+  claim schedule.seat_at(slot) == seat
+
+  // Split the slot into whole laps of the lane, frames of this lap and a column of this frame.
+  lane = schedule.lanes[seat.lane]
+  beat = schedule.beat(seat)
+  laps = (slot - beat.first).floor_div(beat.period)
+  frame = seat.position / lane.width
+  column = lane.offset + seat.position % lane.width
+  prove frame < lane.frames
+  prove slot == beat.first + laps * beat.period
+  division_is_unique(slot, schedule.frame_slots, laps * lane.frames + frame, column)
+  division_is_unique(laps * lane.frames + frame, lane.frames, laps, frame)
+}
+
+proof fn division_is_unique(number: Int, divisor: Int, quotient: Int, remainder: Int) {
+  require number >= 0, 0 <= remainder < divisor, number == quotient * divisor + remainder
+  claim quotient >= 0 and number / divisor == quotient and number % divisor == remainder
+}
+
+// Every block is sent within any stretch that's as long as a cycle, wherever that starts.
+pub proof fn every_block_is_in_every_cycle(
+  schedule: Schedule,
+  seat: Seat,
+  start: Size,
+  slot: Size,
+) {
+  require schedule.has(seat), slot == schedule.beat(seat).next(start)
+  claim start <= slot < start + schedule.cycle_slots() and schedule.seat_at(slot) == seat
+
+  beats_are_kept(schedule, seat, slot)
+  earlier_lanes_repeat_as_often(schedule, seat.lane, schedule.lanes.size - 1)
+}
+
+pub proof fn earlier_lanes_repeat_as_often(schedule: Schedule, earlier: Size, later: Size) {
+  require earlier <= later < schedule.lanes.size
+  claim schedule.period(earlier) <= schedule.period(later)
+  claim schedule.period(later) % schedule.period(earlier) == 0
+}
