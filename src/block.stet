@@ -1,0 +1,56 @@
+// The bytes that are sent in one slot. Numbers are big-endian.
+//
+//   1 byte    kind: 0 for the root page of the index, 1 for any other page, 2 for part of a file
+//   8 bytes   edition: the volume's on a page, and the file's own on part of a file
+//   4 bytes   number: which page of the index, or which part of the file
+//   4 bytes   how many slots after this one the root page comes next
+//   ...       payload, padded with zeros
+//   4 bytes   CRC-32 of all that's above
+import crc
+
+must not panic
+
+const header_size = 17
+const checksum_size = 4
+
+pub type BlockSize = Int where 64 <= it <= 65535
+pub type Kind = root | page | part
+
+// Two editions are the same or they differ. Neither is the later one.
+pub type Edition = u64
+
+pub data Block { kind: Kind, edition: Edition, number: u32, to_root: u32, payload: [u8] }
+
+pub fn payload_size(block_size: BlockSize) -> Size { block_size - header_size - checksum_size }
+
+pub fn Block.encode(self, size: BlockSize) -> List<u8> {
+  require @payload.size <= payload_size(size)
+
+  var bytes = List.filled(size, u8(0))
+  bytes[0] = u8(Int(@kind))
+  bytes.store_be64(1, @edition)
+  bytes.store_be32(9, @number)
+  bytes.store_be32(13, @to_root)
+  bytes[header_size..header_size + @payload.size].copy_from(@payload)
+  end = size - checksum_size
+  checksum = crc.crc32(0, bytes[..end])
+  bytes.store_be32(end, checksum)
+  bytes
+}
+
+// Returns none if the block is damaged. The payload still has its padding.
+pub fn decode(bytes: [u8]) -> Block? {
+  size = try BlockSize.of(bytes.size)
+  end = size - checksum_size
+  if crc.crc32(0, bytes[..end]) != bytes.load_be32(end) { return none }
+  to_root = bytes.load_be32(13)
+  if to_root == 0 { return none }
+
+  Block {
+    kind: try Kind.all.get(bytes[0]),
+    edition: bytes.load_be64(1),
+    number: bytes.load_be32(9),
+    to_root,
+    payload: bytes[header_size..end],
+  }
+}
