@@ -8,6 +8,7 @@
 //
 // So every block has an exact period, and a receiver can work out when any of them comes next.
 import ./beat { Beat, Positive }
+import ./track { Track }
 
 pub data Lane {
   blocks: Size,
@@ -71,6 +72,23 @@ pub fn Schedule.beat(self, seat: Seat) -> Beat {
   lane = @lanes[seat.lane]
   first = seat.position / lane.width * @frame_slots + lane.offset + seat.position % lane.width
   Beat { first, period: @period(seat.lane) }
+}
+
+// Returns the track of a file whose first block has this seat.
+pub fn Schedule.track(self, seat: Seat) -> Track {
+  width = @lanes[seat.lane].width
+  Track { head: @beat(seat), frame_slots: @frame_slots, width, column: seat.position % width }
+}
+
+// A receiver that works from a track gets the station's own times.
+pub proof fn tracks_are_true(schedule: Schedule, head: Seat, seat: Seat, file: Track) {
+  require schedule.has(seat), head.lane == seat.lane, head.position <= seat.position
+  require file == schedule.track(head)
+  claim file.beat(seat.position - head.position) == schedule.beat(seat)
+
+  width = schedule.lanes[seat.lane].width
+  along = head.position % width + seat.position - head.position
+  division_is_unique(seat.position, width, head.position / width + along / width, along % width)
 }
 
 // A block is really sent in each slot that its beat names.

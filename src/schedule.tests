@@ -25,3 +25,19 @@ test "a block is sent on its beat, and at no other time" (lanes: [(Few, Slowdown
     }
   }
 }
+
+test "a track knows which block comes next" (before: Few, extra: Few, slowdown: Slowdown) {
+  count = 1 + extra
+  var schedule = Schedule(2)
+  schedule.add_lane(before + count, slowdown)
+  schedule.add_lane(3, 1)
+  file = schedule.track(Seat { lane: 1, position: before })
+  for start in 0..2 * schedule.cycle_slots() {
+    for slot in start..start + schedule.cycle_slots() {
+      if schedule.seat_at(slot) is some(seat) and seat.lane == 1 and seat.position >= before {
+        expect file.next_number(count, start) == seat.position - before
+        break
+      }
+    }
+  }
+}
