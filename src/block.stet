@@ -1,7 +1,7 @@
 // The bytes that are sent in one slot. Numbers are big-endian.
 //
-//   1 byte    kind: 0 for the root page of the index, 1 for any other page, 2 for part of a file
-//   8 bytes   edition: the volume's on a page, and the file's own on part of a file
+//   1 byte    kind: 0 for the index's root page, 1 for another page, 2 for part of a file, 3 idle
+//   8 bytes   edition: the file's own on part of a file, and otherwise the volume's
 //   4 bytes   number: which page of the index, or which part of the file
 //   4 bytes   how many slots after this one the root page comes next
 //   ...       payload, padded with zeros
@@ -14,7 +14,7 @@ const header_size = 17
 const checksum_size = 4
 
 pub type BlockSize = Int where 64 <= it <= 65535
-pub type Kind = root | page | part
+pub type Kind = root | page | part | idle
 
 // Two editions are the same or they differ. Neither is the later one.
 pub type Edition = u64
@@ -22,6 +22,11 @@ pub type Edition = u64
 pub data Block { kind: Kind, edition: Edition, number: u32, to_root: u32, payload: [u8] }
 
 pub fn payload_size(block_size: BlockSize) -> Size { block_size - header_size - checksum_size }
+
+// Returns how many blocks a file takes. Even an empty one has a block, so that it's on the air.
+pub fn part_count(file_size: u32, block_size: BlockSize) -> Size {
+  max(1, Int(file_size).ceil_div(payload_size(block_size)))
+}
 
 pub fn Block.encode(self, size: BlockSize) -> List<u8> {
   require @payload.size <= payload_size(size)

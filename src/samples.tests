@@ -1,0 +1,32 @@
+// Small volumes for tests. Their blocks are tiny, so a few files make a deep index.
+import ./block { BlockSize }
+import ./index { Source }
+import ./urgency { Urgency }
+import ./volume { Volume }
+
+// There are few paths, so that two generated volumes share some.
+pub table Place | path: Str {
+  top           | "a.txt"
+  other_top     | "z"
+  inner         | "a/b"
+  other_inner   | "a/c"
+  deep          | "a/d/e"
+  aside         | "m/b"
+}
+
+pub type SmallSize = Int where 0 <= it <= 400
+pub data Sketch { place: Place, urgency: Urgency, size: SmallSize, salt: u8 }
+
+// Files with different salts differ in every byte.
+pub fn source(path: Str, level: Urgency, size: Size, salt: u8 = 0) -> Source {
+  Source { path, urgency: level, contents: List.filled_by(size, i => u8(i % 251) +% salt) }
+}
+
+pub fn volume_of(sketches: [Sketch], block_size: BlockSize = 64) -> Volume {
+  var by_path = Map<Text, Source>()
+  for sketch in sketches {
+    by_path[sketch.place.path] = source(sketch.place.path, sketch.urgency, sketch.size, sketch.salt)
+  }
+
+  Volume(by_path.values(), block_size)
+}

@@ -1,0 +1,162 @@
+// One edition of the file system, with a seat in the schedule for each of its blocks.
+//
+// Lane 0 is sent whole in every frame, and starts with the root page. Each urgency level has one of
+// the lanes after it. A page goes one lane ahead of the most urgent file that it leads to, so a
+// directory comes around at least as often as its files, and a large archive's directories don't
+// crowd out a warning.
+import sha256
+import ./block { Block, BlockSize, Edition }
+import ./edition
+import ./index { Child, Page, Source }
+import ./page { Link, Listing, Target }
+import ./planner { Demand }
+import ./schedule { Schedule, Seat }
+import ./urgency { Urgency }
+
+pub data File { source: Source, edition: Edition, head: Seat, blocks: Size }
+
+// What a seat carries: a page of the index, or a numbered part of a file.
+pub type Cargo = page(Size) | part(file: Size, number: Size)
+
+// Sizes and waits are sent in 32 bits.
+pub type TooLarge = file(Text) | cycle
+
+pub type Volume {
+  pub readonly block_size: BlockSize,
+  pub readonly edition: Edition,
+  pub readonly files: List<File>,  // in order of path
+  pub readonly pages: List<Page>,
+  pub readonly schedule: Schedule,
+  page_seats: List<Seat>,
+  lanes: List<List<Cargo>>,
+}
+
+pub fn lane_of(level: Urgency) -> Size { 1 + Int(level) }
+
+// The paths have to be those of one tree, so none may repeat, or be a folder of another.
+pub fn Volume.new(take sources: List<Source>, block_size: BlockSize) -> Volume {
+  sources.sort_by(source => source.path[..])
+  pages = index.build(sources, block_size)
+  var lanes = List.filled(1 + Urgency.all.size, List<Cargo>())
+  page_seats = seat_pages(pages, edit lanes)
+  files = seat_files(sources, block_size, edit lanes)
+
+  planned = planner.plan(lanes[0].size, Urgency.all.map(level => {
+    has_readers = files.any(file => file.source.urgency == level)
+    Demand {
+      blocks: lanes[lane_of(level)].size,
+      weight: if has_readers { level.weight } else { 0 },
+    }
+  }))
+
+  if u32.of(planned.cycle_slots()) is none { fail TooLarge.cycle }
+
+  Volume {
+    block_size,
+    edition: edition_of(files),
+    files,
+    pages,
+    schedule: planned,
+    page_seats,
+    lanes,
+  }
+}
+
+// Seats each page before those that it leads to, so that a receiver can often descend in one pass.
+fn seat_pages(pages: [Page], edit lanes: [List<Cargo>]) -> List<Seat> {
+  var seats = List<Seat>()
+  for number, each in reverse pages {
+    lane = if number == pages.size - 1 { 0 } else { lane_of(each.urgency) - 1 }
+    seats.push(Seat { lane, position: lanes[lane].size })
+    lanes[lane].push(:page(number))
+  }
+
+  seats.reversed()
+}
+
+fn seat_files(
+  take sources: List<Source>,
+  block_size: BlockSize,
+  edit lanes: [List<Cargo>],
+) -> List<File> {
+  var files = List<File>()
+  for source in take sources {
+    size = u32.of(source.contents.size) else fail TooLarge.file(source.path)
+    blocks = block.part_count(size, block_size)
+    lane = lane_of(source.urgency)
+    head = Seat { lane, position: lanes[lane].size }
+    for number in 0..blocks { lanes[lane].push(:part(files.size, number)) }
+    files.push(File {
+      edition: edition.of_file(source.path, source.contents),
+      source,
+      head,
+      blocks,
+    })
+  }
+
+  files
+}
+
+// The files' editions and levels settle everything that's sent in blocks of one size.
+fn edition_of(files: [File]) -> Edition {
+  var hash = sha256.Sha256()
+  for file in files {
+    hash.add(file.edition.be_bytes())
+    hash.add([u8(Int(file.source.urgency))])
+  }
+
+  hash.digest().load_be64(0)
+}
+
+pub fn File.seat(self, number: Size) -> Seat { Seat { ..@head, position: @head.position + number } }
+
+// Returns none for an idle slot.
+pub fn Volume.cargo_at(self, slot: Size) -> Cargo? {
+  seat = try @schedule.seat_at(slot)
+  @lanes[seat.lane][seat.position]
+}
+
+// Returns the bytes to send in a slot. Even an idle one points to the root page.
+pub fn Volume.block_at(self, slot: Size) -> List<u8> {
+  to_root = u32(@schedule.frame_slots - slot % @schedule.frame_slots)
+  idle = Block { kind: :idle, edition: @edition, number: 0, to_root, payload: [] }
+  match @cargo_at(slot) {
+    none => idle.encode(@block_size)
+    some(:page(number)) => {
+      var payload = List<u8>()
+      for entry in @pages[number].entries {
+        page.put_entry(edit payload, entry.name, @target(entry.child), slot)
+      }
+
+      kind: block.Kind = if number == @pages.size - 1 { :root } else { :page }
+      Block { ..idle, kind, number: u32(number), payload }.encode(@block_size)
+    }
+    some(:part(file, number)) => {
+      room = block.payload_size(@block_size)
+      payload = @files[file].source.contents[number * room..].first_items(room)
+      Block {
+        kind: :part,
+        edition: @files[file].edition,
+        number: u32(number),
+        to_root,
+        payload,
+      }.encode(@block_size)
+    }
+  }
+}
+
+fn Volume.target(self, child: Child) -> Target {
+  match child {
+    :folder(number) => :folder(@link(number))
+    :range(number) => :range(@link(number))
+    :file(number) => {
+      file = @files[number]
+      size = u32(file.source.contents.size)
+      :file(Listing { edition: file.edition, size, track: @schedule.track(file.head) })
+    }
+  }
+}
+
+pub fn Volume.link(self, page_number: Size) -> Link {
+  Link { number: u32(page_number), beat: @schedule.beat(@page_seats[page_number]) }
+}

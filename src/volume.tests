@@ -1,0 +1,46 @@
+import ./samples { Sketch, source, volume_of }
+
+// Returns the slots of one cycle that have this part of the file, going by their bytes alone.
+fn slots_with(built: Volume, file: File, number: Size) -> List<Int> {
+  List.filled_by(built.schedule.cycle_slots(), slot => slot).filter(slot => {
+    bytes = built.block_at(slot)
+    heard = block.decode(bytes) else panic("the station sent a bad block")
+    heard.kind is :part and heard.edition == file.edition and heard.number == number
+  })
+}
+
+test "a cycle's bytes hold every file, whole" (sketches: List<Sketch>) {
+  built = volume_of(sketches)
+  for file in built.files {
+    var joined = List<u8>()
+    for number in 0..file.blocks {
+      joined.extend(built.block_at(slots_with(built, file, number)[0])[17..60])
+    }
+
+    expect joined.starts_with(file.source.contents)
+  }
+}
+
+test "every cycle is the same" (sketches: List<Sketch>, laps: u8) {
+  built = volume_of(sketches)
+  slots = built.schedule.cycle_slots()
+  for slot in 0..slots {
+    expect built.block_at(slot + laps * slots) == built.block_at(slot)
+  }
+}
+
+test "a more urgent file is sent at least as many times" (sketches: List<Sketch>) {
+  built = volume_of(sketches)
+  by_urgency = built.files.sorted_by(file => file.source.urgency.weight)
+  expect by_urgency.map(file => slots_with(built, file, 0).size).is_sorted()
+}
+
+test "a file's edition changes with its contents, and the volume's with its levels too" {
+  first = Volume([source("a", :normal, 9), source("b", :normal, 9)], 64)
+  edited = Volume([source("a", :normal, 9), source("b", :normal, 9, salt: 1)], 64)
+  raised = Volume([source("b", :urgent, 9), source("a", :normal, 9)], 64)
+  expect edited.files[0].edition == first.files[0].edition
+  expect edited.files[1].edition != first.files[1].edition
+  expect raised.files[1].edition == first.files[1].edition
+  expect edited.edition != first.edition and raised.edition != first.edition
+}
