@@ -1,0 +1,45 @@
+// One cycle's blocks, ready to transmit. This is also the file that `onair build` writes:
+//
+//   6 bytes   "ONAIR1"
+//   2 bytes   block size, big-endian
+//   4 bytes   number of slots, big-endian
+//   ...       each slot's block
+import ./block { BlockSize }
+import ./volume { Volume }
+
+const magic = "ONAIR1"
+const header_size = 12
+
+pub type SlotCount = Int where 1 <= it < 1 << 32
+
+pub type Cycle {
+  pub readonly block_size: BlockSize,
+  pub readonly slots: SlotCount,
+  pub readonly bytes: List<u8>,
+} where bytes.size == header_size + slots * block_size
+
+pub fn record(source: Volume) -> Cycle {
+  slots: SlotCount = source.schedule.cycle_slots()
+  var bytes = copy magic.bytes
+  bytes.put_be16(u16(source.block_size))
+  bytes.put_be32(u32(slots))
+  bytes.reserve(slots * source.block_size)
+  for slot in 0..slots { bytes.extend(source.block_at(slot)) }
+  Cycle { block_size: source.block_size, slots, bytes }
+}
+
+// Returns none unless the header is right. The blocks are left for a receiver to check.
+pub fn parse(take bytes: List<u8>) -> Cycle? {
+  claim never panics
+
+  if not bytes.starts_with(magic) { return none }
+  block_size = try BlockSize.of(try bytes.be16(6))
+  slots = try SlotCount.of(try bytes.be32(8))
+  if bytes.size != header_size + slots * block_size { return none }
+  Cycle { block_size, slots, bytes }
+}
+
+pub fn Cycle.block_at(self, slot: Size) -> [u8] {
+  start = header_size + slot % @slots * @block_size
+  @bytes[start..start + @block_size]
+}
