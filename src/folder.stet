@@ -1,0 +1,55 @@
+// Reads a folder tree as a volume.
+import io
+import ./block { BlockSize }
+import ./index { Source }
+import ./urgency
+import ./volume { Volume }
+
+// This file, at the top of the tree, gives the urgency levels. It isn't broadcast.
+const rules_name = "URGENCY"
+
+pub data Unfit { message: Text }
+
+pub fn read_volume(path: Path, block_size: BlockSize) -> Volume {
+  tree = io.Folder.open_to_read(path)
+  sources = read_sources(tree)
+  Volume(sources, block_size) catch e {
+    fail Unfit {
+      message: match e {
+        index.NameTooLong(long) =>
+          "{tree.name_of(long.path)}: names can have {long.max_size} bytes at this --block-size"
+        volume.TooLarge(:file(name)) => "{tree.name_of(name)}: a file must be under 4 GiB"
+        volume.TooLarge(:cycle) => "{tree.name}: a cycle must have under 2^32 slots"
+      },
+    }
+  }
+}
+
+fn read_sources(tree: io.Folder) -> List<Source> {
+  var paths = List<Text>(), rules = ""
+  for entry in tree.walk(enter: _ => true) {
+    if entry.stat.kind is :folder { continue }
+
+    // Skipping a link would drop an advisory, and following one could broadcast a private file.
+    if entry.stat.kind is not :file {
+      fail Unfit { message: "{tree.name_of(entry.name)}: only files and folders can be broadcast" }
+    }
+
+    if entry.name == rules_name {
+      rules = tree.read_text(rules_name)
+    } else {
+      paths.push(entry.name)
+    }
+  }
+
+  levels = urgency.assign(rules, paths) catch e {
+    fail Unfit { message: "{tree.name_of(rules_name)}:{e.line_number}: {e.mistake.message}" }
+  }
+
+  var sources = List<Source>()
+  for at, path in paths {
+    sources.push(Source { path, urgency: levels[at], contents: tree.read(path) })
+  }
+
+  sources
+}
