@@ -1,0 +1,84 @@
+// The parts of one edition of one file that a receiver has heard so far. Nothing else joins blocks.
+import ./beat { Positive }
+import ./block { Block, BlockSize, Edition }
+
+pub type Assembly {
+  pub readonly edition: Edition,
+  pub readonly size: u32,
+  pub readonly count: Positive,
+  part_size: Positive,
+
+  // This is a Map so that memory grows with what's been heard, and not with what an entry promises.
+  parts: Map<Int, List<u8>>,
+}
+  claim (@count - 1) * @part_size <= @size <= @count * @part_size
+
+// Whether every part that's held is that same part of `file`.
+pub spec fn Assembly.holds_only(self, file: [u8]) -> Bool {
+  file.size == @size and every number, bytes in @parts { @is_part_of(file, number, bytes) }
+}
+
+// Whether a payload begins with the file's part of this number.
+pub spec fn Assembly.is_part_of(self, file: [u8], number: Int, payload: [u8]) -> Bool {
+  start = number * @part_size
+  end = min(start + @part_size, file.size)
+  0 <= start <= end and end - start <= payload.size and payload[..end - start] == file[start..end]
+}
+
+pub fn Assembly.new(edition: Edition, size: u32, block_size: BlockSize) -> Assembly {
+  claim result.edition == edition
+  claim every file: List<u8> {
+    if file.size == size { result.holds_only(file) }
+  }
+
+  Assembly {
+    edition,
+    size,
+    count: block.part_count(size, block_size),
+    part_size: block.payload_size(block_size),
+    parts: Map(),
+  }
+}
+
+pub fn Assembly.has(self, number: Int) -> Bool { @parts.has(number) }
+
+pub fn Assembly.held(self) -> Size { @parts.size }
+
+// Keeps the block if it's a part of this edition, and returns whether it was.
+pub fn Assembly.add(edit self, heard: Block) -> Bool {
+  claim @edition == old @edition
+  claim if heard.edition != @edition { not result and identical(self, old self) }
+  claim if result { @has(heard.number) }
+
+  // Whatever else is on the air, only a block that lies about its edition can spoil the file.
+  claim every file: List<u8> {
+    is_honest = heard.edition != @edition or @is_part_of(file, heard.number, heard.payload)
+    if is_honest and (old self).holds_only(file) { @holds_only(file) }
+  }
+
+  if heard.kind is not :part or heard.edition != @edition { return false }
+  if heard.number >= @count or heard.payload.size != @part_size { return false }
+  @parts[heard.number] = heard.payload
+  true
+}
+
+// Returns the file, or none if a part is missing.
+pub fn Assembly.join(self) -> List<u8>? {
+  claim if every number in 0..@count { @has(number) } { result is not none }
+  claim every file: List<u8> {
+    if @holds_only(file) and result is some(joined) { joined == file }
+  }
+
+  var contents = List<u8>()
+  for number in 0..@count {
+    invariant contents.size == min(number * @part_size, @size)
+    invariant every file: List<u8> {
+      if @holds_only(file) { contents == file[..contents.size] }
+    }
+
+    payload = try @parts.get(number)
+    contents.extend(payload[..min(@part_size, @size - contents.size)])
+  }
+
+  contents
+}
