@@ -1,0 +1,134 @@
+// A receiver that wants one file. It knows only the block size and the bytes that it hears, and
+// after each block it says when to turn the radio on again.
+import ./assembly { Assembly }
+import ./block { Block, BlockSize, Edition }
+import ./edition
+import ./page { Link, Listing }
+import ./track { Track }
+
+// What a receiver made of one slot.
+pub type Event =
+  | noise  // the block was lost or damaged
+  | stray  // it wasn't wanted, but said when the root page comes
+  | descended  // a page led to another page
+  | found(blocks: Size, kept: Size)  // a page listed the file
+  | replaced(blocks: Size, dropped: Size)  // a page listed another edition than the one being read
+  | part(Size)  // a part of the file was kept
+  | spoiled  // the whole file didn't match its edition, and was dropped
+  | absent  // the index has no such file
+
+pub type Next = wake_at(Size) | deliver(List<u8>) | no_such_file
+pub data Step { event: Event, next: Next }
+
+// `depth` is which of the path's names to look for on the page.
+type State =
+  | awaiting_root
+  | awaiting_page(volume: Edition, link: Link, depth: Size)
+  | awaiting_part(track: Track, number: Size)
+
+pub type Receiver {
+  path: Text,
+  block_size: BlockSize,
+  state: State = :awaiting_root,
+
+  // This outlives a return to the root, since a new volume may have the same edition of the file.
+  file: Assembly? = none,
+}
+
+pub fn Receiver.new(path: Str, block_size: BlockSize) -> Receiver {
+  Receiver { path: path.trim_prefix("/"), block_size }
+}
+
+pub fn Receiver.hear(edit self, now: Size, bytes: [u8]) -> Step {
+  heard = block.decode(bytes) else return @carry_on(now)
+  if heard.kind is :root { return @read_page(now, heard, 0) }
+
+  match @state {
+    :awaiting_root => {}
+    :awaiting_page(volume, link, depth) => {
+      if heard.kind is :page and heard.edition == volume and heard.number == link.number {
+        return @read_page(now, heard, depth)
+      }
+    }
+    :awaiting_part(timing, number) => {
+      if heard.number == number and @listed_file().add(heard) {
+        return @after_part(now, heard, timing)
+      }
+    }
+  }
+
+  // Either the receiver has just tuned in, or a new volume has made its times useless.
+  Step { event: :stray, next: @await_root(now, heard) }
+}
+
+// A lost block says nothing about the schedule, so the receiver keeps to the times that it has.
+fn Receiver.carry_on(edit self, now: Size) -> Step {
+  next: Next = match @state {
+    :awaiting_root => :wake_at(now + 1)
+    :awaiting_page(_, link, _) => :wake_at(link.beat.next(now + 1))
+    :awaiting_part(timing, _) => @await_part(now, timing)
+  }
+
+  Step { event: :noise, next }
+}
+
+fn Receiver.read_page(edit self, now: Size, heard: Block, depth: Size) -> Step {
+  names = @path.split('/').list()
+  is_last = depth == names.size - 1
+  target = page.look_up(heard.payload, names[depth], now) catch _ { return @carry_on(now) }
+  match target {
+    some(:range(link)) => @descend(heard, link, depth)
+    some(:folder(link)) if not is_last => @descend(heard, link, depth + 1)
+    some(:file(listing)) if is_last => @open(now, listing)
+    else => Step { event: :absent, next: :no_such_file }
+  }
+}
+
+fn Receiver.descend(edit self, heard: Block, link: Link, depth: Size) -> Step {
+  @state = :awaiting_page(heard.edition, link, depth)
+  Step { event: :descended, next: :wake_at(link.beat.first) }
+}
+
+fn Receiver.open(edit self, now: Size, listing: Listing) -> Step {
+  held = @file?.held() else 0
+  is_same = @file is some(file) and file.edition == listing.edition and file.size == listing.size
+  if not is_same { @file = Assembly(listing.edition, listing.size, @block_size) }
+
+  blocks = @listed_file().count
+  Step {
+    event: if is_same or held == 0 { :found(blocks, held) } else { :replaced(blocks, held) },
+    next: @await_part(now, listing.track),
+  }
+}
+
+fn Receiver.after_part(edit self, now: Size, heard: Block, timing: Track) -> Step {
+  file = @listed_file()
+  if file.held() < file.count {
+    return Step { event: :part(heard.number), next: @await_part(now, timing) }
+  }
+
+  // The digest catches the rare damage that gets past a block's checksum.
+  contents = file.join() else panic("every part is held")
+  if edition.of_file(@path, contents) == file.edition {
+    return Step { event: :part(heard.number), next: :deliver(contents) }
+  }
+
+  @file = none
+  Step { event: :spoiled, next: @await_root(now, heard) }
+}
+
+fn Receiver.await_root(edit self, now: Size, heard: Block) -> Next {
+  @state = :awaiting_root
+  :wake_at(now + heard.to_root)
+}
+
+// Sleeps until whichever missing part comes first. That needn't be the first in the file.
+fn Receiver.await_part(edit self, now: Size, timing: Track) -> Next {
+  file = @listed_file()
+  var number = timing.next_number(file.count, now + 1)
+  while file.has(number) { number = (number + 1) % file.count }
+  @state = :awaiting_part(timing, number)
+  :wake_at(timing.beat(number).next(now + 1))
+}
+
+fn Receiver.listed_file(self) -> edit Assembly { @file else panic("a page has listed the file") }
