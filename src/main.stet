@@ -2,19 +2,28 @@
 import cli
 import io
 import system
+import ./beat { Positive }
 import ./block { BlockSize }
 import ./cycle
 import ./folder
+import ./report
 
 const default_block_size = 256
+const default_bit_rate = 9600
 
 // Broadcasts a folder as a repeating cycle of blocks, and simulates its receivers.
 type Command =
-  | build(folder: cli.File, Build)  // write a folder's cycle of blocks to a file
+  | build(folder: cli.File, Build)    // write a folder's cycle of blocks to a file
+  | report(folder: cli.File, Report)  // list each file's worst wait and listening time
 
 data Build {
   out: cli.File,                               // where to write the cycle
   block_size: BlockSize = default_block_size,  // bytes in each block
+}
+
+data Report {
+  block_size: BlockSize = default_block_size,  // bytes in each block
+  bit_rate: Positive = default_bit_rate,       // bits that are sent each second
 }
 
 Command is cli.Cli
@@ -36,9 +45,15 @@ fn build(tree: Path, options: Build) {
   )
 }
 
+fn print(output: [u8]) { io.with_stdout(add => add(output)) }
+
 fn run(command: Command) {
   match command {
     :build(tree, options) => build(tree.path(), options)
+    :report(tree, options) => {
+      built = folder.read_volume(tree.path(), options.block_size)
+      print(report.table_of_waits(built, options.bit_rate))
+    }
   }
 }
 

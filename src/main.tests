@@ -50,3 +50,18 @@ test "whatever fails, the transmitter finds the old cycle or the new one" with s
 test "two builds at once act as if one ran after the other" with scenarios {
   with_tool(() => check_concurrent("build am -o out", "build pm -o out"))
 }
+
+test "report lists the most urgent file first" with scenarios {
+  with_tool(() => {
+    expect run_command("report am --bit-rate 2048").stdout == """
+      Each slot carries 256 bytes, at 2048 bit/s.
+      Slots in a cycle: 65 (0:01:05)
+      Slots from one root page to the next: 5 (0:00:05)
+
+      urgency     blocks  per cycle    worst wait     listening  file
+      critical         2         13   8 (0:00:08)   5 (0:00:05)  warn/storm
+      background      13          1  69 (0:01:09)  15 (0:00:15)  map
+
+      """
+  })
+}
