@@ -1,8 +1,19 @@
-// A simulated one-way channel.
+// A simulated one-way channel, on which a new edition of the volume can take over at any slot.
+//
+// The station's slot count runs on through a change, and each cycle is laid over it from slot 0. If
+// a new edition started from its top, frequent ones would keep the cycle's end off the air.
+import ./block { BlockSize }
 import ./cycle { Cycle }
 import ./receiver { Receiver, Step }
 
-pub type Channel { on_air: Cycle }
+data Airing { from: Size, cycle: Cycle }
+
+pub type Channel { pub readonly block_size: BlockSize, airings: List<Airing> }
+
+pub table BadSwitch | message: Str {
+  out_of_order      | "each edition must start after the one before it"
+  other_block_size  | "every edition must have the same block size"
+}
 
 pub type Outcome = delivered(List<u8>) | no_such_file
 
@@ -12,13 +23,31 @@ pub data Reception {
   listening: Size,  // how many of those the radio was on for
 }
 
-pub fn Channel.new(take first: Cycle) -> Channel { Channel { on_air: first } }
+pub fn Channel.new(take first: Cycle) -> Channel {
+  Channel { block_size: first.block_size, airings: [Airing { from: 0, cycle: first }] }
+}
+
+// Puts another edition on the air, from `slot` on.
+pub fn Channel.switch_at(edit self, slot: Size, take next: Cycle) fails BadSwitch {
+  if slot <= @last_switch() { fail :out_of_order }
+  if next.block_size != @block_size { fail :other_block_size }
+  @airings.push(Airing { from: slot, cycle: next })
+}
+
+pub fn Channel.last_switch(self) -> Size { @airings[@airings.size - 1].from }
+
+// Returns which edition is on the air, counting from 0.
+pub fn Channel.edition_at(self, slot: Size) -> Size {
+  @airings.partition_point(airing => airing.from <= slot) - 1
+}
+
+fn Channel.block_at(self, slot: Size) -> [u8] { @airings[@edition_at(slot)].cycle.block_at(slot) }
 
 // Runs a receiver that tunes in at slot `start`, and tells `watch` of each slot that it's awake in.
 pub fn Channel.fetch(self, path: Str, start: Size, watch: fn(Size, Step)) -> Reception {
-  var radio = Receiver(path, @on_air.block_size), now = start, listening = 0
+  var radio = Receiver(path, @block_size), now = start, listening = 0
   loop {
-    step = radio.hear(now, @on_air.block_at(now))
+    step = radio.hear(now, @block_at(now))
     listening += 1
     watch(now, step)
     wait = now + 1 - start

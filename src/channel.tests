@@ -29,3 +29,69 @@ test "finding one name among a thousand takes a few pages" {
     expect reception.outcome == :delivered(file.contents) and reception.listening == 6
   }
 }
+
+fn switching(first: Volume, slot: Size, second: Volume) -> Channel {
+  var air = Channel(cycle.record(first))
+  air.switch_at(slot, cycle.record(second))
+  air
+}
+
+fn truth(built: Volume, path: Str) -> Outcome {
+  file = built.files.first_where(each => each.source.path == path) else return :no_such_file
+  :delivered(file.source.contents)
+}
+
+// Both editions have the same layout, so only the edition in a block's header tells them apart.
+test "a file that changes mid-read arrives as the new edition, wherever the change falls" {
+  before = Volume([source("a/b", :urgent, 150), source("c", :normal, 300)], 64)
+  after = Volume([source("a/b", :urgent, 150, salt: 1), source("c", :normal, 300, salt: 1)], 64)
+  slots = before.schedule.cycle_slots()
+  path = each("a/b", "c")
+  for change in 1..3 * slots {
+    air = switching(before, change, after)
+    for start in 0..slots {
+      reception = air.fetch(path, start, (_, step) => { expect step.event is not :spoiled })
+      is_early = start + reception.wait <= change
+      expect reception.outcome == truth(if is_early { before } else { after }, path)
+    }
+  }
+}
+
+test "through any run of editions, an answer is that of one which was on the air" (
+  first: List<Sketch>,
+  changes: [(u8, List<Sketch>); 3],
+) {
+  var volumes: List<Volume> = [volume_of(first)]
+  var air = Channel(cycle.record(volumes[0]))
+  for (gap, sketches) in changes {
+    volumes.push(volume_of(sketches))
+    air.switch_at(air.last_switch() + 1 + gap % 50, cycle.record(volumes[volumes.size - 1]))
+  }
+
+  for place in samples.Place.all {
+    for start in 0..=air.last_switch() {
+      reception = air.fetch(place.path, start, (_, step) => { expect step.event is not :spoiled })
+      last_heard = volumes[air.edition_at(start + reception.wait - 1)]
+      expect reception.outcome == truth(last_heard, place.path)
+    }
+  }
+}
+
+test "a long file still arrives, each part just once, while bulletins keep moving it" {
+  map = source("map", :background, 2000)
+  var air = Channel(cycle.record(Volume([map], 64)))
+  for number in 1..100 {
+    bulletin = source("news", :critical, 40 * (number % 3), salt: u8(number))
+    air.switch_at(20 * number, cycle.record(Volume([map, bulletin], 64)))
+  }
+
+  var parts_heard = 0
+  reception = air.fetch("map", 0, (_, step) => { parts_heard += Int(step.event is :part(_)) })
+  expect reception.outcome == :delivered(map.contents)
+  expect 60 < reception.wait < air.last_switch() and parts_heard == 47
+}
+
+test "editions must come in order, and agree on the block size" {
+  expect switching(volume_of([]), 0, volume_of([])) fails :out_of_order
+  expect switching(volume_of([]), 1, volume_of([], 65)) fails :other_block_size
+}
