@@ -2,6 +2,7 @@
 //
 // The station's slot count runs on through a change, and each cycle is laid over it from slot 0. If
 // a new edition started from its top, frequent ones would keep the cycle's end off the air.
+import random { Rng }
 import ./block { BlockSize }
 import ./cycle { Cycle }
 import ./receiver { Receiver, Step }
@@ -15,7 +16,15 @@ pub table BadSwitch | message: Str {
   other_block_size  | "every edition must have the same block size"
 }
 
-pub type Outcome = delivered(List<u8>) | no_such_file
+pub type Percent = Int where 0 <= it <= 100
+pub type Patience = Int where 1 <= it <= 1_000_000
+
+pub data Conditions {
+  loss: Percent = 0,         // the chance that noise damages any one block
+  patience: Patience = 100,  // how many cycles a receiver tries for
+}
+
+pub type Outcome = delivered(List<u8>) | no_such_file | gave_up
 
 pub data Reception {
   outcome: Outcome,
@@ -36,6 +45,10 @@ pub fn Channel.switch_at(edit self, slot: Size, take next: Cycle) fails BadSwitc
 
 pub fn Channel.last_switch(self) -> Size { @airings[@airings.size - 1].from }
 
+pub fn Channel.longest_cycle(self) -> Size {
+  @airings.map(airing => airing.cycle.slots).max() else panic("a channel has an edition")
+}
+
 // Returns which edition is on the air, counting from 0.
 pub fn Channel.edition_at(self, slot: Size) -> Size {
   @airings.partition_point(airing => airing.from <= slot) - 1
@@ -44,10 +57,20 @@ pub fn Channel.edition_at(self, slot: Size) -> Size {
 fn Channel.block_at(self, slot: Size) -> [u8] { @airings[@edition_at(slot)].cycle.block_at(slot) }
 
 // Runs a receiver that tunes in at slot `start`, and tells `watch` of each slot that it's awake in.
-pub fn Channel.fetch(self, path: Str, start: Size, watch: fn(Size, Step)) -> Reception {
+pub fn Channel.fetch(
+  self,
+  path: Str,
+  start: Size,
+  conditions: Conditions,
+  edit noise: Rng,
+  watch: fn(Size, Step),
+) -> Reception {
+  max_wait = conditions.patience * @longest_cycle()
   var radio = Receiver(path, @block_size), now = start, listening = 0
-  loop {
-    step = radio.hear(now, @block_at(now))
+  while now < start + max_wait {
+    sent = @block_at(now)
+    is_lost = noise.below(100) < conditions.loss
+    step = if is_lost { radio.hear(now, damaged(sent, edit noise)) } else { radio.hear(now, sent) }
     listening += 1
     watch(now, step)
     wait = now + 1 - start
@@ -57,4 +80,13 @@ pub fn Channel.fetch(self, path: Str, start: Size, watch: fn(Size, Step)) -> Rec
       :no_such_file => return Reception { outcome: :no_such_file, wait, listening }
     }
   }
+
+  Reception { outcome: :gave_up, wait: max_wait, listening }
+}
+
+// Changes one byte. The receiver isn't told, and has to notice for itself.
+fn damaged(sent: [u8], edit noise: Rng) -> List<u8> {
+  var bytes = copy sent
+  bytes[noise.below(sent.size)] ^= u8(1 + noise.below(255))
+  bytes
 }

@@ -1,31 +1,28 @@
-import ./samples { Sketch, source, volume_of }
+import random
+import ./samples { Sketch, fetch, source, volume_of }
 import ./volume { Volume }
-
-fn fetch_clear(air: Channel, path: Str, start: Size) -> Reception {
-  air.fetch(path, start, (_, _) => {})
-}
 
 test "every file arrives, from every starting slot" (sketches: List<Sketch>) {
   built = volume_of(sketches)
   air = Channel(cycle.record(built))
   for file in built.files {
     for start in 0..built.schedule.cycle_slots() {
-      expect fetch_clear(air, file.source.path, start).outcome == :delivered(file.source.contents)
+      expect fetch(air, file.source.path, start).outcome == :delivered(file.source.contents)
     }
   }
 }
 
 test "a path that isn't a file's is reported" {
   air = Channel(cycle.record(Volume([source("a/b", :normal, 1), source("c", :normal, 1)], 64)))
-  expect fetch_clear(air, each("", "A", "a", "a/", "a/c", "b", "c/b"), 0).outcome == :no_such_file
-  expect fetch_clear(air, "/a/b", 0).outcome == :delivered([0])
+  expect fetch(air, each("", "A", "a", "a/", "a/c", "b", "c/b"), 0).outcome == :no_such_file
+  expect fetch(air, "/a/b", 0).outcome == :delivered([0])
 }
 
 test "finding one name among a thousand takes a few pages" {
   sources = List.filled_by(1000, number => source("town-{number}", :normal, 10))
   air = Channel(cycle.record(Volume(sources, 256)))
   for file in sources {
-    reception = fetch_clear(air, file.path, 1)
+    reception = fetch(air, file.path, 1)
     expect reception.outcome == :delivered(file.contents) and reception.listening == 6
   }
 }
@@ -50,7 +47,7 @@ test "a file that changes mid-read arrives as the new edition, wherever the chan
   for change in 1..3 * slots {
     air = switching(before, change, after)
     for start in 0..slots {
-      reception = air.fetch(path, start, (_, step) => { expect step.event is not :spoiled })
+      reception = fetch(air, path, start)
       is_early = start + reception.wait <= change
       expect reception.outcome == truth(if is_early { before } else { after }, path)
     }
@@ -60,6 +57,7 @@ test "a file that changes mid-read arrives as the new edition, wherever the chan
 test "through any run of editions, an answer is that of one which was on the air" (
   first: List<Sketch>,
   changes: [(u8, List<Sketch>); 3],
+  is_noisy: Bool,
 ) {
   var volumes: List<Volume> = [volume_of(first)]
   var air = Channel(cycle.record(volumes[0]))
@@ -70,7 +68,7 @@ test "through any run of editions, an answer is that of one which was on the air
 
   for place in samples.Place.all {
     for start in 0..=air.last_switch() {
-      reception = air.fetch(place.path, start, (_, step) => { expect step.event is not :spoiled })
+      reception = fetch(air, place.path, start, Conditions { loss: if is_noisy { 30 } else { 0 } })
       last_heard = volumes[air.edition_at(start + reception.wait - 1)]
       expect reception.outcome == truth(last_heard, place.path)
     }
@@ -85,8 +83,11 @@ test "a long file still arrives, each part just once, while bulletins keep movin
     air.switch_at(20 * number, cycle.record(Volume([map, bulletin], 64)))
   }
 
-  var parts_heard = 0
-  reception = air.fetch("map", 0, (_, step) => { parts_heard += Int(step.event is :part(_)) })
+  var parts_heard = 0, noise = random.new(0)
+  reception = air.fetch("map", 0, Conditions {}, edit noise, (_, step) => {
+    parts_heard += Int(step.event is :part(_))
+  })
+
   expect reception.outcome == :delivered(map.contents)
   expect 60 < reception.wait < air.last_switch() and parts_heard == 47
 }
@@ -94,4 +95,28 @@ test "a long file still arrives, each part just once, while bulletins keep movin
 test "editions must come in order, and agree on the block size" {
   expect switching(volume_of([]), 0, volume_of([])) fails :out_of_order
   expect switching(volume_of([]), 1, volume_of([], 65)) fails :other_block_size
+}
+
+test "in noise, a receiver never wakes again for a page or a part that it has" (
+  seed: u32,
+  start: u8,
+) {
+  file = source("a/b", :normal, 2000)
+  air = Channel(cycle.record(Volume([file, source("c", :urgent, 100)], 64)))
+  var lost = 0, strays = 0, noise = random.new(seed)
+  reception = air.fetch("a/b", start, Conditions { loss: 50 }, edit noise, (_, step) => {
+    lost += Int(step.event is :noise)
+    strays += Int(step.event is :stray)
+  })
+
+  // The route has 3 pages, and the file has 47 parts. A receiver that has lost a root page may
+  // need a stray block to learn when the next one comes.
+  expect reception.outcome == :delivered(file.contents)
+  expect lost > 0 and reception.listening == 3 + 47 + lost + strays
+}
+
+test "a receiver that hears only noise gives up" {
+  air = Channel(cycle.record(Volume([source("a", :normal, 1)], 64)))
+  expect fetch(air, "a", 5, Conditions { loss: 100, patience: 3 })
+    == Reception { outcome: :gave_up, wait: 6, listening: 6 }
 }

@@ -1,6 +1,6 @@
 import ./channel { Channel }
 import ./cycle
-import ./samples { Sketch, source, volume_of }
+import ./samples { Sketch, fetch, source, volume_of }
 import ./urgency { Urgency }
 
 // This is the plain version: it runs a real receiver from every slot.
@@ -11,7 +11,7 @@ fn expect_true_costs(built: Volume) {
   for cost in reported {
     var worst_wait = 0, listening = 0
     for start in 0..built.schedule.cycle_slots() {
-      reception = air.fetch(built.files[cost.file].source.path, start, (_, _) => {})
+      reception = fetch(air, built.files[cost.file].source.path, start)
       worst_wait = max(worst_wait, reception.wait)
       listening = max(listening, reception.listening)
     }

@@ -1,5 +1,7 @@
 // Small volumes for tests. Their blocks are tiny, so a few files make a deep index.
+import random
 import ./block { BlockSize }
+import ./channel { Channel, Conditions, Reception }
 import ./index { Source }
 import ./urgency { Urgency }
 import ./volume { Volume }
@@ -29,4 +31,15 @@ pub fn volume_of(sketches: [Sketch], block_size: BlockSize = 64) -> Volume {
   }
 
   Volume(by_path.values(), block_size)
+}
+
+// This also checks that the receiver didn't need its last digest to keep a mixed file out.
+pub fn fetch(
+  air: Channel,
+  path: Str,
+  start: Size,
+  conditions: Conditions = Conditions {},
+) -> Reception {
+  var noise = random.new(start)
+  air.fetch(path, start, conditions, edit noise, (_, step) => { expect step.event is not :spoiled })
 }
