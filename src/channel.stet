@@ -7,6 +7,8 @@ import ./block { BlockSize }
 import ./cycle { Cycle }
 import ./receiver { Receiver, Step }
 
+pub const default_patience = 100
+
 data Airing { from: Size, cycle: Cycle }
 
 pub type Channel { pub readonly block_size: BlockSize, airings: List<Airing> }
@@ -20,8 +22,8 @@ pub type Percent = Int where 0 <= it <= 100
 pub type Patience = Int where 1 <= it <= 1_000_000
 
 pub data Conditions {
-  loss: Percent = 0,         // the chance that noise damages any one block
-  patience: Patience = 100,  // how many cycles a receiver tries for
+  loss: Percent = 0,                      // the chance that noise damages any one block
+  patience: Patience = default_patience,  // how many cycles a receiver tries for
 }
 
 pub type Outcome = delivered(List<u8>) | no_such_file | gave_up

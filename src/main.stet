@@ -1,20 +1,27 @@
 // The onair command. Only this module and folder.stet touch files.
 import cli
 import io
+import random
 import system
 import ./beat { Positive }
 import ./block { BlockSize }
-import ./cycle
+import ./channel { Channel, Conditions, Patience, Percent }
+import ./cycle { Cycle }
+import ./diary
 import ./folder
 import ./report
 
 const default_block_size = 256
 const default_bit_rate = 9600
 
+// This leaves room to count on through the longest patience.
+type Slot = Int where 0 <= it <= 1_000_000_000_000_000
+
 // Broadcasts a folder as a repeating cycle of blocks, and simulates its receivers.
 type Command =
-  | build(folder: cli.File, Build)    // write a folder's cycle of blocks to a file
-  | report(folder: cli.File, Report)  // list each file's worst wait and listening time
+  | build(folder: cli.File, Build)             // write a folder's cycle of blocks to a file
+  | report(folder: cli.File, Report)           // list each file's worst wait and listening time
+  | fetch(cycle: cli.File, path: Text, Fetch)  // run one receiver, and print the file that it gets
 
 data Build {
   out: cli.File,                               // where to write the cycle
@@ -26,8 +33,21 @@ data Report {
   bit_rate: Positive = default_bit_rate,       // bits that are sent each second
 }
 
+data Fetch {
+  start: Slot = 0,  // the slot to tune in at
+  then: List<(Slot, cli.File)>,  // put another edition on the air at this slot
+  loss: Percent = 0,  // the share of blocks that noise damages
+  patience: Patience = channel.default_patience,  // how many cycles to try for
+  seed: Int = 0,  // the same seed gives the same noise
+  trace: Bool,  // describe each slot that the receiver is awake in
+}
+
 Command is cli.Cli
 Build is cli.Cli { out as "-o --out CYCLE" }
+
+Fetch is cli.Cli {
+  start as "--start SLOT", then as "--then SLOT CYCLE", loss as "--loss PERCENT"
+}
 
 // Stops the command, with a message for the user.
 data Failure { message: Text, exit_code: u8 = 2 }
@@ -45,6 +65,34 @@ fn build(tree: Path, options: Build) {
   )
 }
 
+fn fetch(first: Path, path: Str, options: Fetch) {
+  var air = Channel(read_cycle(first)), noise = random.new(options.seed)
+  for (slot, file) in options.then { air.switch_at(slot, read_cycle(file.path())) }
+
+  conditions = Conditions { loss: options.loss, patience: options.patience }
+  reception = air.fetch(path, options.start, conditions, edit noise, (slot, step) => {
+    if options.trace { io.print_error(diary.line(slot, step)) }
+  })
+
+  summary = diary.summary(reception)
+  match reception.outcome {
+    :delivered(contents) => {
+      io.print_error(summary)
+      print(contents)
+    }
+    :no_such_file => fail Failure {
+      message: "{path}: no such file on the air ({summary})",
+      exit_code: 1,
+    }
+    :gave_up => fail Failure { message: "{path}: gave up ({summary})", exit_code: 1 }
+  }
+}
+
+fn read_cycle(path: Path) -> Cycle {
+  cycle.parse(io.read(path))
+    else fail Failure { message: "{path}: not a whole cycle from `onair build`" }
+}
+
 fn print(output: [u8]) { io.with_stdout(add => add(output)) }
 
 fn run(command: Command) {
@@ -54,6 +102,7 @@ fn run(command: Command) {
       built = folder.read_volume(tree.path(), options.block_size)
       print(report.table_of_waits(built, options.bit_rate))
     }
+    :fetch(first, path, options) => fetch(first.path(), path, options)
   }
 }
 
@@ -67,6 +116,7 @@ fn main() -> u8 {
     return match e {
       Failure(failure) => complain(failure.exit_code, failure.message)
       folder.Unfit(unfit) => complain(2, unfit.message)
+      channel.BadSwitch(bad) => complain(2, "--then: {bad.message}")
       io.Error(reason) => complain(2, "{reason.unquoted()}")
     }
   }

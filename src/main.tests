@@ -65,3 +65,56 @@ test "report lists the most urgent file first" with scenarios {
       """
   })
 }
+
+fn with_cycles(scene: fn()) {
+  with_tool(() => {
+    for name in ["am", "pm"] {
+      expect run_command("build {name} -o {name}.air").exit_code == 0
+    }
+
+    scene()
+  })
+}
+
+test "fetch prints the file, and what it cost" with scenarios {
+  with_cycles(() => {
+    expect run_command("fetch am.air warn/storm --start 1") == CommandResult {
+      stdout: "Signal 2. ".repeat(30),
+      stderr: "waited 8 slots, and listened for 5\n",
+    }
+
+    expect run_command("fetch am.air map --loss 40").stdout == "~".repeat(3000)
+  })
+}
+
+test "a trace shows a new edition arriving mid-read" with scenarios {
+  with_cycles(() => {
+    fetched = run_command("fetch am.air warn/storm --then 3 pm.air --trace")
+    expect fetched.stdout == "Signal 4! ".repeat(30)
+    expect fetched.stderr == """
+      slot 0: read a page that leads to another
+      slot 1: found the file, and need 2 of 2 parts
+      slot 2: got part 0
+      slot 3: learned when the root page comes
+      slot 4: read a page that leads to another
+      slot 5: found a new edition of 2 parts, and dropped 1 of the old
+      slot 6: got part 0
+      slot 7: got part 1
+      waited 8 slots, and listened for 8
+
+      """
+  })
+}
+
+test "fetch says why it has no file" with scenarios {
+  with_cycles(() => {
+    expect run_command("fetch am.air URGENCY")
+      == refusal("URGENCY: no such file on the air (waited 1 slot, and listened for 1)", 1)
+    expect run_command("fetch am.air map --loss 100 --patience 2")
+      == refusal("map: gave up (waited 130 slots, and listened for 130)", 1)
+    expect run_command("fetch am/map map")
+      == refusal("am/map: not a whole cycle from `onair build`")
+    expect run_command("fetch am.air map --then 9 pm.air --then 9 am.air")
+      == refusal("--then: each edition must start after the one before it")
+  })
+}
