@@ -6,10 +6,12 @@ import system
 import ./beat { Positive }
 import ./block { BlockSize }
 import ./channel { Channel, Conditions, Patience, Percent }
+import ./crowd
 import ./cycle { Cycle }
 import ./diary
 import ./folder
-import ./report
+import ./report { Pace }
+import ./volume { Volume }
 
 const default_block_size = 256
 const default_bit_rate = 9600
@@ -22,6 +24,7 @@ type Command =
   | build(folder: cli.File, Build)             // write a folder's cycle of blocks to a file
   | report(folder: cli.File, Report)           // list each file's worst wait and listening time
   | fetch(cycle: cli.File, path: Text, Fetch)  // run one receiver, and print the file that it gets
+  | simulate(folder: cli.File, Simulate)       // run many receivers, and sum up how they did
 
 data Build {
   out: cli.File,                               // where to write the cycle
@@ -42,12 +45,24 @@ data Fetch {
   trace: Bool,  // describe each slot that the receiver is awake in
 }
 
+data Simulate {
+  receivers: Size = 1000,                         // how many tune in
+  then: List<(Slot, cli.File)>,                   // put another edition on the air at this slot
+  loss: Percent = 0,                              // the share of blocks that noise damages
+  patience: Patience = channel.default_patience,  // how many cycles each one tries for
+  seed: Int = 0,                                  // the same seed gives the same run
+  block_size: BlockSize = default_block_size,     // bytes in each block
+  bit_rate: Positive = default_bit_rate,          // bits that are sent each second
+}
+
 Command is cli.Cli
 Build is cli.Cli { out as "-o --out CYCLE" }
 
 Fetch is cli.Cli {
   start as "--start SLOT", then as "--then SLOT CYCLE", loss as "--loss PERCENT"
 }
+
+Simulate is cli.Cli { then as "--then SLOT FOLDER", loss as "--loss PERCENT" }
 
 // Stops the command, with a message for the user.
 data Failure { message: Text, exit_code: u8 = 2 }
@@ -93,6 +108,21 @@ fn read_cycle(path: Path) -> Cycle {
     else fail Failure { message: "{path}: not a whole cycle from `onair build`" }
 }
 
+fn simulate_crowd(tree: Path, options: Simulate) {
+  var volumes: List<Volume> = [folder.read_volume(tree, options.block_size)]
+  var air = Channel(cycle.record(volumes[0]))
+  for (slot, later) in options.then {
+    next = folder.read_volume(later.path(), options.block_size)
+    air.switch_at(slot, cycle.record(next))
+    volumes.push(next)
+  }
+
+  conditions = Conditions { loss: options.loss, patience: options.patience }
+  tallies = crowd.run(air, volumes, options.receivers, conditions, options.seed)
+  pace = Pace { block_size: options.block_size, bit_rate: options.bit_rate }
+  print(crowd.table_of(tallies, pace))
+}
+
 fn print(output: [u8]) { io.with_stdout(add => add(output)) }
 
 fn run(command: Command) {
@@ -103,6 +133,7 @@ fn run(command: Command) {
       print(report.table_of_waits(built, options.bit_rate))
     }
     :fetch(first, path, options) => fetch(first.path(), path, options)
+    :simulate(tree, options) => simulate_crowd(tree.path(), options)
   }
 }
 

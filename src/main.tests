@@ -118,3 +118,18 @@ test "fetch says why it has no file" with scenarios {
       == refusal("--then: each edition must start after the one before it")
   })
 }
+
+test "simulate sums up a crowd, and a seed repeats it" with scenarios {
+  with_tool(() => {
+    expect run_command("simulate pm --receivers 7 --loss 100").stdout == """
+      urgency  delivered  withdrawn  gave up  restarted  mean wait  longest seen  mean listening
+      normal           0          0        7          0          -             -               -
+
+      """
+    command = "simulate am --then 30 pm --loss 10 --receivers 50"
+    first = run_command(command)
+    expect first.stdout.lines().map(line => line.cut(' ').0)
+      == ["urgency", "critical", "normal", "background"]
+    expect run_command(command) == first and run_command("{command} --seed 1") != first
+  })
+}

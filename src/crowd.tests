@@ -1,0 +1,31 @@
+import ./cycle
+import ./samples { source }
+
+test "on a clear channel, a large crowd meets the reported worst wait and never more" {
+  built = Volume([source("a/b", :critical, 90), source("c", :urgent, 900)], 64)
+  tallies = run(Channel(cycle.record(built)), [built], 1000, Conditions {}, 1)
+  expect tallies.sum(tally => tally.delivered) == 1000
+  for level, cost in report.costs(built) { expect tallies[level].longest_wait == cost.worst_wait }
+}
+
+test "a change restarts the readers of an edited file, and turns away those of a removed one" {
+  kept = source("kept", :normal, 400)
+  before = Volume([source("edited", :critical, 400), source("removed", :urgent, 400), kept], 64)
+  after = Volume([source("edited", :critical, 400, salt: 1), kept], 64)
+  var air = Channel(cycle.record(before))
+  air.switch_at(50, cycle.record(after))
+  tallies = run(air, [before, after], 500, Conditions { loss: 10 }, 1)
+  expect tallies.map(tally => tally.restarted > 0) == [true, false, false, false]
+  expect tallies.map(tally => tally.withdrawn > 0) == [false, true, false, false]
+  expect tallies.sum(tally => tally.delivered + tally.withdrawn) == 500
+}
+
+test "a row's means are over the files that were delivered" {
+  pace = Pace { block_size: 64, bit_rate: 512 }
+  var tally = Tally {}
+  tally.add(Reception { outcome: :gave_up, wait: 900, listening: 900 }, true)
+  expect tally.row(:urgent, pace) == ["urgent", "0", "0", "1", "1", "-", "-", "-"]
+  tally.add(Reception { outcome: :delivered([]), wait: 20, listening: 5 }, false)
+  tally.add(Reception { outcome: :delivered([]), wait: 10, listening: 3 }, false)
+  expect tally.row(:urgent, pace)[5..] == ["15 (0:00:15)", "20 (0:00:20)", "4 (0:00:04)"]
+}
