@@ -22,12 +22,17 @@ type Slot = Int where 0 <= it <= 1_000_000_000_000_000
 // Broadcasts a folder as a repeating cycle of blocks, and simulates its receivers.
 type Command =
   | build(folder: cli.File, Build)             // write a folder's cycle of blocks to a file
+  | schedule(folder: cli.File, Listing)        // list what each slot of the cycle carries
   | report(folder: cli.File, Report)           // list each file's worst wait and listening time
   | fetch(cycle: cli.File, path: Text, Fetch)  // run one receiver, and print the file that it gets
   | simulate(folder: cli.File, Simulate)       // run many receivers, and sum up how they did
 
 data Build {
   out: cli.File,                               // where to write the cycle
+  block_size: BlockSize = default_block_size,  // bytes in each block
+}
+
+data Listing {
   block_size: BlockSize = default_block_size,  // bytes in each block
 }
 
@@ -80,6 +85,12 @@ fn build(tree: Path, options: Build) {
   )
 }
 
+fn print_schedule(built: Volume) {
+  io.with_stdout(add => {
+    for slot in 0..built.schedule.cycle_slots() { add(report.slot_line(built, slot)) }
+  })
+}
+
 fn fetch(first: Path, path: Str, options: Fetch) {
   var air = Channel(read_cycle(first)), noise = random.new(options.seed)
   for (slot, file) in options.then { air.switch_at(slot, read_cycle(file.path())) }
@@ -128,6 +139,7 @@ fn print(output: [u8]) { io.with_stdout(add => add(output)) }
 fn run(command: Command) {
   match command {
     :build(tree, options) => build(tree.path(), options)
+    :schedule(tree, options) => print_schedule(folder.read_volume(tree.path(), options.block_size))
     :report(tree, options) => {
       built = folder.read_volume(tree.path(), options.block_size)
       print(report.table_of_waits(built, options.bit_rate))

@@ -133,3 +133,10 @@ test "simulate sums up a crowd, and a seed repeats it" with scenarios {
     expect run_command(command) == first and run_command("{command} --seed 1") != first
   })
 }
+
+test "schedule lists each slot" with scenarios {
+  with_tool(() => {
+    expect run_command("schedule pm").stdout
+      == "0 root page\n1 page 0, for /warn/\n2 part 0 of /warn/storm\n3 part 1 of /warn/storm\n"
+  })
+}

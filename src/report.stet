@@ -1,4 +1,4 @@
-// What each file costs a receiver on a clear channel.
+// Describes a volume: what each file costs a receiver on a clear channel, and what each slot has.
 import printf
 import unicode
 import ./beat { Beat, Positive }
@@ -76,4 +76,15 @@ pub fn table_of_waits(built: Volume, bit_rate: Positive) -> Text {
 
     {unicode.format_table(rows, [:left, :right, :right, :right, :right, :left])}
     """
+}
+
+pub fn slot_line(built: Volume, slot: Size) -> Text {
+  what = match built.cargo_at(slot) {
+    none => "idle"
+    some(:page(number)) if number == built.pages.size - 1 => "root page"
+    some(:page(number)) => "page {number}, for /{built.pages[number].folder}"
+    some(:part(file, number)) => "part {number} of /{built.files[file].source.path}"
+  }
+
+  "{slot} {printf.replace_control_chars(what)}\n"
 }
