@@ -7,11 +7,21 @@ pub data Demand { blocks: Size, weight: Size }
 
 // Returns a schedule whose first lane has `lead_blocks`, and whose others meet `demands` in order.
 pub fn plan(lead_blocks: Positive, demands: [Demand]) -> Schedule {
+  claim result.lanes.size == 1 + demands.size and result.lanes[0].blocks == lead_blocks
+  claim every at, demand in demands { result.lanes[1 + at].blocks == demand.blocks }
+
   best_completion(Schedule(lead_blocks), demands)
 }
 
 // Tries a spread of speeds for each lane that `partial` still lacks.
 fn best_completion(partial: Schedule, demands: [Demand]) -> Schedule {
+  require partial.lanes.size <= 1 + demands.size
+  claim result.lanes.size == 1 + demands.size
+  claim every at, lane in result.lanes {
+    lane.blocks
+      == if at < partial.lanes.size { partial.lanes[at].blocks } else { demands[at - 1].blocks }
+  }
+
   demand = demands.get(partial.lanes.size - 1) else return partial
   candidates = slowdowns(demand.blocks, partial.cycle_frames()).map(slowdown => {
     var longer = copy partial

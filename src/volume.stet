@@ -30,11 +30,33 @@ pub type Volume {
   page_seats: List<Seat>,
   lanes: List<List<Cargo>>,
 }
+  claim @schedule.lanes.size == @lanes.size
+  claim every number, lane in @lanes { @schedule.lanes[number].blocks == lane.size }
+  claim every number, file in @files { is_seated(file, number, @lanes) }
+  claim every file in @files { has_enough_blocks(file, @block_size) }
+
+spec fn has_enough_blocks(file: File, block_size: BlockSize) -> Bool {
+  file.blocks >= 1 and file.blocks * block.payload_size(block_size) >= file.source.contents.size
+}
+
+// Whether the file's parts follow one another in its level's lane.
+spec fn is_seated(file: File, number: Int, lanes: [List<Cargo>]) -> Bool {
+  if file.head.lane != lane_of(file.source.urgency) or file.head.lane >= lanes.size { return false }
+  lane = lanes[file.head.lane]
+  file.head.position + file.blocks <= lane.size and every part in 0..file.blocks {
+    lane[file.head.position + part] is :part(owner, seated) and owner == number and seated == part
+  }
+}
 
 pub fn lane_of(level: Urgency) -> Size { 1 + Int(level) }
 
 // The paths have to be those of one tree, so none may repeat, or be a folder of another.
 pub fn Volume.new(take sources: List<Source>, block_size: BlockSize) -> Volume {
+  // No file is left out.
+  claim if succeeds {
+    is_permutation(result.files.map(file => file.source), old sources)
+  }
+
   sources.sort_by(source => source.path[..])
   pages = index.build(sources, block_size)
   var lanes = List.filled(1 + Urgency.all.size, List<Cargo>())
@@ -79,13 +101,24 @@ fn seat_files(
   block_size: BlockSize,
   edit lanes: [List<Cargo>],
 ) -> List<File> {
+  claim if succeeds { result.map(file => file.source) == old sources }
+  claim if succeeds {
+    every file in result { has_enough_blocks(file, block_size) }
+  }
+
+  claim if succeeds {
+    every number, file in result { is_seated(file, number, lanes) }
+  }
+
   var files = List<File>()
   for source in take sources {
+    invariant every number, file in files { is_seated(file, number, lanes) }
+
     size = u32.of(source.contents.size) else fail TooLarge.file(source.path)
     blocks = block.part_count(size, block_size)
     lane = lane_of(source.urgency)
     head = Seat { lane, position: lanes[lane].size }
-    for number in 0..blocks { lanes[lane].push(:part(files.size, number)) }
+    lanes[lane].append(List.filled_by(blocks, number => Cargo.part(files.size, number)))
     files.push(File {
       edition: edition.of_file(source.path, source.contents),
       source,
@@ -159,4 +192,29 @@ fn Volume.target(self, child: Child) -> Target {
 
 pub fn Volume.link(self, page_number: Size) -> Link {
   Link { number: u32(page_number), beat: @schedule.beat(@page_seats[page_number]) }
+}
+
+// Every part of every file is sent within any stretch that's as long as a cycle.
+pub proof fn every_file_is_in_every_cycle(
+  built: Volume,
+  file: Size,
+  part: Size,
+  start: Size,
+  slot: Size,
+) {
+  require file < built.files.size, part < built.files[file].blocks
+  require slot == built.schedule.beat(built.files[file].seat(part)).next(start)
+  claim start <= slot < start + built.schedule.cycle_slots()
+  claim built.cargo_at(slot) == :part(file, part)
+
+  schedule.every_block_is_in_every_cycle(built.schedule, built.files[file].seat(part), start, slot)
+}
+
+// A more urgent file never repeats less often than a less urgent one.
+pub proof fn urgent_files_repeat_as_often(built: Volume, more: File, less: File) {
+  require built.files.has(more), built.files.has(less)
+  require more.source.urgency.weight >= less.source.urgency.weight
+  claim built.schedule.period(more.head.lane) <= built.schedule.period(less.head.lane)
+
+  schedule.earlier_lanes_repeat_as_often(built.schedule, more.head.lane, less.head.lane)
 }
