@@ -2,6 +2,9 @@
 import ./beat { Positive }
 import ./schedule { Schedule }
 
+// A lane should come around within this many times what it and the lanes before it take to send.
+const max_stretch = 10
+
 // What a lane has to send, and how much a wait for it counts.
 pub data Demand { blocks: Size, weight: Size }
 
@@ -29,7 +32,8 @@ fn best_completion(partial: Schedule, demands: [Demand]) -> Schedule {
     best_completion(longer, demands)
   })
 
-  candidates.min_by(each => weighted_wait(each, demands)) else panic("1 is always a slowdown")
+  candidates.min_by(each => (overrun(each, demands), weighted_wait(each, demands)))
+    else panic("1 is always a slowdown")
 }
 
 // Returns the slowdowns worth trying for a lane that follows one of `frames` frames. They grow by
@@ -43,6 +47,18 @@ fn slowdowns(blocks: Size, frames: Positive) -> List<Positive> {
   }
 
   found
+}
+
+// Returns how far the lanes go past `max_stretch`. By weights alone, a huge archive would hold up a
+// warning for minutes to take a few percent off its own wait.
+fn overrun(schedule: Schedule, demands: [Demand]) -> Int {
+  var total = 0, blocks = schedule.lanes[0].blocks
+  for before, demand in demands {
+    blocks += demand.blocks
+    total += demand.weight * max(0, schedule.period(before + 1) - max_stretch * blocks)
+  }
+
+  total
 }
 
 // Estimates the waits. A reader waits for the head of a frame, then for a directory in the lane

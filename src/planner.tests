@@ -4,6 +4,11 @@ test "a short warning doesn't wait behind a long map, and barely slows it" {
   expect schedule.period(2) <= 7000
 }
 
+test "however much else there is, a warning's period stays short" (sizes: [u16; 3]) {
+  rest = sizes.map(size => Demand { blocks: 50 * Int(size), weight: 4 })
+  expect plan(1, [Demand { blocks: 3, weight: 64 }] + rest).period(1) <= 40
+}
+
 test "a long urgent lane isn't overtaken by a short one that matters less" {
   schedule = plan(1, [Demand { blocks: 5000, weight: 4 }, Demand { blocks: 1, weight: 1 }])
   expect schedule.period(1) == schedule.period(2)
