@@ -1,0 +1,25 @@
+#!/bin/sh
+# Runs each command on a national volume: a file for each of 42,000 barangays, and a 20 MB map.
+set -eu
+
+mkdir -p tree/barangays
+seq 4200000 | split -l 100 -a 4 - tree/barangays/
+seq 2700000 > tree/map
+seq 150 > tree/warning
+printf 'critical warning\nbackground map\n' > tree/URGENCY
+
+"$PROGRAM" build tree -o tree.air | grep -q '^42,002 files'
+slots=$("$PROGRAM" schedule tree | wc -l)
+test "$(wc -c < tree.air)" -eq $((12 + 256 * slots))
+
+for path in warning map barangays/aaaa barangays/ckdj; do
+  "$PROGRAM" fetch tree.air "$path" --start 12345 --loss 10 | cmp - "tree/$path"
+done
+
+# All that doesn't hold up the warning.
+"$PROGRAM" report tree > report
+test "$(grep -c '^normal' report)" -eq 42000
+test "$(awk '$1 == "critical" { print $4 }' report)" -le 50
+
+"$PROGRAM" simulate tree --receivers 20000 --loss 10 > crowd
+test "$(awk 'NR > 1 { delivered += $2 } END { print delivered }' crowd)" -eq 20000
