@@ -18,3 +18,21 @@
 4. On a clear channel, nobody waits longer than the reported worst wait, whatever slot they start in.
 5. A directory entry tells the truth: a receiver that sleeps as long as it says wakes to that file.
 6. Noise can delay a file, but a receiver never delivers a damaged one, and never crashes.
+
+## Other rules
+- Every file in the folder is broadcast, hidden ones too, except the `URGENCY` at its top. Without
+  that file, everything is normal.
+- A folder with no file below it isn't broadcast. A volume with no files is just a root page.
+- A link, a pipe or a device in the folder is refused, as is an `--out` inside it.
+- An `URGENCY` line that matches no file, or repeats a path, is refused.
+- Names are matched exactly. One can have 103 bytes in the default block, and 255 in a block of 559
+  or more. A file must be under 4 GiB, and a cycle under 2^32 slots.
+- The planner first tries to bring each level around within ten times what it, the more urgent
+  levels and the directories sent with them would take alone. Only then does it weigh the waits.
+- A wait runs from the start of the slot that a receiver tunes in at to the end of its last one.
+  Times and means are rounded up, and waking the radio is taken to cost nothing.
+- A new edition joins its cycle where the channel's slot count falls, and not at its top. All the
+  editions on a channel have one block size.
+- `fetch` prints only the file on standard output. Asking for a folder gets "no such file".
+- In `simulate`, receivers tune in from slot 0 until a cycle after the last change. One that falls
+  on a volume with no files isn't counted, and the times cover only those that got their file.

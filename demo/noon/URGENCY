@@ -1,0 +1,4 @@
+# Anything that isn't listed is normal.
+critical    warnings
+urgent      shelters
+background  tides
