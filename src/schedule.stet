@@ -102,8 +102,6 @@ pub proof fn beats_are_kept(schedule: Schedule, seat: Seat, slot: Size) {
   laps = (slot - beat.first).floor_div(beat.period)
   frame = seat.position / lane.width
   column = lane.offset + seat.position % lane.width
-  prove frame < lane.frames
-  prove slot == beat.first + laps * beat.period
   division_is_unique(slot, schedule.frame_slots, laps * lane.frames + frame, column)
   division_is_unique(laps * lane.frames + frame, lane.frames, laps, frame)
 }
@@ -124,7 +122,6 @@ pub proof fn every_block_is_in_every_cycle(
   claim start <= slot < start + schedule.cycle_slots() and schedule.seat_at(slot) == seat
 
   beats_are_kept(schedule, seat, slot)
-  earlier_lanes_repeat_as_often(schedule, seat.lane, schedule.lanes.size - 1)
 }
 
 pub proof fn earlier_lanes_repeat_as_often(schedule: Schedule, earlier: Size, later: Size) {

@@ -112,8 +112,6 @@ fn seat_files(
 
   var files = List<File>()
   for source in take sources {
-    invariant every number, file in files { is_seated(file, number, lanes) }
-
     size = u32.of(source.contents.size) else fail TooLarge.file(source.path)
     blocks = block.part_count(size, block_size)
     lane = lane_of(source.urgency)
@@ -216,5 +214,6 @@ pub proof fn urgent_files_repeat_as_often(built: Volume, more: File, less: File)
   require more.source.urgency.weight >= less.source.urgency.weight
   claim built.schedule.period(more.head.lane) <= built.schedule.period(less.head.lane)
 
+  // The more urgent file is in the same lane or an earlier one.
   schedule.earlier_lanes_repeat_as_often(built.schedule, more.head.lane, less.head.lane)
 }

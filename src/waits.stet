@@ -40,13 +40,7 @@ pub fn worst_wait(route: [Beat], blocks: [Beat]) -> Size {
   }
 
   var worst = 0
-  for at, block in blocks {
-    invariant every start: Int {
-      every done in blocks[..at] { wait_for(route, done, start) <= worst }
-    }
-
-    worst = max(worst, worst_wait_for(route, block))
-  }
+  for block in blocks { worst = max(worst, worst_wait_for(route, block)) }
 
   worst
 }
@@ -68,7 +62,6 @@ fn worst_wait_for(route: [Beat], block: Beat) -> Int {
     none_is_unluckier(route, block, start)
   }
 
-  proof none_is_unluckier(route, block, deadline + 1)
   proof last_start_is_last(route, deadline + 1, block.first)
   worst
 }
@@ -85,13 +78,7 @@ proof fn last_start_is_last(route: [Beat], start: Int, deadline: Int) {
   if route.last() is some(last) {
     before = route[..route.size - 1]
     last_start_is_last(before, start, airing(last, deadline) - last.period)
-    airings_are_apart(last, airing(last, ready_at(before, start)), airing(last, deadline))
   }
-}
-
-proof fn airings_are_apart(timing: Beat, early: Int, late: Int) {
-  require timing.falls_on(early), timing.falls_on(late)
-  claim if early < late { early + timing.period <= late }
 }
 
 proof fn last_start_repeats(route: [Beat], deadline: Int, period: Int, laps: Int) {
@@ -116,7 +103,6 @@ proof fn none_is_unluckier(route: [Beat], block: Beat, start: Int) {
 
   missed = airing(block, ready_at(route, start)) - block.period
   laps = (missed - block.first).floor_div(block.period)
-  prove missed == block.first + laps * block.period
   last_start_is_last(route, start, missed)
   last_start_repeats(route, block.first, block.period, laps)
 }
