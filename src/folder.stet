@@ -11,6 +11,15 @@ const rules_name = "URGENCY"
 pub data Unfit { message: Text }
 
 pub fn read_volume(path: Path, block_size: BlockSize) -> Volume {
+  claim if succeeds { result.block_size == block_size }
+
+  // The volume has just the files that were read.
+  claim if succeeds {
+    any read_sources returned sources {
+      is_permutation(result.files.map(file => file.source), sources)
+    }
+  }
+
   tree = io.Folder.open_to_read(path)
   sources = read_sources(tree)
   Volume(sources, block_size) catch e {
@@ -25,9 +34,32 @@ pub fn read_volume(path: Path, block_size: BlockSize) -> Volume {
   }
 }
 
+spec fn is_broadcast(entry: io.Entry) -> Bool {
+  entry.stat.kind is not :folder and entry.name != "URGENCY"
+}
+
 fn read_sources(tree: io.Folder) -> List<Source> {
+  // Every file that the walk lists is kept, except the rules. That it lists them all is tested.
+  claim if succeeds {
+    any io.Folder.walk returned entries {
+      result.map(source => source.path) == entries.filter(is_broadcast).map(entry => entry.name)
+    }
+  }
+
+  // Each has the bytes that were read from its own path.
+  claim if succeeds {
+    every source in result {
+      any io.Folder.read(path: path) returned contents {
+        path == source.path and contents == source.contents
+      }
+    }
+  }
+
+  entries = tree.walk(enter: _ => true)
   var paths = List<Text>(), rules = ""
-  for entry in tree.walk(enter: _ => true) {
+  for at, entry in entries {
+    invariant paths == entries[..at].filter(is_broadcast).map(each => each.name)
+
     if entry.stat.kind is :folder { continue }
 
     // Skipping a link would drop an advisory, and following one could broadcast a private file.
@@ -48,6 +80,8 @@ fn read_sources(tree: io.Folder) -> List<Source> {
 
   var sources = List<Source>()
   for at, path in paths {
+    invariant sources.map(source => source.path) == paths[..at]
+
     sources.push(Source { path, urgency: levels[at], contents: tree.read(path) })
   }
 

@@ -52,6 +52,8 @@ pub fn lane_of(level: Urgency) -> Size { 1 + Int(level) }
 
 // The paths have to be those of one tree, so none may repeat, or be a folder of another.
 pub fn Volume.new(take sources: List<Source>, block_size: BlockSize) -> Volume {
+  claim if succeeds { result.block_size == block_size }
+
   // No file is left out.
   claim if succeeds {
     is_permutation(result.files.map(file => file.source), old sources)
