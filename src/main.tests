@@ -2,6 +2,8 @@
 import server/scenarios {
   CommandResult, check_all_or_nothing, check_concurrent, read_file_bytes, run_command, write_file,
 }
+import ./edition
+import ./samples
 
 fn with_tool(scene: fn()) {
   scenarios.run(main, autostart: false, () => {
@@ -138,5 +140,122 @@ test "schedule lists each slot" with scenarios {
   with_tool(() => {
     expect run_command("schedule pm").stdout
       == "0 root page\n1 page 0, for /warn/\n2 part 0 of /warn/storm\n3 part 1 of /warn/storm\n"
+  })
+}
+
+// The tests below hold the other commands to the bytes that `build` wrote with the same options.
+
+table Width | option: Str          | block_size: Int {
+  usual     | ""                   | 256
+  tiny      | "--block-size 64"    | 64
+  odd       | "--block-size 99"    | 99
+  huge      | "--block-size 65535" | 65535
+}
+
+fn built_cycle(folder_name: Str, width: Width) -> Cycle {
+  expect run_command("build {folder_name} -o out {width.option}").exit_code == 0
+  built = cycle.parse(read_file_bytes("out") else []) else panic("build wrote no cycle")
+  expect built.block_size == width.block_size
+  built
+}
+
+// Returns the worst wait and the most listening of a receiver from each slot.
+fn measured_costs(built: Cycle, path: Str) -> (Size, Size) {
+  air = Channel(built)
+  var wait = 0, listening = 0
+  for start in 0..built.slots {
+    reception = samples.fetch(air, path, start)
+    expect reception.outcome is :delivered(_)
+    wait = max(wait, reception.wait)
+    listening = max(listening, reception.listening)
+  }
+
+  (wait, listening)
+}
+
+// Returns the number of each part of this file that's sent in a cycle.
+fn parts_in(built: Cycle, file: Str) -> List<u32> {
+  wanted = edition.of_file(file, read_file_bytes("am/{file}") else panic("the file is there"))
+  List.filled_by(built.slots, slot => slot).filter_map(slot => {
+    heard = block.decode(built.block_at(slot)) else panic("build wrote a bad block")
+    if heard.kind is :part and heard.edition == wanted { heard.number } else { none }
+  })
+}
+
+// This is how a count of slots is printed when each takes a second.
+fn timed(slots: Size) -> Text {
+  "{slots} (0:{(slots / 60).zero_pad(2)}:{(slots % 60).zero_pad(2)})"
+}
+
+fn squeezed(line: Str) -> Text { line.words().list().join(" ") }
+
+test "report describes the cycle that build writes, at any block size" with scenarios {
+  with_tool(() => {
+    width = each(Width.all)
+    built = built_cycle("am", width)
+    bit_rate = 8 * built.block_size
+    lines =
+      run_command("report am --bit-rate {bit_rate} {width.option}").stdout.lines().map(squeezed)
+    expect lines.size == 7
+    expect lines[0] == "Each slot carries {built.block_size} bytes, at {bit_rate} bit/s."
+    expect lines[1] == "Slots in a cycle: {timed(built.slots)}"
+    for at, (level, path) in [("critical", "warn/storm"), ("background", "map")] {
+      parts = parts_in(built, path)
+      repeats = parts.count(number => number == 0)
+      (wait, listening) = measured_costs(built, path)
+      expect lines[5 + at]
+        == "{level} {parts.size / repeats} {repeats} {timed(wait)} {timed(listening)} {path}"
+    }
+  })
+}
+
+test "schedule lists the cycle that build writes, at any block size" with scenarios {
+  with_tool(() => {
+    width = each(Width.all)
+    built = built_cycle("am", width)
+    listed = run_command("schedule am {width.option}").stdout
+    expect listed.lines().size == built.slots
+    for slot, line in listed.lines() {
+      heard = block.decode(built.block_at(slot)) else panic("build wrote a bad block")
+      match heard.kind {
+        :root => expect line == "{slot} root page"
+        :page => expect line.starts_with("{slot} page {heard.number}, for /")
+        :part => {
+          is_map = heard.payload[0] == '~'
+          expect line
+            == "{slot} part {heard.number} of /{if is_map { "map" } else { "warn/storm" }}"
+        }
+        :idle => expect line == "{slot} idle"
+      }
+    }
+  })
+}
+
+test "simulate runs the cycle that build writes, at any block size" with scenarios {
+  with_tool(() => {
+    width = each(Width.all)
+    built = built_cycle("pm", width)
+    (wait, _) = measured_costs(built, "warn/storm")
+
+    // A change to the same edition costs nobody anything.
+    options = "--bit-rate {8 * built.block_size} {width.option} {each("", "--then 5 pm")}"
+    row = squeezed(run_command("simulate pm --receivers 100 {options}").stdout.lines()[1])
+    expect row.starts_with("normal 100 0 0 0 ")
+    expect row.split(' ').list()[7..9].join(" ") == timed(wait)
+  })
+}
+
+test "the options for noise reach the receivers" with scenarios {
+  with_cycles(() => {
+    noisy = "fetch am.air map --loss 40"
+    expect run_command("{noisy} --seed 1") != run_command(noisy)
+
+    // Half of the blocks are lost, so one cycle is seldom enough.
+    gave_up = ["", "--patience 1"].map(patience => {
+      table = run_command("simulate pm --receivers 50 --loss 50 {patience}").stdout
+      table.lines()[1].words().list()[3] != "0"
+    })
+
+    expect gave_up == [false, true]
   })
 }
