@@ -28,8 +28,24 @@ pub fn part_count(file_size: u32, block_size: BlockSize) -> Size {
   max(1, Int(file_size).ceil_div(payload_size(block_size)))
 }
 
+// Whether `padded` is `bytes`, followed by nothing but zeros.
+pub spec fn is_padding_of(padded: [u8], bytes: [u8]) -> Bool {
+  padded.starts_with(bytes) and every at in bytes.size..padded.size { padded[at] == 0 }
+}
+
 pub fn Block.encode(self, size: BlockSize) -> List<u8> {
   require @payload.size <= payload_size(size)
+  claim result.size == size
+
+  // It reads back.
+  claim if @to_root > 0 {
+    decode(result) is some(heard)
+      and heard.kind == @kind
+      and heard.edition == @edition
+      and heard.number == @number
+      and heard.to_root == @to_root
+      and is_padding_of(heard.payload, @payload)
+  }
 
   var bytes = List.filled(size, u8(0))
   bytes[0] = u8(Int(@kind))
@@ -45,6 +61,10 @@ pub fn Block.encode(self, size: BlockSize) -> List<u8> {
 
 // Returns none if the block is damaged. The payload still has its padding.
 pub fn decode(bytes: [u8]) -> Block? {
+  claim if result is some(heard) {
+    heard.to_root > 0 and heard.payload.size == bytes.size - header_size - checksum_size
+  }
+
   size = try BlockSize.of(bytes.size)
   end = size - checksum_size
   if crc.crc32(0, bytes[..end]) != bytes.load_be32(end) { return none }

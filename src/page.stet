@@ -34,6 +34,8 @@ pub fn max_name_size(block_size: BlockSize) -> Size {
 // Adds an entry to a page that will be sent in slot `now`.
 pub fn put_entry(edit page: List<u8>, name: [u8], target: Target, now: Int) {
   require 1 <= name.size <= 255
+  claim page == old page + entry_bytes(name, target, now)
+  claim target.fits()
 
   page.push(u8(name.size))
   page.extend(name)
@@ -56,6 +58,8 @@ pub fn put_entry(edit page: List<u8>, name: [u8], target: Target, now: Int) {
 }
 
 fn put_beat(edit page: List<u8>, timing: Beat, now: Int) {
+  claim page == old page + beat_bytes(timing, now) and timing.period < 1 << 32
+
   page.put_be32(u32(timing.next(now + 1) - now))
   page.put_be32(u32(timing.period))
 }
@@ -63,32 +67,90 @@ fn put_beat(edit page: List<u8>, timing: Beat, now: Int) {
 // Returns where a page that was heard in slot `now` sends a reader who wants `name`.
 pub fn look_up(page: [u8], name: [u8], now: Size) -> Target? fails Malformed {
   claim never panics
+  claim terminates
+
+  // It reads back what was written.
+  claim every entries: List<Entry> {
+    if lists(page, entries, now) { succeeds and is_answer(result, entries, name, now) }
+  }
 
   var input = cursor.new(page), found: Target? = none
+  spec var done = 0
   while input.rest.first() is some(name_size) and name_size > 0 {
+    invariant done >= 0
+    invariant every entries: List<Entry> {
+      if lists(page, entries, now) {
+        done <= entries.size
+          and lists(input.rest, entries[done..], now)
+          and is_answer(found, entries[..done], name, now)
+      }
+    }
+
     (listed, target) = read_entry(edit input, now) catch _ { fail Malformed {} }
     is_match = if target is :range(_) { listed <= name } else { listed == name }
     if is_match { found = target }
+    spec done += 1
   }
 
   found
 }
 
 fn read_entry(edit input: cursor.Cursor, now: Size) -> ([u8], Target) {
+  claim every entry: Entry {
+    written = entry_bytes(entry.name, entry.target, now)
+    if entry.fits() and (old input.rest).starts_with(written) {
+      succeeds
+        and result.0 == entry.name.bytes
+        and is_read_as(entry.target, result.1, now)
+        and old input.rest == written + input.rest
+    }
+  }
+
   name = input.bytes(input.u8())
+  (name, read_target(edit input, now))
+}
+
+fn read_target(edit input: cursor.Cursor, now: Size) -> Target {
+  claim every target: Target {
+    written = target_bytes(target, now)
+    if target.fits() and (old input.rest).starts_with(written) {
+      succeeds and is_read_as(target, result, now) and old input.rest == written + input.rest
+    }
+  }
+
   kind = input.u8()
-  timing = Beat { first: now + read_positive(edit input), period: read_positive(edit input) }
-  target: Target = match kind {
+  timing = read_beat(edit input, now)
+  match kind {
     0 => :file(read_listing(edit input, timing))
     1 => :folder(Link { number: input.be32(), beat: timing })
     2 => :range(Link { number: input.be32(), beat: timing })
     else => fail Malformed {}
   }
+}
 
-  (name, target)
+fn read_beat(edit input: cursor.Cursor, now: Size) -> Beat {
+  claim every timing: Beat {
+    if timing.period < 1 << 32 and (old input.rest).starts_with(beat_bytes(timing, now)) {
+      succeeds
+        and result.first == now + wait_until(timing, now)
+        and result.period == timing.period
+        and old input.rest == beat_bytes(timing, now) + input.rest
+    }
+  }
+
+  Beat { first: now + read_positive(edit input), period: read_positive(edit input) }
 }
 
 fn read_listing(edit input: cursor.Cursor, head: Beat) -> Listing {
+  claim every listing: Listing {
+    if listing.track.frame_slots < 1 << 32
+        and (old input.rest).starts_with(listing_bytes(listing)) {
+      succeeds
+        and result == Listing { ..listing, track: Track { ..listing.track, head } }
+        and old input.rest == listing_bytes(listing) + input.rest
+    }
+  }
+
   edition = input.be64()
   size = input.be32()
   frame_slots = input.be32()
@@ -100,4 +162,88 @@ fn read_listing(edit input: cursor.Cursor, head: Beat) -> Listing {
 
 fn read_positive(edit input: cursor.Cursor) -> Positive {
   Positive.of(input.be32()) else fail Malformed {}
+}
+
+// ## The format, for the claims
+
+pub spec fn Target.beat(self) -> Beat {
+  match self {
+    :file(listing) => listing.track.head
+    :folder(link) | :range(link) => link.beat
+  }
+}
+
+// How many slots after `now` the block next comes.
+pub spec fn wait_until(timing: Beat, now: Int) -> Int {
+  claim 1 <= result <= timing.period
+
+  1 + (timing.first - now - 1).floor_mod(timing.period)
+}
+
+// Whether `heard` is `sent`, but with its beat counted from the first airing after slot `now`.
+pub spec fn is_read_as(sent: Target, heard: Target, now: Int) -> Bool {
+  heard.beat().first == now + wait_until(sent.beat(), now)
+    and heard.beat().period == sent.beat().period
+    and match sent {
+      :file(listing) => heard is :file(read)
+        and read.edition == listing.edition
+        and read.size == listing.size
+        and read.track.frame_slots == listing.track.frame_slots
+        and read.track.width == listing.track.width
+        and read.track.column == listing.track.column
+      :folder(link) => heard is :folder(read) and read.number == link.number
+      :range(link) => heard is :range(read) and read.number == link.number
+    }
+}
+
+pub data Entry { name: Text, target: Target }
+
+pub spec fn Entry.covers(self, name: [u8]) -> Bool {
+  if @target is :range(_) { @name.bytes <= name } else { @name.bytes == name }
+}
+
+// Whether each number fits in its field.
+pub spec fn Target.fits(self) -> Bool {
+  @beat().period < 1 << 32 and if self is :file(listing) { listing.track.frame_slots < 1 << 32 }
+}
+
+pub spec fn Entry.fits(self) -> Bool { 1 <= @name.size <= 255 and @target.fits() }
+
+spec fn beat_bytes(timing: Beat, now: Int) -> List<u8> {
+  big_endian_bytes(wait_until(timing, now), 4) + big_endian_bytes(timing.period, 4)
+}
+
+spec fn listing_bytes(listing: Listing) -> List<u8> {
+  big_endian_bytes(Int(listing.edition), 8)
+    + big_endian_bytes(Int(listing.size), 4)
+    + big_endian_bytes(listing.track.frame_slots, 4)
+    + big_endian_bytes(listing.track.width, 4)
+    + big_endian_bytes(listing.track.column, 4)
+}
+
+spec fn target_bytes(target: Target, now: Int) -> List<u8> {
+  match target {
+    :file(listing) => [u8(0)] + beat_bytes(listing.track.head, now) + listing_bytes(listing)
+    :folder(link) => [u8(1)] + beat_bytes(link.beat, now) + big_endian_bytes(Int(link.number), 4)
+    :range(link) => [u8(2)] + beat_bytes(link.beat, now) + big_endian_bytes(Int(link.number), 4)
+  }
+}
+
+pub spec fn entry_bytes(name: [u8], target: Target, now: Int) -> List<u8> {
+  big_endian_bytes(name.size, 1) + name + target_bytes(target, now)
+}
+
+pub spec fn page_bytes(entries: [Entry], now: Int) -> List<u8> {
+  entries.flat_map(entry => entry_bytes(entry.name, entry.target, now))
+}
+
+// Whether `page` is these entries, written for slot `now`.
+pub spec fn lists(page: [u8], entries: [Entry], now: Int) -> Bool {
+  block.is_padding_of(page, page_bytes(entries, now)) and every entry in entries { entry.fits() }
+}
+
+// Whether `found` is the last of the entries that covers the name, or none if none does.
+pub spec fn is_answer(found: Target?, entries: [Entry], name: [u8], now: Int) -> Bool {
+  entry = entries.last_where(each => each.covers(name)) else return found is none
+  found is some(heard) and is_read_as(entry.target, heard, now)
 }
