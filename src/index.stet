@@ -23,6 +23,7 @@ type Builder { block_size: BlockSize, pages: List<Page> = [] }
 // Returns the pages. Each comes after all that it leads to, so the root is last.
 pub fn build(files: [Source], block_size: BlockSize) -> List<Page> fails NameTooLong {
   require every i in 1..files.size { files[i - 1].path < files[i].path }
+  claim if succeeds { result.size > 0 }
 
   var builder = Builder { block_size }
   _ = builder.add_folder("", files, 0)
@@ -32,6 +33,8 @@ pub fn build(files: [Source], block_size: BlockSize) -> List<Page> fails NameToo
 // Adds the pages of a folder that holds `files`, which are numbered from `first`. Returns the
 // number of its top page.
 fn Builder.add_folder(edit self, folder: Str, files: [Source], first: Size) -> Size {
+  claim if succeeds { result < @pages.size }
+
   max_size = page.max_name_size(@block_size)
   var entries = List<(Entry, Urgency)>(), at = 0
   while at < files.size {
@@ -56,6 +59,8 @@ fn Builder.add_folder(edit self, folder: Str, files: [Source], first: Size) -> S
 
 // Adds pages for the entries, then pages of ranges over those, and so on until one page is enough.
 fn Builder.add_tree(edit self, folder: Str, take entries: List<(Entry, Urgency)>) -> Size {
+  claim result < @pages.size
+
   first = @pages.size
   @add_row(folder, entries)
   if @pages.size == first + 1 { return first }

@@ -32,7 +32,7 @@ fn add_costs(built: Volume, page: Size, edit route: List<Beat>, edit found: List
 
 fn cost_of(built: Volume, number: Size, route: [Beat]) -> Cost {
   file = built.files[number]
-  blocks = List.filled_by(file.blocks, part => built.schedule.beat(file.seat(part)))
+  blocks = List.filled_by(file.blocks, part => built.part_beat(number, part))
   Cost {
     file: number,
     period: built.schedule.period(file.head.lane),

@@ -21,7 +21,7 @@ pub data Lane {
 pub data Seat { lane: Size, position: Size }
 
 pub type Schedule { pub readonly lanes: List<Lane>, pub readonly frame_slots: Positive }
-  claim @lanes.size > 0
+  claim @lanes.size > 0 and @lanes[0].frames == 1 and @lanes[0].offset == 0
   claim every lane in @lanes {
     lane.blocks <= lane.width * lane.frames and lane.offset + lane.width <= @frame_slots
   }
@@ -104,6 +104,21 @@ pub proof fn beats_are_kept(schedule: Schedule, seat: Seat, slot: Size) {
   column = lane.offset + seat.position % lane.width
   division_is_unique(slot, schedule.frame_slots, laps * lane.frames + frame, column)
   division_is_unique(laps * lane.frames + frame, lane.frames, laps, frame)
+}
+
+// It's sent in no other slot, so its period is just how often it repeats.
+pub proof fn beats_are_exact(schedule: Schedule, seat: Seat, timing: Beat, slot: Size) {
+  require schedule.has(seat), timing == schedule.beat(seat)
+  claim timing.falls_on(slot) == (schedule.seat_at(slot) == seat)
+
+  if timing.falls_on(slot) { beats_are_kept(schedule, seat, slot) }
+  if schedule.seat_at(slot) == seat {
+    lane = schedule.lanes[seat.lane]
+    frames = slot / schedule.frame_slots
+    column = slot % schedule.frame_slots - lane.offset
+    division_is_unique(seat.position, lane.width, frames % lane.frames, column)
+    division_is_unique(slot - timing.first, timing.period, frames / lane.frames, 0)
+  }
 }
 
 proof fn division_is_unique(number: Int, divisor: Int, quotient: Int, remainder: Int) {

@@ -5,6 +5,7 @@
 // directory comes around at least as often as its files, and a large archive's directories don't
 // crowd out a warning.
 import sha256
+import ./beat { Beat }
 import ./block { Block, BlockSize, Edition }
 import ./edition
 import ./index { Child, Page, Source }
@@ -34,6 +35,11 @@ pub type Volume {
   claim every number, lane in @lanes { @schedule.lanes[number].blocks == lane.size }
   claim every number, file in @files { is_seated(file, number, @lanes) }
   claim every file in @files { has_enough_blocks(file, @block_size) }
+  claim @pages.size > 0
+    and are_pages_seated(@page_seats, @lanes)
+    and @page_seats.size == @pages.size
+  claim @page_seats[@pages.size - 1] == Seat { lane: 0, position: 0 }
+  claim has_no_strays(@lanes, @page_seats, @files)
 
 spec fn has_enough_blocks(file: File, block_size: BlockSize) -> Bool {
   file.blocks >= 1 and file.blocks * block.payload_size(block_size) >= file.source.contents.size
@@ -45,6 +51,32 @@ spec fn is_seated(file: File, number: Int, lanes: [List<Cargo>]) -> Bool {
   lane = lanes[file.head.lane]
   file.head.position + file.blocks <= lane.size and every part in 0..file.blocks {
     lane[file.head.position + part] is :part(owner, seated) and owner == number and seated == part
+  }
+}
+
+spec fn are_pages_seated(seats: [Seat], lanes: [List<Cargo>]) -> Bool {
+  every number, seat in seats { carries_page(lanes, seat, number) }
+}
+
+spec fn carries_page(lanes: [List<Cargo>], seat: Seat, number: Int) -> Bool {
+  seat.lane < lanes.size
+    and lanes[seat.lane].get(seat.position) is some(:page(seated))
+    and seated == number
+}
+
+// Whether the lanes carry nothing but these pages and files, and each block only in its own seat.
+spec fn has_no_strays(lanes: [List<Cargo>], page_seats: [Seat], files: [File]) -> Bool {
+  every lane in 0..lanes.size {
+    every position, cargo in lanes[lane] {
+      match cargo {
+        :page(number) =>
+          page_seats.get(number) is some(seat) and seat.lane == lane and seat.position == position
+        :part(owner, part) => files.get(owner) is some(file)
+          and part < file.blocks
+          and file.head.lane == lane
+          and file.head.position + part == position
+      }
+    }
   }
 }
 
@@ -63,7 +95,7 @@ pub fn Volume.new(take sources: List<Source>, block_size: BlockSize) -> Volume {
   pages = index.build(sources, block_size)
   var lanes = List.filled(1 + Urgency.all.size, List<Cargo>())
   page_seats = seat_pages(pages, edit lanes)
-  files = seat_files(sources, block_size, edit lanes)
+  files = seat_files(sources, block_size, edit lanes, proof_only(page_seats))
 
   planned = planner.plan(lanes[0].size, Urgency.all.map(level => {
     has_readers = files.any(file => file.source.urgency == level)
@@ -88,21 +120,40 @@ pub fn Volume.new(take sources: List<Source>, block_size: BlockSize) -> Volume {
 
 // Seats each page before those that it leads to, so that a receiver can often descend in one pass.
 fn seat_pages(pages: [Page], edit lanes: [List<Cargo>]) -> List<Seat> {
-  var seats = List<Seat>()
+  require lanes.all(lane => lane.is_empty())
+  claim result.size == pages.size and are_pages_seated(result, lanes)
+  claim has_no_strays(lanes, result, [])
+  claim if result.last() is some(root) { root == Seat { lane: 0, position: 0 } }
+
+  var seats = List.filled(pages.size, Seat { lane: 0, position: 0 })
   for number, each in reverse pages {
+    invariant every done in number..pages.size { carries_page(lanes, seats[done], done) }
+    invariant has_no_strays(lanes, seats, [])
+    invariant every lane in lanes {
+      every cargo in lane { cargo is :page(done) and done >= number }
+    }
+
+    invariant if seats.last() is some(root) { root == Seat { lane: 0, position: 0 } }
+
     lane = if number == pages.size - 1 { 0 } else { lane_of(each.urgency) - 1 }
-    seats.push(Seat { lane, position: lanes[lane].size })
+    seats[number] = Seat { lane, position: lanes[lane].size }
     lanes[lane].push(:page(number))
   }
 
-  seats.reversed()
+  seats
 }
 
 fn seat_files(
   take sources: List<Source>,
   block_size: BlockSize,
   edit lanes: [List<Cargo>],
+  page_seats: ProofOnly<List<Seat>>,
 ) -> List<File> {
+  proved require are_pages_seated(page_seats, lanes) and has_no_strays(lanes, page_seats, [])
+  claim if succeeds {
+    are_pages_seated(page_seats, lanes) and has_no_strays(lanes, page_seats, result)
+  }
+
   claim if succeeds { result.map(file => file.source) == old sources }
   claim if succeeds {
     every file in result { has_enough_blocks(file, block_size) }
@@ -114,6 +165,8 @@ fn seat_files(
 
   var files = List<File>()
   for source in take sources {
+    invariant are_pages_seated(page_seats, lanes) and has_no_strays(lanes, page_seats, files)
+
     size = u32.of(source.contents.size) else fail TooLarge.file(source.path)
     blocks = block.part_count(size, block_size)
     lane = lane_of(source.urgency)
@@ -145,6 +198,8 @@ pub fn File.seat(self, number: Size) -> Seat { Seat { ..@head, position: @head.p
 
 // Returns none for an idle slot.
 pub fn Volume.cargo_at(self, slot: Size) -> Cargo? {
+  claim never panics
+
   seat = try @schedule.seat_at(slot)
   @lanes[seat.lane][seat.position]
 }
@@ -190,8 +245,34 @@ fn Volume.target(self, child: Child) -> Target {
   }
 }
 
+// Whether the cargo is sent in each slot that the beat falls on, and in no other.
+pub spec fn Volume.keeps(self, timing: Beat, cargo: Cargo) -> Bool {
+  every slot: Size { timing.falls_on(slot) == (@cargo_at(slot) == cargo) }
+}
+
 pub fn Volume.link(self, page_number: Size) -> Link {
-  Link { number: u32(page_number), beat: @schedule.beat(@page_seats[page_number]) }
+  claim result.number == page_number and @keeps(result.beat, :page(page_number))
+
+  Link { number: u32(page_number), beat: @beat_of(@page_seats[page_number]) }
+}
+
+pub fn Volume.part_beat(self, file: Size, number: Size) -> Beat {
+  require number < @files[file].blocks
+  claim @keeps(result, :part(file, number))
+
+  @beat_of(@files[file].seat(number))
+}
+
+fn Volume.beat_of(self, seat: Seat) -> Beat {
+  proved require @schedule.has(seat)
+  claim @keeps(result, @lanes[seat.lane][seat.position])
+
+  timing = @schedule.beat(seat)
+  prove every slot: Size { timing.falls_on(slot) == (@schedule.seat_at(slot) == seat) } by {
+    schedule.beats_are_exact(@schedule, seat, timing, slot)
+  }
+
+  timing
 }
 
 // Every part of every file is sent within any stretch that's as long as a cycle.
@@ -218,4 +299,22 @@ pub proof fn urgent_files_repeat_as_often(built: Volume, more: File, less: File)
 
   // The more urgent file is in the same lane or an earlier one.
   schedule.earlier_lanes_repeat_as_often(built.schedule, more.head.lane, less.head.lane)
+}
+
+// The same goes for any two of their parts, by the slots that really carry them.
+pub proof fn urgent_parts_repeat_as_often(
+  built: Volume,
+  more: Size,
+  less: Size,
+  more_part: Size,
+  less_part: Size,
+  often: Beat,
+  seldom: Beat,
+) {
+  require more < built.files.size, more_part < built.files[more].blocks
+  require less < built.files.size, less_part < built.files[less].blocks
+  require Int(built.files[more].source.urgency) <= Int(built.files[less].source.urgency)
+  require often == built.part_beat(more, more_part), seldom == built.part_beat(less, less_part)
+  claim built.keeps(often, :part(more, more_part)) and built.keeps(seldom, :part(less, less_part))
+  claim often.period <= seldom.period
 }
