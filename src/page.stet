@@ -23,6 +23,7 @@ pub const file_entry_size = 34
 pub data Link { number: u32, beat: Beat }
 pub data Listing { edition: Edition, size: u32, track: Track }
 pub type Target = file(Listing) | folder(Link) | range(Link)
+pub data Entry { name: Text, target: Target }
 pub type Malformed {}
 
 // A page must hold one file, and two ranges, or a folder's tree of pages would never narrow to one.
@@ -31,8 +32,16 @@ pub fn max_name_size(block_size: BlockSize) -> Size {
   min(255, min(room - file_entry_size, room / 2 - link_entry_size))
 }
 
-// Adds an entry to a page that will be sent in slot `now`.
-pub fn put_entry(edit page: List<u8>, name: [u8], target: Target, now: Int) {
+// Returns the page to send in slot `now`, without its padding.
+pub fn encode(entries: [Entry], now: Int) -> List<u8> {
+  claim result == page_bytes(entries, now) and every entry in entries { entry.fits() }
+
+  var page = List<u8>()
+  for entry in entries { put_entry(edit page, entry.name, entry.target, now) }
+  page
+}
+
+fn put_entry(edit page: List<u8>, name: [u8], target: Target, now: Int) {
   require 1 <= name.size <= 255
   claim page == old page + entry_bytes(name, target, now)
   claim target.fits()
@@ -195,8 +204,6 @@ pub spec fn is_read_as(sent: Target, heard: Target, now: Int) -> Bool {
       :range(link) => heard is :range(read) and read.number == link.number
     }
 }
-
-pub data Entry { name: Text, target: Target }
 
 pub spec fn Entry.covers(self, name: [u8]) -> Bool {
   if @target is :range(_) { @name.bytes <= name } else { @name.bytes == name }

@@ -91,6 +91,19 @@ pub proof fn tracks_are_true(schedule: Schedule, head: Seat, seat: Seat, file: T
   division_is_unique(seat.position, width, head.position / width + along / width, along % width)
 }
 
+// So it's awake in just the slots that have the block.
+pub proof fn tracks_are_exact(schedule: Schedule, head: Seat, seat: Seat, file: Track, slot: Size) {
+  require schedule.has(seat), head.lane == seat.lane, head.position <= seat.position
+  require file == schedule.track(head),
+    schedule.lanes[seat.lane].frames * schedule.frame_slots < 1 << 32
+  claim file.falls_on(seat.position - head.position, slot) == (schedule.seat_at(slot) == seat)
+
+  width = schedule.lanes[seat.lane].width
+  along = head.position % width + seat.position - head.position
+  division_is_unique(seat.position, width, head.position / width + along / width, along % width)
+  beats_are_exact(schedule, seat, schedule.beat(seat), slot)
+}
+
 // A block is really sent in each slot that its beat names.
 pub proof fn beats_are_kept(schedule: Schedule, seat: Seat, slot: Size) {
   require schedule.has(seat), schedule.beat(seat).falls_on(slot)

@@ -9,8 +9,16 @@ pub data Track {
   column: Size,  // which of the lane's slots in a frame has the first block
 } where column < width <= frame_slots
 
+// Whether the track has the file's block of this number in the slot.
+pub spec fn Track.falls_on(self, number: Int, slot: Int) -> Bool {
+  along = @column + number
+  @head.falls_on(slot - (along / @width * @frame_slots + along % @width - @column))
+}
+
 // Returns when the file's block of this number is sent.
 pub fn Track.beat(self, number: Size) -> Beat {
+  claim every slot: Int { result.falls_on(slot) == @falls_on(number, slot) }
+
   along = @column + number
   offset = along / @width * @frame_slots + along % @width - @column
   Beat { first: @head.first + offset, period: @head.period }

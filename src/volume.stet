@@ -40,6 +40,7 @@ pub type Volume {
     and @page_seats.size == @pages.size
   claim @page_seats[@pages.size - 1] == Seat { lane: 0, position: 0 }
   claim has_no_strays(@lanes, @page_seats, @files)
+  claim @schedule.lanes[@lanes.size - 1].frames * @schedule.frame_slots < 1 << 32
 
 spec fn has_enough_blocks(file: File, block_size: BlockSize) -> Bool {
   file.blocks >= 1 and file.blocks * block.payload_size(block_size) >= file.source.contents.size
@@ -211,11 +212,7 @@ pub fn Volume.block_at(self, slot: Size) -> List<u8> {
   match @cargo_at(slot) {
     none => idle.encode(@block_size)
     some(:page(number)) => {
-      var payload = List<u8>()
-      for entry in @pages[number].entries {
-        page.put_entry(edit payload, entry.name, @target(entry.child), slot)
-      }
-
+      payload = page.encode(@entries(number), slot)
       kind: block.Kind = if number == @pages.size - 1 { :root } else { :page }
       Block { ..idle, kind, number: u32(number), payload }.encode(@block_size)
     }
@@ -233,14 +230,52 @@ pub fn Volume.block_at(self, slot: Size) -> List<u8> {
   }
 }
 
+fn Volume.entries(self, number: Size) -> List<page.Entry> {
+  claim result.size == @pages[number].entries.size and every at, entry in @pages[number].entries {
+    result[at].name == entry.name and @is_true(result[at].target, entry.child)
+  }
+
+  @pages[number].entries.map(entry => page.Entry { name: entry.name, target: @target(entry.child) })
+}
+
+// Whether the target leads to this child, and gives just the slots that it's sent in.
+pub spec fn Volume.is_true(self, target: Target, child: Child) -> Bool {
+  match child {
+    :folder(number) =>
+      target is :folder(link) and link.number == number and @keeps(link.beat, :page(number))
+    :range(number) =>
+      target is :range(link) and link.number == number and @keeps(link.beat, :page(number))
+    :file(number) => target is :file(listing)
+      and @files.get(number) is some(file)
+      and listing.edition == file.edition
+      and listing.size == file.source.contents.size
+      and every part in 0..file.blocks {
+        every slot: Size {
+          listing.track.falls_on(part, slot) == (@cargo_at(slot) == :part(number, part))
+        }
+      }
+  }
+}
+
 fn Volume.target(self, child: Child) -> Target {
+  claim @is_true(result, child)
+
   match child {
     :folder(number) => :folder(@link(number))
     :range(number) => :range(@link(number))
     :file(number) => {
       file = @files[number]
       size = u32(file.source.contents.size)
-      :file(Listing { edition: file.edition, size, track: @schedule.track(file.head) })
+      timing = @schedule.track(file.head)
+      prove every part in 0..file.blocks {
+        every slot: Size {
+          timing.falls_on(part, slot) == (@schedule.seat_at(slot) == file.seat(part))
+        }
+      } by {
+        schedule.tracks_are_exact(@schedule, file.head, file.seat(part), timing, slot)
+      }
+
+      :file(Listing { edition: file.edition, size, track: timing })
     }
   }
 }
