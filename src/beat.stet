@@ -14,6 +14,12 @@ pub fn Beat.next(self, slot: Int) -> Int {
   slot + (@first - slot).floor_mod(@period)
 }
 
+// Whole periods make no difference to where a slot falls.
+pub proof fn laps_are_alike(slot: Int, laps: Int, period: Int) {
+  require period >= 1
+  claim (slot + laps * period).floor_mod(period) == slot.floor_mod(period)
+}
+
 test "the next airing may be now, and may come before `first`" {
   beat = Beat { first: 13, period: 5 }
   expect [0, 3, 4, 13, 14].map(slot => beat.next(slot)) == [3, 3, 8, 13, 18]

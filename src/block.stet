@@ -33,6 +33,12 @@ pub spec fn is_padding_of(padded: [u8], bytes: [u8]) -> Bool {
   padded.starts_with(bytes) and every at in bytes.size..padded.size { padded[at] == 0 }
 }
 
+// Whether a payload is the file's part of this number.
+pub spec fn has_part_of(payload: [u8], file: [u8], number: Int) -> Bool {
+  start = number * payload.size
+  0 <= start <= file.size and is_padding_of(payload, file[start..].first_items(payload.size))
+}
+
 pub fn Block.encode(self, size: BlockSize) -> List<u8> {
   require @payload.size <= payload_size(size)
   claim result.size == size
@@ -61,6 +67,7 @@ pub fn Block.encode(self, size: BlockSize) -> List<u8> {
 
 // Returns none if the block is damaged. The payload still has its padding.
 pub fn decode(bytes: [u8]) -> Block? {
+  claim terminates
   claim if result is some(heard) {
     heard.to_root > 0 and heard.payload.size == bytes.size - header_size - checksum_size
   }

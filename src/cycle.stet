@@ -19,12 +19,33 @@ pub type Cycle {
 } where bytes.size == header_size + slots * block_size
 
 pub fn record(source: Volume) -> Cycle {
+  claim result.block_size == source.block_size and result.slots == source.schedule.exact_cycle()
+
+  // Played round and round, it tells the truth in every slot.
+  claim every now: Size { source.is_true_block(result.block_at(now), now) }
+
+  // It's the same once it's been saved and loaded.
+  claim parse(result.bytes) == result
+
   slots: SlotCount = source.schedule.cycle_slots()
   var bytes = copy magic.bytes
   bytes.put_be16(u16(source.block_size))
   bytes.put_be32(u32(slots))
   bytes.reserve(slots * source.block_size)
-  for slot in 0..slots { bytes.extend(source.block_at(slot)) }
+  spec header = bytes
+  for slot in 0..slots {
+    invariant bytes.size == header_size + slot * source.block_size and bytes.starts_with(header)
+    invariant every now: Size {
+      start = header_size + now % slots * source.block_size
+      if now % slots < slot {
+        start + source.block_size <= bytes.size
+          and source.is_true_block(bytes[start..start + source.block_size], now)
+      }
+    }
+
+    bytes.extend(source.block_at(slot))
+  }
+
   Cycle { block_size: source.block_size, slots, bytes }
 }
 

@@ -16,6 +16,11 @@ pub data Page {
   entries: List<Entry>,
 }
 
+// Whether this entry is the way to a name, unless a later one on its page is.
+pub fn Entry.covers(self, name: [u8]) -> Bool {
+  if @child is :range(_) { @name.bytes <= name } else { @name.bytes == name }
+}
+
 pub data NameTooLong { path: Text, max_size: Size }
 
 type Builder { block_size: BlockSize, pages: List<Page> = [] }

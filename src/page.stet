@@ -254,3 +254,26 @@ pub spec fn is_answer(found: Target?, entries: [Entry], name: [u8], now: Int) ->
   entry = entries.last_where(each => each.covers(name)) else return found is none
   found is some(heard) and is_read_as(entry.target, heard, now)
 }
+
+// A beat that's read back falls on the same slots.
+pub proof fn reading_keeps_the_beat(sent: Target, heard: Target, now: Int, slot: Int) {
+  require is_read_as(sent, heard, now)
+  claim heard.beat().falls_on(slot) == sent.beat().falls_on(slot)
+
+  timing = sent.beat()
+  laps = (timing.first - now - 1).floor_div(timing.period)
+  beat.laps_are_alike(slot - timing.first, laps, timing.period)
+}
+
+// A page is the same in two slots that are a whole number of each entry's periods apart.
+pub proof fn pages_repeat(entries: [Entry], slot: Int, cycle: Int, laps: Int) {
+  require cycle >= 1, every entry in entries { cycle % entry.target.beat().period == 0 }
+  claim page_bytes(entries, slot + laps * cycle) == page_bytes(entries, slot)
+
+  if entries.last() is some(last) {
+    timing = last.target.beat()
+    beat.laps_are_alike(timing.first - slot - 1, -laps * (cycle / timing.period), timing.period)
+    prove wait_until(timing, slot + laps * cycle) == wait_until(timing, slot)
+    pages_repeat(entries[..entries.size - 1], slot, cycle, laps)
+  }
+}

@@ -157,3 +157,37 @@ pub proof fn earlier_lanes_repeat_as_often(schedule: Schedule, earlier: Size, la
   claim schedule.period(earlier) <= schedule.period(later)
   claim schedule.period(later) % schedule.period(earlier) == 0
 }
+
+// This is `cycle_slots`, with no limit on its size.
+pub spec fn Schedule.exact_cycle(self) -> Int { @lanes[@lanes.size - 1].frames * @frame_slots }
+
+// Whether two slots are at the same place in their cycles.
+pub spec fn Schedule.is_same_phase(self, slot: Int, other: Int) -> Bool {
+  (other - slot).floor_mod(@exact_cycle()) == 0
+}
+
+pub proof fn cycles_are_alike(schedule: Schedule, slot: Size, other: Size) {
+  require schedule.is_same_phase(slot, other)
+  claim schedule.seat_at(slot) == schedule.seat_at(other)
+  claim slot % schedule.frame_slots == other % schedule.frame_slots
+
+  frames = schedule.lanes[schedule.lanes.size - 1].frames
+  laps = (other - slot).floor_div(frames * schedule.frame_slots)
+  frame = slot / schedule.frame_slots
+  division_is_unique(
+    other,
+    schedule.frame_slots,
+    frame + laps * frames,
+    slot % schedule.frame_slots,
+  )
+  prove every lane in schedule.lanes {
+    (frame + laps * frames) % lane.frames == frame % lane.frames
+  } by {
+    division_is_unique(
+      frame + laps * frames,
+      lane.frames,
+      frame / lane.frames + laps * (frames / lane.frames),
+      frame % lane.frames,
+    )
+  }
+}

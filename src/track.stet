@@ -11,8 +11,12 @@ pub data Track {
 
 // Whether the track has the file's block of this number in the slot.
 pub spec fn Track.falls_on(self, number: Int, slot: Int) -> Bool {
-  along = @column + number
-  @head.falls_on(slot - (along / @width * @frame_slots + along % @width - @column))
+  @head.falls_on(slot - @offset(number))
+}
+
+// How many slots that block comes after the first.
+pub spec fn Track.offset(self, number: Int) -> Int {
+  (@column + number) / @width * @frame_slots + (@column + number) % @width - @column
 }
 
 // Returns when the file's block of this number is sent.

@@ -4,6 +4,8 @@
 // the lanes after it. A page goes one lane ahead of the most urgent file that it leads to, so a
 // directory comes around at least as often as its files, and a large archive's directories don't
 // crowd out a warning.
+part proofs/volume
+
 import sha256
 import ./beat { Beat }
 import ./block { Block, BlockSize, Edition }
@@ -35,12 +37,15 @@ pub type Volume {
   claim every number, lane in @lanes { @schedule.lanes[number].blocks == lane.size }
   claim every number, file in @files { is_seated(file, number, @lanes) }
   claim every file in @files { has_enough_blocks(file, @block_size) }
+  claim every file in @files {
+    file.edition == edition.of_file(file.source.path, file.source.contents)
+  }
   claim @pages.size > 0
     and are_pages_seated(@page_seats, @lanes)
     and @page_seats.size == @pages.size
   claim @page_seats[@pages.size - 1] == Seat { lane: 0, position: 0 }
   claim has_no_strays(@lanes, @page_seats, @files)
-  claim @schedule.lanes[@lanes.size - 1].frames * @schedule.frame_slots < 1 << 32
+  claim @schedule.exact_cycle() < 1 << 32
 
 spec fn has_enough_blocks(file: File, block_size: BlockSize) -> Bool {
   file.blocks >= 1 and file.blocks * block.payload_size(block_size) >= file.source.contents.size
@@ -161,6 +166,12 @@ fn seat_files(
   }
 
   claim if succeeds {
+    every file in result {
+      file.edition == edition.of_file(file.source.path, file.source.contents)
+    }
+  }
+
+  claim if succeeds {
     every number, file in result { is_seated(file, number, lanes) }
   }
 
@@ -207,12 +218,34 @@ pub fn Volume.cargo_at(self, slot: Size) -> Cargo? {
 
 // Returns the bytes to send in a slot. Even an idle one points to the root page.
 pub fn Volume.block_at(self, slot: Size) -> List<u8> {
+  claim result.size == @block_size
+
+  // The bytes tell the truth in this slot of any cycle.
+  claim every now: Size {
+    if @schedule.is_same_phase(slot, now) { @is_true_block(result, now) }
+  }
+
+  prove every now: Size {
+    if @schedule.is_same_phase(slot, now) {
+      @cargo_at(now) == @cargo_at(slot)
+        and now % @schedule.frame_slots == slot % @schedule.frame_slots
+    }
+  } by {
+    schedule.cycles_are_alike(@schedule, slot, now)
+  }
+
+  prove every now: Size {
+    @is_next_root(now + @schedule.frame_slots - now % @schedule.frame_slots, now)
+  } by {
+    roots_head_the_frames(self, now)
+  }
+
   to_root = u32(@schedule.frame_slots - slot % @schedule.frame_slots)
   idle = Block { kind: :idle, edition: @edition, number: 0, to_root, payload: [] }
   match @cargo_at(slot) {
     none => idle.encode(@block_size)
     some(:page(number)) => {
-      payload = page.encode(@entries(number), slot)
+      payload = @page_at(number, slot)
       kind: block.Kind = if number == @pages.size - 1 { :root } else { :page }
       Block { ..idle, kind, number: u32(number), payload }.encode(@block_size)
     }
@@ -230,35 +263,41 @@ pub fn Volume.block_at(self, slot: Size) -> List<u8> {
   }
 }
 
-fn Volume.entries(self, number: Size) -> List<page.Entry> {
-  claim result.size == @pages[number].entries.size and every at, entry in @pages[number].entries {
-    result[at].name == entry.name and @is_true(result[at].target, entry.child)
+fn Volume.page_at(self, number: Size, slot: Size) -> List<u8> {
+  claim every now: Size {
+    every padded: List<u8> {
+      if @schedule.is_same_phase(slot, now) and block.is_padding_of(padded, result) {
+        @is_true_page(padded, number, now)
+      }
+    }
   }
+
+  entries = @entries(number)
+  payload = page.encode(entries, slot)
+  prove every now: Size {
+    every padded: List<u8> {
+      if @schedule.is_same_phase(slot, now) and block.is_padding_of(padded, payload) {
+        @is_true_page(padded, number, now)
+      }
+    }
+  } by {
+    cycle = @schedule.exact_cycle()
+    page.pages_repeat(entries, slot, cycle, (now - slot).floor_div(cycle))
+    page_is_true(self, number, entries, padded, now)
+  }
+
+  payload
+}
+
+fn Volume.entries(self, number: Size) -> List<page.Entry> {
+  claim @are_true(result, @pages[number].entries)
+  claim every entry in result { @schedule.exact_cycle() % entry.target.beat().period == 0 }
 
   @pages[number].entries.map(entry => page.Entry { name: entry.name, target: @target(entry.child) })
 }
 
-// Whether the target leads to this child, and gives just the slots that it's sent in.
-pub spec fn Volume.is_true(self, target: Target, child: Child) -> Bool {
-  match child {
-    :folder(number) =>
-      target is :folder(link) and link.number == number and @keeps(link.beat, :page(number))
-    :range(number) =>
-      target is :range(link) and link.number == number and @keeps(link.beat, :page(number))
-    :file(number) => target is :file(listing)
-      and @files.get(number) is some(file)
-      and listing.edition == file.edition
-      and listing.size == file.source.contents.size
-      and every part in 0..file.blocks {
-        every slot: Size {
-          listing.track.falls_on(part, slot) == (@cargo_at(slot) == :part(number, part))
-        }
-      }
-  }
-}
-
 fn Volume.target(self, child: Child) -> Target {
-  claim @is_true(result, child)
+  claim @is_true(result, child) and @schedule.exact_cycle() % result.beat().period == 0
 
   match child {
     :folder(number) => :folder(@link(number))
@@ -278,11 +317,6 @@ fn Volume.target(self, child: Child) -> Target {
       :file(Listing { edition: file.edition, size, track: timing })
     }
   }
-}
-
-// Whether the cargo is sent in each slot that the beat falls on, and in no other.
-pub spec fn Volume.keeps(self, timing: Beat, cargo: Cargo) -> Bool {
-  every slot: Size { timing.falls_on(slot) == (@cargo_at(slot) == cargo) }
 }
 
 pub fn Volume.link(self, page_number: Size) -> Link {
@@ -352,4 +386,78 @@ pub proof fn urgent_parts_repeat_as_often(
   require often == built.part_beat(more, more_part), seldom == built.part_beat(less, less_part)
   claim built.keeps(often, :part(more, more_part)) and built.keeps(seldom, :part(less, less_part))
   claim often.period <= seldom.period
+}
+
+// ## What it means for a block to tell the truth
+
+// Whether a receiver that decodes these bytes in slot `now` learns only what's true.
+pub spec fn Volume.is_true_block(self, bytes: [u8], now: Size) -> Bool {
+  heard = block.decode(bytes) else return false
+  @is_next_root(now + heard.to_root, now) and match @cargo_at(now) {
+    none => heard.kind is :idle
+    some(:page(number)) => heard.kind
+        == (if number == @pages.size - 1 { block.Kind.root } else { :page })
+      and heard.number == number
+      and heard.edition == @edition
+      and @is_true_page(heard.payload, number, now)
+    some(:part(owner, number)) => heard.kind is :part
+      and heard.number == number
+      and @files.get(owner) is some(file)
+      and heard.edition == file.edition
+      and block.has_part_of(heard.payload, file.source.contents, number)
+  }
+}
+
+// Whether `slot` is the first after `now` that has the root page.
+pub spec fn Volume.is_next_root(self, slot: Int, now: Size) -> Bool {
+  slot > now and every later: Size {
+    if now < later <= slot {
+      (@cargo_at(later) is some(:page(number)) and number == @pages.size - 1) == (later == slot)
+    }
+  }
+}
+
+// Whether any name that's looked up in these bytes gets the truth about the entry that covers it,
+// and a wait that ends at that target's very next airing.
+pub spec fn Volume.is_true_page(self, payload: [u8], number: Size, now: Size) -> Bool {
+  listed = @pages.get(number) else return false
+  every name: List<u8> {
+    page.look_up(payload, name, now) returns found
+      and match listed.entries.last_where(entry => entry.covers(name)) {
+        none => found is none
+        some(entry) => found is some(target)
+          and @is_true(target, entry.child)
+          and now < target.beat().first <= now + target.beat().period
+      }
+  }
+}
+
+spec fn Volume.are_true(self, entries: [page.Entry], listed: [index.Entry]) -> Bool {
+  entries.size == listed.size and every at, entry in listed {
+    entries[at].name == entry.name and @is_true(entries[at].target, entry.child)
+  }
+}
+
+// Whether the target leads to this child, and gives just the slots that it's sent in.
+pub spec fn Volume.is_true(self, target: Target, child: Child) -> Bool {
+  match child {
+    :folder(number) =>
+      target is :folder(link) and link.number == number and @keeps(link.beat, :page(number))
+    :range(number) =>
+      target is :range(link) and link.number == number and @keeps(link.beat, :page(number))
+    :file(number) => target is :file(listing)
+      and @files.get(number) is some(file)
+      and listing.edition == file.edition
+      and listing.size == file.source.contents.size
+      and every part in 0..file.blocks {
+        every slot: Size {
+          listing.track.falls_on(part, slot) == (@cargo_at(slot) == :part(number, part))
+        }
+      }
+  }
+}
+
+// Whether the cargo is sent in each slot that the beat falls on, and in no other.
+pub spec fn Volume.keeps(self, timing: Beat, cargo: Cargo) -> Bool {
+  every slot: Size { timing.falls_on(slot) == (@cargo_at(slot) == cargo) }
 }
