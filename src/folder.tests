@@ -34,13 +34,7 @@ test "every file of a tree is on the air, except its rules" (drawn: List<(Names,
   var files = Map<Text, List<u8>>()
   for (names, contents) in drawn {
     path = names.map(name => name.text).join("/")
-
-    // No disk has a file and a folder of one name.
-    clashes = (files.keys() + ["URGENCY"]).any(other => {
-      "{path}/".starts_with("{other}/") or other.starts_with("{path}/")
-    })
-
-    if clashes { continue }
+    if samples.clashes(path, files.keys() + ["URGENCY"]) { continue }
     files[path] = contents
     Fs.files["tree/{path}"] = contents
   }

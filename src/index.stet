@@ -16,11 +16,6 @@ pub data Page {
   entries: List<Entry>,
 }
 
-// Whether this entry is the way to a name, unless a later one on its page is.
-pub fn Entry.covers(self, name: [u8]) -> Bool {
-  if @child is :range(_) { @name.bytes <= name } else { @name.bytes == name }
-}
-
 pub data NameTooLong { path: Text, max_size: Size }
 
 type Builder { block_size: BlockSize, pages: List<Page> = [] }
@@ -98,4 +93,77 @@ fn Builder.add_row(edit self, folder: Str, take entries: List<(Entry, Urgency)>)
 
 fn Entry.size(self) -> Size {
   @name.size + if @child is :file(_) { page.file_entry_size } else { page.link_entry_size }
+}
+
+// The pages that lead to a file, starting with the root.
+pub data Route { pages: List<Size>, file: Size }
+
+// Follows a path through the pages, as a receiver does through their bytes.
+pub fn find(pages: [Page], path: Str) -> Route? {
+  require pages.size > 0
+  claim result?.file == file_from(pages, pages.size - 1, path, 0)
+  claim if result is some(route) { route.pages == route_from(pages, pages.size - 1, path, 0) }
+
+  names = path.split('/').list()
+  var heard = List<Size>(), number: Size = pages.size - 1, depth: Size = 0
+  loop {
+    invariant number < pages.size and depth < names.size
+    invariant file_from(pages, number, path, depth) == file_from(pages, pages.size - 1, path, 0)
+    invariant heard + route_from(pages, number, path, depth)
+      == route_from(pages, pages.size - 1, path, 0)
+
+    heard.push(number)
+    name = names[depth]
+    is_last = depth == names.size - 1
+    entry = try pages[number].entries.last_where(each => {
+      if each.child is :range(_) { each.name <= name } else { each.name == name }
+    })
+
+    match entry.child {
+      :range(below) if below < number => number = below
+      :folder(below) if below < number and not is_last => (number, depth) = (below, depth + 1)
+      :file(file) if is_last => return Route { pages: heard, file }
+      else => return none
+    }
+  }
+}
+
+// ## Following a path, for the claims
+
+pub spec fn Entry.covers(self, name: [u8]) -> Bool {
+  if @child is :range(_) { @name.bytes <= name } else { @name.bytes == name }
+}
+
+// Where page `number` sends a reader who's looking for the path's name at this depth.
+pub spec fn child_for(pages: [Page], number: Int, path: Str, depth: Int) -> Child? {
+  name = try path.parts('/').get(depth)
+  (try pages.get(number)).entries.last_where(entry => entry.covers(name))?.child
+}
+
+// The file that the reader comes to in the end.
+pub spec fn file_from(pages: [Page], number: Size, path: Str, depth: Int) -> Size? {
+  decreases number
+
+  is_last = depth == path.parts('/').size - 1
+  match child_for(pages, number, path, depth) {
+    some(:range(below)) if below < number => file_from(pages, below, path, depth)
+    some(:folder(below)) if below < number and not is_last =>
+      file_from(pages, below, path, depth + 1)
+    some(:file(file)) if is_last => file
+    else => none
+  }
+}
+
+// The pages that it hears on the way.
+pub spec fn route_from(pages: [Page], number: Size, path: Str, depth: Int) -> List<Size> {
+  decreases number
+  claim result.size >= 1 and every heard in result { heard <= number }
+
+  is_last = depth == path.parts('/').size - 1
+  [number] + match child_for(pages, number, path, depth) {
+    some(:range(below)) if below < number => route_from(pages, below, path, depth)
+    some(:folder(below)) if below < number and not is_last =>
+      route_from(pages, below, path, depth + 1)
+    else => []
+  }
 }

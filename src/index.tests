@@ -41,3 +41,9 @@ test "a name has to fit on a page" {
   expect outline([source("1234567"), source("abcdefg")], 64).size == 3
   expect outline([source("a/12345678/b")], 64) fails NameTooLong { path: "a/12345678", max_size: 7 }
 }
+
+test "a path is followed through ranges and folders, and only to a file" {
+  pages = build([source("a"), source("b/c"), source("d")], 64)
+  expect find(pages, "b/c") == Route { pages: [6, 4, 2, 0], file: 1 }
+  expect find(pages, each("", "A", "a/", "a/c", "b", "b/", "c", "b/c/d", "e")) is none
+}

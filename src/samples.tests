@@ -24,6 +24,11 @@ pub fn source(path: Str, level: Urgency, size: Size, salt: u8 = 0) -> Source {
   Source { path, urgency: level, contents: List.filled_by(size, i => u8(i % 251) +% salt) }
 }
 
+// No disk has two files of one path, or a file and a folder.
+pub fn clashes(path: Str, others: [Text]) -> Bool {
+  others.any(other => "{path}/".starts_with("{other}/") or other.starts_with("{path}/"))
+}
+
 pub fn volume_of(sketches: [Sketch], block_size: BlockSize = 64) -> Volume {
   var by_path = Map<Text, Source>()
   for sketch in sketches {

@@ -46,6 +46,10 @@ pub type Volume {
   claim @page_seats[@pages.size - 1] == Seat { lane: 0, position: 0 }
   claim has_no_strays(@lanes, @page_seats, @files)
   claim @schedule.exact_cycle() < 1 << 32
+  // Each file's path leads to it.
+  claim every number, file in @files {
+    index.file_from(@pages, @pages.size - 1, file.source.path, 0) == number
+  }
 
 spec fn has_enough_blocks(file: File, block_size: BlockSize) -> Bool {
   file.blocks >= 1 and file.blocks * block.payload_size(block_size) >= file.source.contents.size
@@ -102,6 +106,11 @@ pub fn Volume.new(take sources: List<Source>, block_size: BlockSize) -> Volume {
   var lanes = List.filled(1 + Urgency.all.size, List<Cargo>())
   page_seats = seat_pages(pages, edit lanes)
   files = seat_files(sources, block_size, edit lanes, proof_only(page_seats))
+
+  // A file that the index didn't lead to would be on the air, and yet out of everyone's reach.
+  for number, file in files {
+    if index.find(pages, file.source.path)?.file != number { panic("the index has lost a file") }
+  }
 
   planned = planner.plan(lanes[0].size, Urgency.all.map(level => {
     has_readers = files.any(file => file.source.urgency == level)

@@ -1,3 +1,5 @@
+import ./channel { Channel }
+import ./cycle
 import ./samples { Sketch, source, volume_of }
 
 // Returns the slots of one cycle that have this part of the file, going by their bytes alone.
@@ -43,4 +45,32 @@ test "a file's edition changes with its contents, and the volume's with its leve
   expect edited.files[1].edition != first.files[1].edition
   expect raised.files[1].edition == first.files[1].edition
   expect edited.edition != first.edition and raised.edition != first.edition
+}
+
+// The bytes of these names lie on both sides of a slash, so paths and names sort differently.
+table Name | text: Str {
+  short    | "a"
+  spaced   | "a b"
+  dotted   | "a.b"
+  digit    | "a0"
+  accented | "añ"
+  longest  | "zzzzzzz"
+}
+
+type Names = List<Name> where 1 <= it.size <= 3
+
+test "the index leads to each file of any tree" (drawn: List<(Names, Urgency)>, extra: u8) {
+  var sources = List<Source>()
+  for (names, level) in drawn {
+    path = names.map(name => name.text).join("/")
+    if not samples.clashes(path, sources.map(each => each.path)) {
+      sources.push(source(path, level, 1))
+    }
+  }
+
+  built = Volume(sources, 64 + Int(extra))
+  air = Channel(cycle.record(built))
+  for file in sources {
+    expect samples.fetch(air, file.path, 0).outcome == :delivered(file.contents)
+  }
 }
