@@ -1,43 +1,46 @@
 // Describes a volume: what each file costs a receiver on a clear channel, and what each slot has.
 import printf
 import unicode
-import ./beat { Beat, Positive }
+import ./beat { Positive }
 import ./block { BlockSize }
-import ./volume { Volume }
+import ./volume { Itinerary, Volume }
 import ./waits
 
 // All of these are in slots.
 pub data Cost { file: Size, period: Size, worst_wait: Size, listening: Size }
 
+// Whether this is the worst wait, over every starting slot, of a reader who hears the pages that
+// the file's path leads through, and then each of its parts as it comes.
+pub spec fn is_worst_wait(built: Volume, file: Size, wait: Int) -> Bool {
+  any trip: Itinerary {
+    built.is_itinerary(trip, file) and waits.is_worst(wait, trip.route, trip.parts)
+  }
+}
+
 // Returns each file's cost, most urgent first.
 pub fn costs(built: Volume) -> List<Cost> {
-  var found = List<Cost>(), route = List<Beat>()
-  add_costs(built, built.pages.size - 1, edit route, edit found)
-  found.sort_by(cost => (Int(built.files[cost.file].source.urgency), cost.file))
+  claim result.size == built.files.size
+  claim every file in 0..built.files.size {
+    any cost in result { cost.file == file }
+  }
+
+  claim every cost in result { is_worst_wait(built, cost.file, cost.worst_wait) }
+
+  var found = List.filled_by(built.files.size, number => cost_of(built, number))
+  found.sort_by(cost => Int(built.files[cost.file].source.urgency))
   found
 }
 
-// Adds the files below a page, which a receiver reaches by `route`.
-fn add_costs(built: Volume, page: Size, edit route: List<Beat>, edit found: List<Cost>) {
-  route.push(built.link(page).beat)
-  for entry in built.pages[page].entries {
-    match entry.child {
-      :folder(below) | :range(below) => add_costs(built, below, edit route, edit found)
-      :file(number) => found.push(cost_of(built, number, route))
-    }
-  }
+fn cost_of(built: Volume, number: Size) -> Cost {
+  claim result.file == number and is_worst_wait(built, number, result.worst_wait)
 
-  _ = route.pop()
-}
-
-fn cost_of(built: Volume, number: Size, route: [Beat]) -> Cost {
-  file = built.files[number]
-  blocks = List.filled_by(file.blocks, part => built.part_beat(number, part))
+  trip = built.itinerary(number)
   Cost {
     file: number,
-    period: built.schedule.period(file.head.lane),
-    worst_wait: waits.worst_wait(route, blocks),
-    listening: 1 + route.size + blocks.size,  // The extra one is whatever is on at the start.
+    period: trip.parts[0].period,
+    worst_wait: waits.worst_wait(trip.route, trip.parts),
+    // The extra one is whatever is on at the start.
+    listening: 1 + trip.route.size + trip.parts.size,
   }
 }
 
@@ -45,29 +48,62 @@ fn cost_of(built: Volume, number: Size, route: [Beat]) -> Cost {
 pub data Pace { block_size: BlockSize, bit_rate: Positive }
 
 // Rounds up to a whole second, so that a worst wait is never understated.
+fn Pace.seconds(self, slots: Size) -> Int {
+  claim (result - 1) * @bit_rate < slots * @block_size * 8 <= result * @bit_rate
+
+  (slots * @block_size * 8).ceil_div(@bit_rate)
+}
+
 pub fn Pace.time(self, slots: Size) -> Text {
-  seconds = (slots * @block_size * 8).ceil_div(@bit_rate)
+  seconds = @seconds(slots)
   "{seconds / 3600}:{(seconds / 60 % 60).zero_pad(2)}:{(seconds % 60).zero_pad(2)}"
 }
 
-pub fn Pace.slots_and_time(self, slots: Size) -> Text { "{slots} ({@time(slots)})" }
+pub fn Pace.slots_and_time(self, slots: Size) -> Text {
+  claim shows(result, slots)
+
+  "{slots} ({@time(slots)})"
+}
+
+spec fn shows(cell: Str, slots: Int) -> Bool {
+  cell.bytes.starts_with(signed_decimal(slots) + " (".bytes)
+}
+
+// Whether a row of the table has this file's path, and its worst wait.
+spec fn is_row_of(row: [Text], built: Volume, file: Size) -> Bool {
+  row.size == 6
+    and built.files.get(file) is some(found)
+    and row[5] == printf.replace_control_chars(found.source.path)
+    and any wait: Size { is_worst_wait(built, file, wait) and shows(row[3], wait) }
+}
+
+fn row_of(built: Volume, cost: Cost, pace: Pace) -> List<Text> {
+  claim if is_worst_wait(built, cost.file, cost.worst_wait) { is_row_of(result, built, cost.file) }
+
+  file = built.files[cost.file]
+  [
+    file.source.urgency.name,
+    "{file.blocks}",
+    "{built.schedule.cycle_slots() / cost.period}",
+    pace.slots_and_time(cost.worst_wait),
+    pace.slots_and_time(cost.listening),
+    printf.replace_control_chars(file.source.path),
+  ]
+}
 
 pub fn table_of_waits(built: Volume, bit_rate: Positive) -> Text {
+  // Below its headings, the table has a row for each file, with that file's worst wait.
+  claim before unicode.format_table(rows) {
+    rows.size == 1 + built.files.size and every file in 0..built.files.size {
+      any row in rows { is_row_of(row, built, file) }
+    }
+  }
+
   pace = Pace { block_size: built.block_size, bit_rate }
   var rows: List<List<Text>> = [
     ["urgency", "blocks", "per cycle", "worst wait", "listening", "file"],
   ]
-  for cost in costs(built) {
-    file = built.files[cost.file]
-    rows.push([
-      file.source.urgency.name,
-      "{file.blocks}",
-      "{built.schedule.cycle_slots() / cost.period}",
-      pace.slots_and_time(cost.worst_wait),
-      pace.slots_and_time(cost.listening),
-      printf.replace_control_chars(file.source.path),
-    ])
-  }
+  rows.append(costs(built).map(cost => row_of(built, cost, pace)))
 
   """
     Each slot carries {built.block_size} bytes, at {bit_rate} bit/s.

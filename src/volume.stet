@@ -21,6 +21,9 @@ pub data File { source: Source, edition: Edition, head: Seat, blocks: Size }
 // What a seat carries: a page of the index, or a numbered part of a file.
 pub type Cargo = page(Size) | part(file: Size, number: Size)
 
+// When a file's reader needs the radio: for each page on its route in turn, and for each part.
+pub data Itinerary { route: List<Beat>, parts: List<Beat> }
+
 // Sizes and waits are sent in 32 bits.
 pub type TooLarge = file(Text) | cycle
 
@@ -328,7 +331,17 @@ fn Volume.target(self, child: Child) -> Target {
   }
 }
 
-pub fn Volume.link(self, page_number: Size) -> Link {
+pub fn Volume.itinerary(self, file: Size) -> Itinerary {
+  claim @is_itinerary(result, file)
+
+  route = index.find(@pages, @files[file].source.path) else panic("the index leads to each file")
+  Itinerary {
+    route: route.pages.map(number => @link(number).beat),
+    parts: List.filled_by(@files[file].blocks, number => @part_beat(file, number)),
+  }
+}
+
+fn Volume.link(self, page_number: Size) -> Link {
   claim result.number == page_number and @keeps(result.beat, :page(page_number))
 
   Link { number: u32(page_number), beat: @beat_of(@page_seats[page_number]) }
@@ -469,4 +482,17 @@ pub spec fn Volume.is_true(self, target: Target, child: Child) -> Bool {
 // Whether the cargo is sent in each slot that the beat falls on, and in no other.
 pub spec fn Volume.keeps(self, timing: Beat, cargo: Cargo) -> Bool {
   every slot: Size { timing.falls_on(slot) == (@cargo_at(slot) == cargo) }
+}
+
+// Whether these are the true times of the pages that the file's path leads through, and of its
+// parts.
+pub spec fn Volume.is_itinerary(self, trip: Itinerary, number: Size) -> Bool {
+  file = @files.get(number) else return false
+  @keeps_route(trip.route, index.route_from(@pages, @pages.size - 1, file.source.path, 0))
+    and trip.parts.size == file.blocks
+    and every part, timing in trip.parts { @keeps(timing, :part(number, part)) }
+}
+
+pub spec fn Volume.keeps_route(self, route: [Beat], pages: [Size]) -> Bool {
+  route.size == pages.size and every at, number in pages { @keeps(route[at], :page(number)) }
 }

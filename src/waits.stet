@@ -6,19 +6,21 @@
 import ./beat { Beat }
 
 // The slot after a receiver that tunes in at `start` has heard every page on the route.
-spec fn ready_at(route: [Beat], start: Int) -> Int {
+pub spec fn ready_at(route: [Beat], start: Int) -> Int {
+  claim result >= start
+
   last = route.last() else return start
   airing(last, ready_at(route[..route.size - 1], start)) + 1
 }
 
-spec fn airing(timing: Beat, from: Int) -> Int {
+pub spec fn airing(timing: Beat, from: Int) -> Int {
   claim from <= result < from + timing.period and timing.falls_on(result)
 
   from + (timing.first - from).floor_mod(timing.period)
 }
 
 // How many slots that receiver takes to hear one block of the file, counting the block's own.
-spec fn wait_for(route: [Beat], block: Beat, start: Int) -> Int {
+pub spec fn wait_for(route: [Beat], block: Beat, start: Int) -> Int {
   airing(block, ready_at(route, start)) + 1 - start
 }
 
@@ -26,21 +28,33 @@ spec fn repeats_in(route: [Beat], slots: Int) -> Bool {
   every page in route { slots.floor_mod(page.period) == 0 }
 }
 
+// Whether nobody waits longer than this for any of the blocks, and someone waits just this long.
+pub spec fn is_worst(wait: Int, route: [Beat], blocks: [Beat]) -> Bool {
+  is_enough = every start: Int {
+    every block in blocks { wait_for(route, block, start) <= wait }
+  }
+
+  is_enough and any block in blocks {
+    wait_for(route, block, last_start(route, block.first) + 1) == wait
+  }
+}
+
 pub fn worst_wait(route: [Beat], blocks: [Beat]) -> Size {
   require every block in blocks { route.all(page => block.period % page.period == 0) }
-
-  // Wherever a receiver starts, it has every block by then.
-  claim every start: Int {
-    every block in blocks { wait_for(route, block, start) <= result }
-  }
-
-  // Someone really waits that long.
-  claim result == 0 or any block in blocks {
-    wait_for(route, block, last_start(route, block.first) + 1) == result
-  }
+  claim if blocks.size > 0 { is_worst(result, route, blocks) }
 
   var worst = 0
-  for block in blocks { worst = max(worst, worst_wait_for(route, block)) }
+  for at, block in blocks {
+    invariant if at == 0 {
+      worst == 0
+    } else {
+      any done in blocks[..at] {
+        wait_for(route, done, last_start(route, done.first) + 1) == worst
+      }
+    }
+
+    worst = max(worst, worst_wait_for(route, block))
+  }
 
   worst
 }
