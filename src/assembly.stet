@@ -6,12 +6,38 @@ pub type Assembly {
   pub readonly edition: Edition,
   pub readonly size: u32,
   pub readonly count: Positive,
-  part_size: Positive,
+  pub readonly part_size: Positive,
 
   // This is a Map so that memory grows with what's been heard, and not with what an entry promises.
   parts: Map<Int, List<u8>>,
 }
   claim (@count - 1) * @part_size <= @size <= @count * @part_size
+  claim every number, payload in @parts { 0 <= number < @count and payload.size == @part_size }
+
+// Any number of blocks, as they were heard.
+pub spec data History { blocks: List<List<u8>> }
+
+// Whether each part that's held came in one of these blocks, marked with this edition.
+pub spec fn Assembly.came_from(self, history: History) -> Bool {
+  every number, payload in @parts {
+    any bytes in history.blocks { block.payload_of(bytes, @edition, number) == payload }
+  }
+}
+
+// Whether each part of `file` came in one of these blocks, marked with this one edition.
+pub spec fn is_joined_from(
+  file: [u8],
+  edition: Edition,
+  history: History,
+  part_size: Positive,
+) -> Bool {
+  every number in 0..max(1, file.size.ceil_div(part_size)) {
+    any bytes in history.blocks {
+      block.payload_of(bytes, edition, number) is some(payload)
+        and payload.starts_with(file[number * part_size..].first_items(part_size))
+    }
+  }
+}
 
 // Whether every part that's held is that same part of `file`.
 pub spec fn Assembly.holds_only(self, file: [u8]) -> Bool {
@@ -26,7 +52,7 @@ pub spec fn Assembly.is_part_of(self, file: [u8], number: Int, payload: [u8]) ->
 }
 
 pub fn Assembly.new(edition: Edition, size: u32, block_size: BlockSize) -> Assembly {
-  claim result.edition == edition
+  claim result.edition == edition and result.size == size and result.held() == 0
   claim every file: List<u8> {
     if file.size == size { result.holds_only(file) }
   }
@@ -49,6 +75,15 @@ pub fn Assembly.add(edit self, heard: Block) -> Bool {
   claim @edition == old @edition
   claim if heard.edition != @edition { not result and identical(self, old self) }
   claim if result { @has(heard.number) }
+  claim every history: History {
+    was_heard = any bytes in history.blocks {
+      block.payload_of(bytes, heard.edition, heard.number) == heard.payload
+    }
+
+    if (was_heard or heard.kind is not :part) and (old self).came_from(history) {
+      @came_from(history)
+    }
+  }
 
   // Whatever else is on the air, only a block that lies about its edition can spoil the file.
   claim every file: List<u8> {
@@ -69,9 +104,20 @@ pub fn Assembly.join(self) -> List<u8>? {
     if @holds_only(file) and result is some(joined) { joined == file }
   }
 
+  claim every history: History {
+    if @came_from(history) and result is some(joined) {
+      is_joined_from(joined, @edition, history, @part_size)
+    }
+  }
+
   var contents = List<u8>()
   for number in 0..@count {
     invariant contents.size == min(number * @part_size, @size)
+    invariant every done in 0..number {
+      @parts.get(done) is some(payload)
+        and payload.starts_with(contents[done * @part_size..].first_items(@part_size))
+    }
+
     invariant every file: List<u8> {
       if @holds_only(file) { contents == file[..contents.size] }
     }

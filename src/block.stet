@@ -86,3 +86,14 @@ pub fn decode(bytes: [u8]) -> Block? {
     payload: bytes[header_size..end],
   }
 }
+
+// The payload of these bytes, if they're the part of this number in this edition of a file.
+pub spec fn payload_of(bytes: [u8], edition: Edition, number: Int) -> [u8]? {
+  if bytes.size > Size.max_items() { return none }
+  heard = try decode(bytes)
+  if heard.kind is :part and heard.edition == edition and heard.number == number {
+    heard.payload
+  } else {
+    none
+  }
+}

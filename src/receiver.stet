@@ -1,6 +1,6 @@
 // A receiver that wants one file. It knows only the block size and the bytes that it hears, and
 // after each block it says when to turn the radio on again.
-import ./assembly { Assembly }
+import ./assembly { Assembly, History }
 import ./block { Block, BlockSize, Edition }
 import ./edition
 import ./page { Link, Listing }
@@ -27,19 +27,43 @@ type State =
   | awaiting_part(track: Track, number: Size)
 
 pub type Receiver {
-  path: Text,
-  block_size: BlockSize,
+  pub readonly path: Text,
+  pub readonly block_size: BlockSize,
   state: State = :awaiting_root,
 
   // This outlives a return to the root, since a new volume may have the same edition of the file.
   file: Assembly? = none,
+
+  // All that it has been given to hear.
+  pub readonly history: ProofOnly<History> = proof_only(History { blocks: [] }),
+}
+  claim if @file is some(file) {
+    file.came_from(@history) and file.part_size == block.payload_size(@block_size)
+  }
+
+// Whether each part of `contents` was heard in a block that had this edition.
+pub spec fn Receiver.has_heard(self, contents: [u8], marked: Edition) -> Bool {
+  assembly.is_joined_from(contents, marked, @history, block.payload_size(@block_size))
 }
 
 pub fn Receiver.new(path: Str, block_size: BlockSize) -> Receiver {
+  claim result.path == path.trim_prefix("/") and result.history.blocks.is_empty()
+
   Receiver { path: path.trim_prefix("/"), block_size }
 }
 
 pub fn Receiver.hear(edit self, now: Size, bytes: [u8]) -> Step {
+  claim @path == old @path
+    and @block_size == old @block_size
+    and @history.blocks == old @history.blocks + [bytes]
+
+  // Whatever is on the air, a file that's delivered is joined from blocks that were heard. They all
+  // have one edition, and it's that of these very contents, at the path that was asked for.
+  claim if result.next is :deliver(contents) {
+    @has_heard(contents, edition.of_file(@path, contents))
+  }
+
+  @history = proof_only(History { blocks: @history.blocks + [bytes] })
   heard = block.decode(bytes) else return @carry_on(now)
   if heard.kind is :root { return @read_page(now, heard, 0) }
 
