@@ -11,7 +11,7 @@ pub type Assembly {
   // This is a Map so that memory grows with what's been heard, and not with what an entry promises.
   parts: Map<Int, List<u8>>,
 }
-  claim (@count - 1) * @part_size <= @size <= @count * @part_size
+  claim (@count - 1) * @part_size <= @size <= @count * @part_size and @count <= 1 << 27
   claim every number, payload in @parts { 0 <= number < @count and payload.size == @part_size }
 
 // Any number of blocks, as they were heard.
@@ -70,6 +70,58 @@ pub fn Assembly.has(self, number: Int) -> Bool { @parts.has(number) }
 
 pub fn Assembly.held(self) -> Size { @parts.size }
 
+pub spec fn Assembly.lacks_a_part(self) -> Bool {
+  any number in 0..@count { not @has(number) }
+}
+
+pub fn Assembly.is_whole(self) -> Bool {
+  claim result == not @lacks_a_part()
+
+  proof pigeonhole_in_range(@parts.keys(), number => number, 0, @count)
+  prove if not @lacks_a_part() { @parts.size >= @count } by {
+    pigeonhole(range_list(0, @count), number => number, @parts.keys())
+  }
+
+  @parts.size == @count
+}
+
+// Returns the first part that's missing, from `first` on and then around from the start.
+pub fn Assembly.next_missing(self, first: Size) -> Size {
+  require first < @count
+  proved require @lacks_a_part()
+  claim terminates
+  claim result < @count and not @has(result)
+  claim every number in 0..@count {
+    @has(number) or @steps(first, result) <= @steps(first, number)
+  }
+
+  var found = first
+  while @has(found) {
+    invariant found < @count
+    invariant every number in 0..@count {
+      @has(number) or @steps(first, found) <= @steps(first, number)
+    }
+
+    decreases @count - @steps(first, found)
+
+    found = if found + 1 < @count { found + 1 } else { 0 }
+  }
+
+  found
+}
+
+// How far one part is after another, going around.
+pub spec fn Assembly.steps(self, from: Int, to: Int) -> Int {
+  if from <= to { to - from } else { to - from + @count }
+}
+
+pub fn Assembly.accepts(self, heard: Block) -> Bool {
+  heard.kind is :part
+    and heard.edition == @edition
+    and heard.number < @count
+    and heard.payload.size == @part_size
+}
+
 // Keeps the block if it's a part of this edition, and returns whether it was.
 pub fn Assembly.add(edit self, heard: Block) -> Bool {
   claim @edition == old @edition
@@ -91,8 +143,7 @@ pub fn Assembly.add(edit self, heard: Block) -> Bool {
     if is_honest and (old self).holds_only(file) { @holds_only(file) }
   }
 
-  if heard.kind is not :part or heard.edition != @edition { return false }
-  if heard.number >= @count or heard.payload.size != @part_size { return false }
+  if not @accepts(heard) { return false }
   @parts[heard.number] = heard.payload
   true
 }

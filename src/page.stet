@@ -77,6 +77,7 @@ fn put_beat(edit page: List<u8>, timing: Beat, now: Int) {
 pub fn look_up(page: [u8], name: [u8], now: Size) -> Target? fails Malformed {
   claim never panics
   claim terminates
+  claim if succeeds and result is some(target) { target.is_soon_after(now) }
 
   // It reads back what was written.
   claim every entries: List<Entry> {
@@ -86,7 +87,7 @@ pub fn look_up(page: [u8], name: [u8], now: Size) -> Target? fails Malformed {
   var input = cursor.new(page), found: Target? = none
   spec var done = 0
   while input.rest.first() is some(name_size) and name_size > 0 {
-    invariant done >= 0
+    invariant done >= 0 and if found is some(target) { target.is_soon_after(now) }
     invariant every entries: List<Entry> {
       if lists(page, entries, now) {
         done <= entries.size
@@ -212,6 +213,11 @@ pub spec fn Entry.covers(self, name: [u8]) -> Bool {
 // Whether each number fits in its field.
 pub spec fn Target.fits(self) -> Bool {
   @beat().period < 1 << 32 and if self is :file(listing) { listing.track.frame_slots < 1 << 32 }
+}
+
+// Whatever the bytes were, a target that's read from them is in the future, and not too far.
+pub spec fn Target.is_soon_after(self, now: Int) -> Bool {
+  @fits() and now < @beat().first < now + (1 << 32)
 }
 
 pub spec fn Entry.fits(self) -> Bool { 1 <= @name.size <= 255 and @target.fits() }

@@ -1,10 +1,15 @@
 // A receiver that wants one file. It knows only the block size and the bytes that it hears, and
 // after each block it says when to turn the radio on again.
 import ./assembly { Assembly, History }
+import ./beat { Beat }
 import ./block { Block, BlockSize, Edition }
 import ./edition
 import ./page { Link, Listing }
 import ./track { Track }
+
+// This is over a million years at a thousand slots a second. It leaves room to add a wait.
+const last_slot = 1 << 55
+pub type Slot = Int where 0 <= it <= last_slot
 
 // What a receiver made of one slot.
 pub type Event =
@@ -38,8 +43,23 @@ pub type Receiver {
   pub readonly history: ProofOnly<History> = proof_only(History { blocks: [] }),
 }
   claim if @file is some(file) {
-    file.came_from(@history) and file.part_size == block.payload_size(@block_size)
+    file.came_from(@history)
+      and file.part_size == block.payload_size(@block_size)
+      and file.lacks_a_part()
   }
+  claim match @state {
+    :awaiting_root => true
+    :awaiting_page(_, link, depth) => is_in_range(link.beat) and depth < @path.parts('/').size
+    :awaiting_part(timing, _) => is_track_in_range(timing) and @file is not none
+  }
+
+spec fn is_in_range(timing: Beat) -> Bool {
+  0 <= timing.first <= 2 * last_slot and timing.period < 1 << 32
+}
+
+spec fn is_track_in_range(timing: Track) -> Bool {
+  is_in_range(timing.head) and timing.frame_slots < 1 << 32
+}
 
 // Whether each part of `contents` was heard in a block that had this edition.
 pub spec fn Receiver.has_heard(self, contents: [u8], marked: Edition) -> Bool {
@@ -52,10 +72,15 @@ pub fn Receiver.new(path: Str, block_size: BlockSize) -> Receiver {
   Receiver { path: path.trim_prefix("/"), block_size }
 }
 
-pub fn Receiver.hear(edit self, now: Size, bytes: [u8]) -> Step {
+pub fn Receiver.hear(edit self, now: Slot, bytes: [u8]) -> Step {
   claim @path == old @path
     and @block_size == old @block_size
     and @history.blocks == old @history.blocks + [bytes]
+
+  // No bytes can crash it, hang it or send it back in time.
+  claim never panics
+  claim terminates
+  claim if result.next is :wake_at(slot) { now < slot <= now + (1 << 32) }
 
   // Whatever is on the air, a file that's delivered is joined from blocks that were heard. They all
   // have one edition, and it's that of these very contents, at the path that was asked for.
@@ -75,8 +100,8 @@ pub fn Receiver.hear(edit self, now: Size, bytes: [u8]) -> Step {
       }
     }
     :awaiting_part(timing, number) => {
-      if heard.number == number and @listed_file().add(heard) {
-        return @after_part(now, heard, timing)
+      if heard.number == number and @listed_file().accepts(heard) {
+        return @keep_part(now, heard, timing)
       }
     }
   }
@@ -86,7 +111,7 @@ pub fn Receiver.hear(edit self, now: Size, bytes: [u8]) -> Step {
 }
 
 // A lost block says nothing about the schedule, so the receiver keeps to the times that it has.
-fn Receiver.carry_on(edit self, now: Size) -> Step {
+fn Receiver.carry_on(edit self, now: Slot) -> Step {
   next: Next = match @state {
     :awaiting_root => :wake_at(now + 1)
     :awaiting_page(_, link, _) => :wake_at(link.beat.next(now + 1))
@@ -96,7 +121,9 @@ fn Receiver.carry_on(edit self, now: Size) -> Step {
   Step { event: :noise, next }
 }
 
-fn Receiver.read_page(edit self, now: Size, heard: Block, depth: Size) -> Step {
+fn Receiver.read_page(edit self, now: Slot, heard: Block, depth: Size) -> Step {
+  proved require depth < @path.parts('/').size
+
   names = @path.split('/').list()
   is_last = depth == names.size - 1
   target = page.look_up(heard.payload, names[depth], now) catch _ { return @carry_on(now) }
@@ -109,11 +136,15 @@ fn Receiver.read_page(edit self, now: Size, heard: Block, depth: Size) -> Step {
 }
 
 fn Receiver.descend(edit self, heard: Block, link: Link, depth: Size) -> Step {
+  proved require is_in_range(link.beat) and depth < @path.parts('/').size
+
   @state = :awaiting_page(heard.edition, link, depth)
   Step { event: :descended, next: :wake_at(link.beat.first) }
 }
 
-fn Receiver.open(edit self, now: Size, listing: Listing) -> Step {
+fn Receiver.open(edit self, now: Slot, listing: Listing) -> Step {
+  proved require is_track_in_range(listing.track)
+
   held = @file?.held() else 0
   is_same = @file is some(file) and file.edition == listing.edition and file.size == listing.size
   if not is_same { @file = Assembly(listing.edition, listing.size, @block_size) }
@@ -125,32 +156,40 @@ fn Receiver.open(edit self, now: Size, listing: Listing) -> Step {
   }
 }
 
-fn Receiver.after_part(edit self, now: Size, heard: Block, timing: Track) -> Step {
-  file = @listed_file()
-  if file.held() < file.count {
+fn Receiver.keep_part(edit self, now: Slot, heard: Block, timing: Track) -> Step {
+  proved require is_track_in_range(timing)
+  proved require any bytes in @history.blocks {
+    block.payload_of(bytes, heard.edition, heard.number) == heard.payload
+  }
+
+  edit file = @listed_file()
+  _ = file.add(heard)
+  if not file.is_whole() {
     return Step { event: :part(heard.number), next: @await_part(now, timing) }
   }
 
   // The digest catches the rare damage that gets past a block's checksum.
   contents = file.join() else panic("every part is held")
-  if edition.of_file(@path, contents) == file.edition {
+  is_intact = edition.of_file(@path, contents) == file.edition
+  (@file, @state) = (none, :awaiting_root)
+  if is_intact {
     return Step { event: :part(heard.number), next: :deliver(contents) }
   }
 
-  @file = none
   Step { event: :spoiled, next: @await_root(now, heard) }
 }
 
-fn Receiver.await_root(edit self, now: Size, heard: Block) -> Next {
+fn Receiver.await_root(edit self, now: Slot, heard: Block) -> Next {
   @state = :awaiting_root
   :wake_at(now + heard.to_root)
 }
 
 // Sleeps until whichever missing part comes first. That needn't be the first in the file.
-fn Receiver.await_part(edit self, now: Size, timing: Track) -> Next {
+fn Receiver.await_part(edit self, now: Slot, timing: Track) -> Next {
+  proved require is_track_in_range(timing)
+
   file = @listed_file()
-  var number = timing.next_number(file.count, now + 1)
-  while file.has(number) { number = (number + 1) % file.count }
+  number = file.next_missing(timing.next_number(file.count, now + 1))
   @state = :awaiting_part(timing, number)
   :wake_at(timing.beat(number).next(now + 1))
 }

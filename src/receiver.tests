@@ -52,3 +52,12 @@ test "another file isn't delivered, even if a page lists it under the right name
   expect radio.hear(0, root.encode(64)) == Step { event: :found(1, 0), next: :wake_at(1) }
   expect radio.hear(1, built.block_at(1)) == Step { event: :spoiled, next: :wake_at(2) }
 }
+
+test "a receiver that's left on after its delivery reads the file afresh" {
+  built = Volume([source("a", :normal, 3)], 64)
+  var radio = Receiver("a", 64)
+  for root in [0, 2] {
+    expect radio.hear(root, built.block_at(0)).event == :found(1, 0)
+    expect radio.hear(root + 1, built.block_at(1)).next == :deliver([0, 1, 2])
+  }
+}
