@@ -1,5 +1,5 @@
 // The parts of one edition of one file that a receiver has heard so far. Nothing else joins blocks.
-import ./beat { Positive }
+import ./beat { Positive, steps }
 import ./block { Block, BlockSize, Edition }
 
 pub type Assembly {
@@ -92,27 +92,22 @@ pub fn Assembly.next_missing(self, first: Size) -> Size {
   claim terminates
   claim result < @count and not @has(result)
   claim every number in 0..@count {
-    @has(number) or @steps(first, result) <= @steps(first, number)
+    @has(number) or steps(first, result, @count) <= steps(first, number, @count)
   }
 
   var found = first
   while @has(found) {
     invariant found < @count
     invariant every number in 0..@count {
-      @has(number) or @steps(first, found) <= @steps(first, number)
+      @has(number) or steps(first, found, @count) <= steps(first, number, @count)
     }
 
-    decreases @count - @steps(first, found)
+    decreases @count - steps(first, found, @count)
 
     found = if found + 1 < @count { found + 1 } else { 0 }
   }
 
   found
-}
-
-// How far one part is after another, going around.
-pub spec fn Assembly.steps(self, from: Int, to: Int) -> Int {
-  if from <= to { to - from } else { to - from + @count }
 }
 
 pub fn Assembly.accepts(self, heard: Block) -> Bool {

@@ -14,6 +14,11 @@ pub fn Beat.next(self, slot: Int) -> Int {
   slot + (@first - slot).floor_mod(@period)
 }
 
+// How far one of `count` numbers is after another, going around.
+pub spec fn steps(from: Int, to: Int, count: Int) -> Int {
+  if from <= to { to - from } else { to - from + count }
+}
+
 // Whole periods make no difference to where a slot falls.
 pub proof fn laps_are_alike(slot: Int, laps: Int, period: Int) {
   require period >= 1

@@ -1,5 +1,5 @@
 // When each block of one file is on the air. It's all that a receiver learns of the schedule.
-import ./beat { Beat, Positive }
+import ./beat { Beat, Positive, steps }
 
 // A file's blocks follow one another along a lane, which has `width` slots of each frame.
 pub data Track {
@@ -30,7 +30,83 @@ pub fn Track.beat(self, number: Size) -> Beat {
 
 // Returns which of the file's `count` blocks comes first, from `slot` on.
 pub fn Track.next_number(self, count: Positive, slot: Int) -> Size {
+  // The others follow it in order, going around.
+  claim if @has_room_for(count) {
+    every one in 0..count {
+      every other in 0..count {
+        if steps(result, one, count) <= steps(result, other, count) {
+          @delay(one, slot) <= @delay(other, slot)
+        }
+      }
+    }
+  }
+
   phase = (slot - @head.first + @column).floor_mod(@head.period)
   number = phase / @frame_slots * @width + min(phase % @frame_slots, @width) - @column
+  prove every part in 0..count {
+    if @has_room_for(count) {
+      place = @column + @offset(part)
+      0 <= place < @head.period
+        and @delay(part, slot) == place - phase + if part < number { @head.period } else { 0 }
+    }
+  } by {
+    delay_wraps(self, count, part, slot, phase)
+  }
+
+  prove every one in 0..count {
+    every other in one..count { @offset(one) <= @offset(other) }
+  } by {
+    offsets_rise(self, one, other)
+  }
+
   if 0 <= number < count { number } else { 0 }
+}
+
+// Whether the lane comes around in whole frames, and this many blocks fit in before it does.
+pub spec fn Track.has_room_for(self, count: Int) -> Bool {
+  @head.period % @frame_slots == 0 and @column + count <= @head.period / @frame_slots * @width
+}
+
+// How many slots pass from `slot` until the block of this number.
+pub spec fn Track.delay(self, number: Int, slot: Int) -> Int {
+  (@head.first + @offset(number) - slot).floor_mod(@head.period)
+}
+
+proof fn offsets_rise(track: Track, one: Int, other: Int) {
+  require 0 <= one <= other
+  claim track.offset(one) <= track.offset(other)
+
+  prove (track.column + one) / track.width <= (track.column + other) / track.width
+}
+
+// The blocks that this lap has passed come a period later.
+proof fn delay_wraps(track: Track, count: Int, part: Int, slot: Int, phase: Int) {
+  require track.has_room_for(count), 0 <= part < count
+  require phase == (slot - track.head.first + track.column).floor_mod(track.head.period)
+  claim 0 <= track.column + track.offset(part) < track.head.period
+  claim track.delay(part, slot)
+    == track.column
+      + track.offset(part)
+      - phase
+      + if track.column + part
+          < phase / track.frame_slots * track.width + min(phase % track.frame_slots, track.width) {
+            track.head.period
+          } else {
+            0
+          }
+
+  place = track.column + track.offset(part)
+  period = track.head.period
+  passed = phase / track.frame_slots * track.width + min(phase % track.frame_slots, track.width)
+  prove (track.column + part) / track.width < period / track.frame_slots
+  prove 0 <= place < period
+  prove (place < phase) == (track.column + part < passed) by {
+    cases (track.column + part) / track.width < phase / track.frame_slots
+  }
+
+  beat.laps_are_alike(
+    place - phase,
+    -(slot - track.head.first + track.column).floor_div(period),
+    period,
+  )
 }
