@@ -5,7 +5,9 @@
 import random { Rng }
 import ./block { BlockSize }
 import ./cycle { Cycle }
+import ./goal { Goal }
 import ./receiver { Receiver, Step }
+import ./volume { Volume }
 
 pub const default_patience = 100
 
@@ -32,6 +34,14 @@ pub data Reception {
   outcome: Outcome,
   wait: Size,       // slots from tuning in to the end of the last one that was needed
   listening: Size,  // how many of those the radio was on for
+}
+
+// Whether this one edition is all that's ever on the air.
+pub spec fn Channel.plays(self, built: Volume) -> Bool {
+  @block_size == built.block_size
+    and @airings.size == 1
+    and @airings[0].from == 0
+    and @airings[0].cycle.plays(built)
 }
 
 pub fn Channel.new(take first: Cycle) -> Channel {
@@ -67,9 +77,27 @@ pub fn Channel.fetch(
   edit noise: Rng,
   watch: fn(Size, Step),
 ) -> Reception {
+  // On a clear channel, it gets the file as soon as any receiver that follows the path could.
+  claim every aim: Goal {
+    if @allows(aim, path, start, conditions) {
+      result.outcome == :delivered(aim.file().source.contents)
+        and start + result.wait <= aim.deadline
+    }
+  }
+
   max_wait = conditions.patience * @longest_cycle()
   var radio = Receiver(path, @block_size), now = start, listening = 0
   while now < start + max_wait {
+    invariant every aim: Goal {
+      if @allows(aim, path, start, conditions) { radio.is_on_course(aim, now) }
+    }
+
+    prove every aim: Goal {
+      if radio.is_on_course(aim, now) { now < aim.deadline }
+    } by {
+      receiver.courses_end_in_time(radio, aim, now)
+    }
+
     sent = @block_at(now)
     is_lost = noise.below(100) < conditions.loss
     step = if is_lost { radio.hear(now, damaged(sent, edit noise)) } else { radio.hear(now, sent) }
@@ -83,7 +111,29 @@ pub fn Channel.fetch(
     }
   }
 
+  prove every aim: Goal {
+    if radio.is_on_course(aim, now) { now < aim.deadline }
+  } by {
+    receiver.courses_end_in_time(radio, aim, now)
+  }
+
   Reception { outcome: :gave_up, wait: max_wait, listening }
+}
+
+// Whether the channel is clear, and a receiver that asks for this path has the time and the
+// patience to meet the goal.
+pub spec fn Channel.allows(
+  self,
+  aim: Goal,
+  path: Str,
+  start: Size,
+  conditions: Conditions,
+) -> Bool {
+  @plays(aim.built)
+    and conditions.loss == 0
+    and path.trim_prefix("/") == aim.file().source.path
+    and aim.can_be_met(start)
+    and aim.deadline <= start + conditions.patience * aim.built.schedule.exact_cycle()
 }
 
 // Changes one byte. The receiver isn't told, and has to notice for itself.

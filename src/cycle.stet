@@ -18,11 +18,15 @@ pub type Cycle {
   pub readonly bytes: List<u8>,
 } where bytes.size == header_size + slots * block_size
 
-pub fn record(source: Volume) -> Cycle {
-  claim result.block_size == source.block_size and result.slots == source.schedule.exact_cycle()
+// Whether it tells the truth about the volume in every slot, as it's played round and round.
+pub spec fn Cycle.plays(self, source: Volume) -> Bool {
+  @block_size == source.block_size
+    and @slots == source.schedule.exact_cycle()
+    and every now: Size { source.is_true_block(@block_at(now), now) }
+}
 
-  // Played round and round, it tells the truth in every slot.
-  claim every now: Size { source.is_true_block(result.block_at(now), now) }
+pub fn record(source: Volume) -> Cycle {
+  claim result.plays(source)
 
   // It's the same once it's been saved and loaded.
   claim parse(result.bytes) == result
@@ -61,6 +65,9 @@ pub fn parse(take bytes: List<u8>) -> Cycle? {
 }
 
 pub fn Cycle.block_at(self, slot: Size) -> [u8] {
+  claim never panics
+  claim result.size == @block_size
+
   start = header_size + slot % @slots * @block_size
   @bytes[start..start + @block_size]
 }

@@ -1,9 +1,13 @@
 // A receiver that wants one file. It knows only the block size and the bytes that it hears, and
 // after each block it says when to turn the radio on again.
+part proofs/receiver
+
 import ./assembly { Assembly, History }
 import ./beat { Beat }
 import ./block { Block, BlockSize, Edition }
 import ./edition
+import ./goal { Goal }
+import ./index
 import ./page { Link, Listing }
 import ./track { Track }
 
@@ -68,6 +72,13 @@ pub spec fn Receiver.has_heard(self, contents: [u8], marked: Edition) -> Bool {
 
 pub fn Receiver.new(path: Str, block_size: BlockSize) -> Receiver {
   claim result.path == path.trim_prefix("/") and result.history.blocks.is_empty()
+  claim every aim: Goal {
+    every now: Size {
+      is_wanted =
+        aim.file().source.path == path.trim_prefix("/") and aim.built.block_size == block_size
+      if is_wanted and aim.can_be_met(now) { result.is_on_course(aim, now) }
+    }
+  }
 
   Receiver { path: path.trim_prefix("/"), block_size }
 }
@@ -88,8 +99,29 @@ pub fn Receiver.hear(edit self, now: Slot, bytes: [u8]) -> Step {
     @has_heard(contents, edition.of_file(@path, contents))
   }
 
+  // On a clear channel, it meets any goal that can be met.
+  claim every aim: Goal {
+    if (old self).is_on_course(aim, now)
+        and aim.built.is_true_block(bytes, now)
+        and bytes.size == @block_size {
+      @has_kept_course(aim, result.next)
+    }
+  }
+
   @history = proof_only(History { blocks: @history.blocks + [bytes] })
   heard = block.decode(bytes) else return @carry_on(now)
+  prove every aim: Goal {
+    if aim.can_be_met(now) and aim.built.is_true_block(bytes, now) {
+      if heard.kind is :root {
+        is_at_page(aim, heard.number, 0, now)
+      } else {
+        aim.can_be_met(now + heard.to_root)
+      }
+    }
+  } by {
+    roots_are_awaited(aim, now, heard.to_root)
+  }
+
   if heard.kind is :root { return @read_page(now, heard, 0) }
 
   match @state {
@@ -123,10 +155,23 @@ fn Receiver.carry_on(edit self, now: Slot) -> Step {
 
 fn Receiver.read_page(edit self, now: Slot, heard: Block, depth: Size) -> Step {
   proved require depth < @path.parts('/').size
+  claim result.next is not :deliver(_)
+  claim every aim: Goal {
+    if (old self).is_reading(aim, heard, depth, now) { @has_kept_course(aim, result.next) }
+  }
 
   names = @path.split('/').list()
   is_last = depth == names.size - 1
-  target = page.look_up(heard.payload, names[depth], now) catch _ { return @carry_on(now) }
+  name = names[depth]
+  prove every aim: Goal {
+    if @is_reading(aim, heard, depth, now) {
+      page.look_up(heard.payload, name, now) returns found and leads_on(aim, found, depth, now)
+    }
+  } by {
+    true_pages_lead_on(aim, heard.payload, heard.number, depth, now, name)
+  }
+
+  target = page.look_up(heard.payload, name, now) catch _ { return @carry_on(now) }
   match target {
     some(:range(link)) => @descend(heard, link, depth)
     some(:folder(link)) if not is_last => @descend(heard, link, depth + 1)
@@ -144,6 +189,11 @@ fn Receiver.descend(edit self, heard: Block, link: Link, depth: Size) -> Step {
 
 fn Receiver.open(edit self, now: Slot, listing: Listing) -> Step {
   proved require is_track_in_range(listing.track)
+  claim every aim: Goal {
+    if @is_after(aim) and old @file is none and is_listing_of(aim, listing, now) {
+      @has_kept_course(aim, result.next)
+    }
+  }
 
   held = @file?.held() else 0
   is_same = @file is some(file) and file.edition == listing.edition and file.size == listing.size
@@ -160,6 +210,14 @@ fn Receiver.keep_part(edit self, now: Slot, heard: Block, timing: Track) -> Step
   proved require is_track_in_range(timing)
   proved require any bytes in @history.blocks {
     block.payload_of(bytes, heard.edition, heard.number) == heard.payload
+  }
+
+  claim if result.next is :deliver(contents) {
+    @has_heard(contents, edition.of_file(@path, contents))
+  }
+
+  claim every aim: Goal {
+    if (old self).is_keeping(aim, heard, timing, now) { @has_kept_course(aim, result.next) }
   }
 
   edit file = @listed_file()
@@ -187,11 +245,24 @@ fn Receiver.await_root(edit self, now: Slot, heard: Block) -> Next {
 // Sleeps until whichever missing part comes first. That needn't be the first in the file.
 fn Receiver.await_part(edit self, now: Slot, timing: Track) -> Next {
   proved require is_track_in_range(timing)
+  claim every aim: Goal {
+    if (old self).is_collecting(aim, timing, now + 1) { @has_kept_course(aim, result) }
+  }
 
   file = @listed_file()
   number = file.next_missing(timing.next_number(file.count, now + 1))
   @state = :awaiting_part(timing, number)
-  :wake_at(timing.beat(number).next(now + 1))
+  slot = timing.beat(number).next(now + 1)
+  prove every aim: Goal {
+    if is_collecting(aim, file, timing, now + 1) {
+      is_collecting(aim, file, timing, slot)
+        and aim.built.cargo_at(slot) == :part(aim.number, number)
+    }
+  } by {
+    first_part_is_best(aim, file, timing, now + 1, number, slot)
+  }
+
+  :wake_at(slot)
 }
 
 fn Receiver.listed_file(self) -> edit Assembly { @file else panic("a page has listed the file") }

@@ -1,8 +1,14 @@
 // Describes a volume: what each file costs a receiver on a clear channel, and what each slot has.
+part proofs/report
+
 import printf
+import random
 import unicode
 import ./beat { Positive }
 import ./block { BlockSize }
+import ./channel { Channel, Conditions, Patience }
+import ./cycle
+import ./goal { Goal }
 import ./volume { Itinerary, Volume }
 import ./waits
 

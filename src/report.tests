@@ -32,6 +32,14 @@ test "so it does where lanes are wide, and each has its own period" {
   expect_true_costs(built)
 }
 
+// Its claim says nothing of a run that panics.
+test "the proved run comes to an end" (sketches: List<Sketch>, start: u32) {
+  built = volume_of(sketches)
+  for row, cost in costs(built) {
+    expect is_wait_kept(built, row, built.files[cost.file].source.path, start, 100, 0)
+  }
+}
+
 test "times are rounded up" {
   pace = Pace { block_size: 256, bit_rate: 9600 }
   expect pace.time(1) == "0:00:01" and pace.time(75) == "0:00:16" and pace.time(17175) == "1:01:04"

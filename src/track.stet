@@ -72,6 +72,14 @@ pub spec fn Track.delay(self, number: Int, slot: Int) -> Int {
   (@head.first + @offset(number) - slot).floor_mod(@head.period)
 }
 
+// A block comes after its delay, and no sooner.
+pub proof fn delays_are_least(track: Track, number: Int, from: Int, slot: Int) {
+  claim track.falls_on(number, from + track.delay(number, from))
+  claim if from <= slot and track.falls_on(number, slot) {
+    from + track.delay(number, from) <= slot
+  }
+}
+
 proof fn offsets_rise(track: Track, one: Int, other: Int) {
   require 0 <= one <= other
   claim track.offset(one) <= track.offset(other)

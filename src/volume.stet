@@ -14,6 +14,7 @@ import ./index { Child, Page, Source }
 import ./page { Link, Listing, Target }
 import ./planner { Demand }
 import ./schedule { Schedule, Seat }
+import ./track { Track }
 import ./urgency { Urgency }
 
 pub data File { source: Source, edition: Edition, head: Seat, blocks: Size }
@@ -55,7 +56,9 @@ pub type Volume {
   }
 
 spec fn has_enough_blocks(file: File, block_size: BlockSize) -> Bool {
-  file.blocks >= 1 and file.blocks * block.payload_size(block_size) >= file.source.contents.size
+  room = block.payload_size(block_size)
+  file.blocks == max(1, file.source.contents.size.ceil_div(room))
+    and file.blocks * room >= file.source.contents.size
 }
 
 // Whether the file's parts follow one another in its level's lane.
@@ -471,11 +474,16 @@ pub spec fn Volume.is_true(self, target: Target, child: Child) -> Bool {
       and @files.get(number) is some(file)
       and listing.edition == file.edition
       and listing.size == file.source.contents.size
-      and every part in 0..file.blocks {
-        every slot: Size {
-          listing.track.falls_on(part, slot) == (@cargo_at(slot) == :part(number, part))
-        }
-      }
+      and @is_true_track(listing.track, number)
+  }
+}
+
+pub spec fn Volume.is_true_track(self, timing: Track, number: Size) -> Bool {
+  file = @files.get(number) else return false
+  timing.has_room_for(file.blocks) and every part in 0..file.blocks {
+    every slot: Size {
+      timing.falls_on(part, slot) == (@cargo_at(slot) == :part(number, part))
+    }
   }
 }
 

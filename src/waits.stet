@@ -120,3 +120,13 @@ proof fn none_is_unluckier(route: [Beat], block: Beat, start: Int) {
   last_start_is_last(route, start, missed)
   last_start_repeats(route, block.first, block.period, laps)
 }
+
+pub proof fn first_page_comes_first(route: [Beat], start: Int) {
+  require route.size > 0
+  claim ready_at(route, start) == ready_at(route[1..], airing(route[0], start) + 1)
+
+  if route.size > 1 {
+    first_page_comes_first(route[..route.size - 1], start)
+    prove route[..route.size - 1][1..] == route[1..][..route.size - 2]
+  }
+}
