@@ -72,7 +72,19 @@ Simulate is cli.Cli { then as "--then SLOT FOLDER", loss as "--loss PERCENT" }
 // Stops the command, with a message for the user.
 data Failure { message: Text, exit_code: u8 = 2 }
 
+spec fn was_read(built: Volume, tree: Path, block_size: BlockSize) -> Bool {
+  built.block_size == block_size
+    and any folder.read_volume(path, _) returned read { path == tree and identical(read, built) }
+}
+
 fn build(tree: Path, options: Build) {
+  // What's saved is the cycle of this folder, in blocks of the size that was asked for.
+  claim before io.save(_, bytes, _) {
+    any cycle.record(built) returned recorded {
+      recorded.bytes == bytes and was_read(built, tree, options.block_size)
+    }
+  }
+
   if io.is_within(options.out.path(), tree) {
     fail Failure { message: "--out is inside the folder, where it would be broadcast" }
   }
@@ -89,6 +101,20 @@ fn print_schedule(built: Volume) {
   io.with_stdout(add => {
     for slot in 0..built.schedule.cycle_slots() { add(report.slot_line(built, slot)) }
   })
+}
+
+fn print_report(tree: Path, options: Report) {
+  // What's printed is the table of this folder, at the block size and rate that were asked for.
+  claim before print(output) {
+    any report.table_of_waits(built, bit_rate) returned table {
+      table.bytes == output
+        and bit_rate == options.bit_rate
+        and was_read(built, tree, options.block_size)
+    }
+  }
+
+  built = folder.read_volume(tree, options.block_size)
+  print(report.table_of_waits(built, options.bit_rate))
 }
 
 fn fetch(first: Path, path: Str, options: Fetch) {
@@ -140,10 +166,7 @@ fn run(command: Command) {
   match command {
     :build(tree, options) => build(tree.path(), options)
     :schedule(tree, options) => print_schedule(folder.read_volume(tree.path(), options.block_size))
-    :report(tree, options) => {
-      built = folder.read_volume(tree.path(), options.block_size)
-      print(report.table_of_waits(built, options.bit_rate))
-    }
+    :report(tree, options) => print_report(tree.path(), options)
     :fetch(first, path, options) => fetch(first.path(), path, options)
     :simulate(tree, options) => simulate_crowd(tree.path(), options)
   }
