@@ -97,7 +97,6 @@ pub fn Assembly.next_missing(self, first: Size) -> Size {
 
   var found = first
   while @has(found) {
-    invariant found < @count
     invariant every number in 0..@count {
       @has(number) or steps(first, found, @count) <= steps(first, number, @count)
     }

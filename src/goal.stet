@@ -44,8 +44,6 @@ pub proof fn time_runs_out(goal: Goal, pages: [Size], now: Int, earlier: Int) {
     } by {
       time_runs_out(goal, pages[1..], slot + 1, slot + 1)
     }
-  } else {
-    prove goal.has_time_for(0, now)
   }
 }
 
@@ -54,8 +52,6 @@ pub proof fn worst_wait_is_enough(goal: Goal, trip: Itinerary, wait: Size, start
   require goal.built.is_itinerary(trip, goal.number), waits.is_worst(wait, trip.route, trip.parts)
   require goal.deadline == start + wait
   claim goal.can_be_met(start)
-
-  prove every part in trip.parts { waits.wait_for(trip.route, part, start) <= wait }
 
   beats_leave_time(
     goal,
@@ -80,10 +76,7 @@ proof fn beats_leave_time(goal: Goal, pages: [Size], route: [Beat], parts: [Beat
     waits.first_page_comes_first(route, now)
     prove waits.airing(parts[0], waits.ready_at(route, now)) < goal.deadline
     beats_leave_time(goal, pages[1..], route[1..], parts, slot + 1)
-    prove goal.built.cargo_at(slot) == :page(pages[0])
   } else {
-    prove every part in 0..parts.size { goal.has_time_for(part, now) } by {
-      prove goal.built.cargo_at(waits.airing(parts[part], now)) == :part(goal.number, part)
-    }
+    prove every part in 0..parts.size { goal.has_time_for(part, now) }
   }
 }

@@ -130,7 +130,6 @@ pub proof fn beats_are_exact(schedule: Schedule, seat: Seat, timing: Beat, slot:
     frames = slot / schedule.frame_slots
     column = slot % schedule.frame_slots - lane.offset
     division_is_unique(seat.position, lane.width, frames % lane.frames, column)
-    division_is_unique(slot - timing.first, timing.period, frames / lane.frames, 0)
   }
 }
 
@@ -182,12 +181,5 @@ pub proof fn cycles_are_alike(schedule: Schedule, slot: Size, other: Size) {
   )
   prove every lane in schedule.lanes {
     (frame + laps * frames) % lane.frames == frame % lane.frames
-  } by {
-    division_is_unique(
-      frame + laps * frames,
-      lane.frames,
-      frame / lane.frames + laps * (frames / lane.frames),
-      frame % lane.frames,
-    )
   }
 }

@@ -72,19 +72,9 @@ pub spec fn Track.delay(self, number: Int, slot: Int) -> Int {
   (@head.first + @offset(number) - slot).floor_mod(@head.period)
 }
 
-// A block comes after its delay, and no sooner.
-pub proof fn delays_are_least(track: Track, number: Int, from: Int, slot: Int) {
-  claim track.falls_on(number, from + track.delay(number, from))
-  claim if from <= slot and track.falls_on(number, slot) {
-    from + track.delay(number, from) <= slot
-  }
-}
-
 proof fn offsets_rise(track: Track, one: Int, other: Int) {
   require 0 <= one <= other
   claim track.offset(one) <= track.offset(other)
-
-  prove (track.column + one) / track.width <= (track.column + other) / track.width
 }
 
 // The blocks that this lap has passed come a period later.
@@ -106,11 +96,7 @@ proof fn delay_wraps(track: Track, count: Int, part: Int, slot: Int, phase: Int)
   place = track.column + track.offset(part)
   period = track.head.period
   passed = phase / track.frame_slots * track.width + min(phase % track.frame_slots, track.width)
-  prove (track.column + part) / track.width < period / track.frame_slots
-  prove 0 <= place < period
-  prove (place < phase) == (track.column + part < passed) by {
-    cases (track.column + part) / track.width < phase / track.frame_slots
-  }
+  prove (place < phase) == (track.column + part < passed)
 
   beat.laps_are_alike(
     place - phase,

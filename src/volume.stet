@@ -148,13 +148,9 @@ fn seat_pages(pages: [Page], edit lanes: [List<Cargo>]) -> List<Seat> {
 
   var seats = List.filled(pages.size, Seat { lane: 0, position: 0 })
   for number, each in reverse pages {
-    invariant every done in number..pages.size { carries_page(lanes, seats[done], done) }
-    invariant has_no_strays(lanes, seats, [])
     invariant every lane in lanes {
       every cargo in lane { cargo is :page(done) and done >= number }
     }
-
-    invariant if seats.last() is some(root) { root == Seat { lane: 0, position: 0 } }
 
     lane = if number == pages.size - 1 { 0 } else { lane_of(each.urgency) - 1 }
     seats[number] = Seat { lane, position: lanes[lane].size }
@@ -192,8 +188,6 @@ fn seat_files(
 
   var files = List<File>()
   for source in take sources {
-    invariant are_pages_seated(page_seats, lanes) and has_no_strays(lanes, page_seats, files)
-
     size = u32.of(source.contents.size) else fail TooLarge.file(source.path)
     blocks = block.part_count(size, block_size)
     lane = lane_of(source.urgency)
@@ -251,8 +245,6 @@ pub fn Volume.block_at(self, slot: Size) -> List<u8> {
 
   prove every now: Size {
     @is_next_root(now + @schedule.frame_slots - now % @schedule.frame_slots, now)
-  } by {
-    roots_head_the_frames(self, now)
   }
 
   to_root = u32(@schedule.frame_slots - slot % @schedule.frame_slots)

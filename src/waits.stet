@@ -125,8 +125,5 @@ pub proof fn first_page_comes_first(route: [Beat], start: Int) {
   require route.size > 0
   claim ready_at(route, start) == ready_at(route[1..], airing(route[0], start) + 1)
 
-  if route.size > 1 {
-    first_page_comes_first(route[..route.size - 1], start)
-    prove route[..route.size - 1][1..] == route[1..][..route.size - 2]
-  }
+  if route.size > 1 { first_page_comes_first(route[..route.size - 1], start) }
 }

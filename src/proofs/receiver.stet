@@ -94,11 +94,8 @@ proof fn first_airing_is_best(aim: Goal, number: Size, depth: Size, from: Size, 
   claim aim.has_time(aim.route_from(number, depth)[1..], slot + 1)
 
   rest = aim.route_from(number, depth)[1..]
-  prove aim.route_from(number, depth)[0] == number
   prove every other: Size {
     if slot <= other and aim.has_time(rest, other + 1) { aim.has_time(rest, slot + 1) }
-  } by {
-    goal.time_runs_out(aim, rest, other + 1, slot + 1)
   }
 }
 
@@ -120,13 +117,10 @@ proof fn first_part_is_best(
   claim is_collecting(aim, file, timing, slot)
     and aim.built.cargo_at(slot) == :part(aim.number, number)
 
-  track.delays_are_least(timing, number, from, slot)
   prove every part in 0..file.count {
     every other: Size {
       if from <= other and timing.falls_on(part, other) { from + timing.delay(part, from) <= other }
     }
-  } by {
-    track.delays_are_least(timing, part, from, other)
   }
 }
 
@@ -164,19 +158,16 @@ proof fn true_pages_lead_on(
   claim page.look_up(payload, name, now) returns found and leads_on(aim, found, depth, now)
 
   rest = aim.route_from(number, depth)[1..]
-  prove page.look_up(payload, name, now) returns _
   match page.look_up(payload, name, now) {
     some(:range(link)) => {
       prove index.child_for(aim.built.pages, number, aim.file().source.path, depth)
         == :range(link.number)
-      prove rest == aim.route_from(link.number, depth)
       links_are_soonest(aim, link, now + 1)
       first_airing_is_best(aim, link.number, depth, now + 1, link.beat.first)
     }
     some(:folder(link)) => {
       prove index.child_for(aim.built.pages, number, aim.file().source.path, depth)
         == :folder(link.number)
-      prove rest == aim.route_from(link.number, depth + 1)
       links_are_soonest(aim, link, now + 1)
       first_airing_is_best(aim, link.number, depth + 1, now + 1, link.beat.first)
     }
@@ -205,8 +196,6 @@ proof fn roots_are_awaited(aim: Goal, now: Slot, to_root: u32) {
   }
 
   root = aim.built.pages.size - 1
-  prove aim.route_from(root, 0)[0] == root
-  prove aim.built.cargo_at(now + to_root) == :page(root)
   first_airing_is_best(
     aim,
     root,

@@ -31,6 +31,8 @@ pub fn is_wait_kept(
 
   air = Channel(cycle.record(built))
   conditions = Conditions { loss: 0, patience }
+
+  // So the goal can be met on this channel, and `fetch` claims to meet any such goal.
   prove air.allows(aim, path, start, conditions)
 
   var noise = random.new(seed)

@@ -1,17 +1,6 @@
 // The steps from a page's bytes to what a receiver learns from them.
 part of volume
 
-proof fn roots_head_the_frames(built: Volume, now: Size) {
-  claim built.is_next_root(now + built.schedule.frame_slots - now % built.schedule.frame_slots, now)
-
-  root = Seat { lane: 0, position: 0 }
-  prove every later: Size {
-    (later % built.schedule.frame_slots == 0) == (built.schedule.seat_at(later) == root)
-  } by {
-    schedule.beats_are_exact(built.schedule, root, built.schedule.beat(root), later)
-  }
-}
-
 proof fn page_is_true(
   built: Volume,
   number: Size,
@@ -41,10 +30,6 @@ proof fn reading_keeps_the_truth(
 ) {
   require built.is_true(sent, child), page.is_read_as(sent, heard, now)
   claim built.is_true(heard, child)
-
-  prove every slot: Size { heard.beat().falls_on(slot) == sent.beat().falls_on(slot) } by {
-    page.reading_keeps_the_beat(sent, heard, now, slot)
-  }
 
   if sent is :file(listing) and heard is :file(read) and child is :file(number) {
     prove every part in 0..built.files[number].blocks {
