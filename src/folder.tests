@@ -64,3 +64,9 @@ test "a file or a folder that can't be read stops the build, and isn't left out"
   Fs.denied = ["tree/{each("URGENCY", "top", "a/b", "a/b/c")}"]
   expect read_volume("tree", 128) fails io.Error { reason: :denied, .. }
 }
+
+test "a folder with no file below it isn't broadcast" {
+  io.make_folders("tree/empty/inner")
+  built = read_volume("tree", 128)
+  expect built.files.is_empty() and built.schedule.cycle_slots() == 1
+}
