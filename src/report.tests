@@ -44,3 +44,20 @@ test "times are rounded up" {
   pace = Pace { block_size: 256, bit_rate: 9600 }
   expect pace.time(1) == "0:00:01" and pace.time(75) == "0:00:16" and pace.time(17175) == "1:01:04"
 }
+
+test "a wait of days is printed in full" {
+  expect Pace { block_size: 256, bit_rate: 9600 }.slots_and_time(500_000) == "500000 (29:37:47)"
+}
+
+test "a time reads back as the first whole second by which its slots are sent" (
+  slots: u32,
+  block_size: BlockSize,
+  bit_rate: Positive,
+) {
+  fields = Pace { block_size, bit_rate }.time(slots).split(':').filter_map(field => field.to_int())
+  [hours, minutes, seconds] = fields else panic("a time has three numbers")
+  expect minutes < 60 and seconds < 60
+
+  total = i128(3600 * hours + 60 * minutes + seconds)
+  expect (total - 1) * bit_rate < 8 * block_size * slots <= total * bit_rate
+}
