@@ -18,3 +18,37 @@ test "a mistake is reported with its line" {
   expect assign("urgent a\nnormal a/", ["a"]) fails BadRule { line_number: 2, mistake: :repeated }
   expect assign("urgent warn", ["warnings/a"]) fails BadRule { line_number: 1, mistake: :no_match }
 }
+
+test "a rule reaches a file however far below it" {
+  deep = "d/".repeat(40) + "file"
+  expect assign("critical {each(".", "d", "d/d/d", deep)}", [deep]) == [:critical]
+}
+
+// One name begins with the other, and there are so few that rules often overlap.
+type Name = a | ab
+type Names = List<Name> where 1 <= it.size <= 6
+
+// A file, and perhaps a rule for the path that its first few names make.
+data Drawn { names: Names, depth: u8, level: Urgency? }
+
+fn path_of(names: [Name]) -> Text { names.map(name => name.name).join("/") }
+
+// This is the plain version. An empty scope is the whole volume.
+fn plain_level(rules: Map<Text, Urgency>, path: Str) -> Urgency {
+  covering = rules.keys().filter(scope => scope == "" or "{path}/".starts_with("{scope}/"))
+  longest = covering.max_by(scope => scope.size) else return :normal
+  rules.get(longest) else panic("that's one of the keys")
+}
+
+test "each file has the level of the longest rule that covers it" (files: List<Drawn>) {
+  var rules = Map<Text, Urgency>()
+  for file in files {
+    if file.level is some(level) {
+      rules[path_of(file.names.first_items(file.depth % 7))] = level
+    }
+  }
+
+  lines = rules.map((scope, level) => "{level.name} {if scope == "" { "." } else { scope }}")
+  paths = files.map(file => path_of(file.names))
+  expect assign(lines.join("\n"), paths) == paths.map(path => plain_level(rules, path))
+}
