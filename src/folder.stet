@@ -55,6 +55,15 @@ fn read_sources(tree: io.Folder) -> List<Source> {
     }
   }
 
+  // Each has the level that the rules gave to its path.
+  claim if succeeds {
+    any urgency.assign(_, asked) returned given {
+      every at, source in result {
+        asked.get(at) == source.path and given.get(at) == source.urgency
+      }
+    }
+  }
+
   entries = tree.walk(enter: _ => true)
   var paths = List<Text>(), rules = ""
   for at, entry in entries {
