@@ -91,20 +91,51 @@ A volume of 42,000 files and 60 MB builds or reports in about half a second. The
 cycle are held in memory.
 
 ## What's proved
-- The schedule has every part of every file that it's given, in any stretch of slots as long as a
-  cycle. Reading the folder, and putting each part's bytes in its block, are only tested.
-- In that schedule, a more urgent file never repeats less often than a less urgent one.
-- The code that collects a file refuses any block of another edition. If the blocks marked with its
-  own edition are true, what it joins is exactly that file. Telling editions apart relies on their
-  digests being different.
-- For a receiver that hears a route of pages in turn and then each block as it comes, no starting
-  slot waits longer than the worst wait that's worked out, and some slot waits just that long. That
-  the report uses the right route, and that the real receiver behaves so, is tested by running one
-  from every slot of generated volumes.
-- The times that are worked out from a file's entry are the schedule's own. Writing an entry as
-  bytes and reading it back is only tested.
-- No bytes can crash the code that decodes a block, a page or a cycle's header.
+Unless it says that nothing crashes, a proof is about the runs that finish. That building a volume
+and reporting on it do finish is tested.
 
-A receiver also checks each file against its digest before it delivers it. Listening times, finding
-a path, recovering from noise and from new editions, and the choice of periods are only tested. The
-periods are a good choice, and not always the best.
+**Every file is in every cycle.**
+- The volume has each file that the walk of the folder lists, except the top `URGENCY`, with the
+  bytes that were read from its path. That the walk lists every file is only tested, on generated
+  trees and on a real disk.
+- Every part of every file is sent in any stretch of slots as long as a cycle, and its block decodes
+  to that part's bytes. What `build` saves is that cycle, at the block size that was asked for.
+- That each file's path leads to it through the index is checked on every build, which would stop if
+  one didn't. How the index is split into pages is only tested.
+
+**A more urgent file never repeats less often.** Each part is sent exactly once in each of its
+periods, and a more urgent file's period is never longer. Each file has the level that was worked
+out for its path. Working that out from `URGENCY` is only tested, against a plain version. The
+choice of periods is only tested too, and is good but not always the best.
+
+**A directory entry tells the truth.** This is about the recorded bytes, in any slot of any cycle.
+Looking up a name on a page gives just the slots in which its file's parts, or its next page, are
+sent, and a wait that ends at the very next airing of the first part or the page. Every block says
+truly when the root page comes next.
+
+**A receiver never joins editions.** Whatever bytes it hears, each part of a file that it delivers
+came in a block that it heard, and all of those blocks had one edition. That edition is the digest
+of the path that was asked for and the contents that are delivered, which the receiver checks on
+every delivery. That check also keeps out damage that gets past a block's checksum. Both rely on
+different contents having different 64-bit digests, and anyone who can transmit can forge a file.
+
+**The reported worst wait covers every starting slot.**
+- `report`'s table has a row for each file of the volume, at the block size that was asked for, and
+  the slots in that row's "worst wait" are the number that the next two points are about.
+- On a clear channel with one edition, the real receiver gets exactly that file within that many
+  slots, wherever it starts, unless `--patience` has it give up sooner.
+- The number is no larger than it has to be, for a model receiver that hears the path's pages in
+  turn and then each part as it comes. That the real one sometimes waits just that long is tested.
+- How the simulated channel counts a wait, the other columns, the clock times, and laying out and
+  printing the table are only tested. The tests run a receiver from every slot of small volumes, and
+  search for the worst start of some 400 files in a volume whose waits pass 500,000 slots.
+
+**No bytes can crash a receiver.** It always finishes with the block that it hears, and never asks
+to wake in a slot that has passed. Nor can any bytes crash the code that reads a cycle's header.
+
+Reading the command line, what `fetch` does around its receiver, the `schedule` and `simulate`
+commands, listening times, and that a receiver does get its file after noise or a new edition are
+only tested. The limits of 4 GiB for a file and 2^32 slots for a cycle are checked on every build,
+and no test is large enough to reach them.
+
+The proof of the worst wait ends in src/proofs/report.stet, which is a good place to start reading.
