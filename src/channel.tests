@@ -33,6 +33,13 @@ fn switching(first: Volume, slot: Size, second: Volume) -> Channel {
   air
 }
 
+// Each edition is on the air for `gap` slots, and the last one stays.
+fn in_turn(editions: [Volume], gap: Size) -> Channel {
+  var air = Channel(cycle.record(editions[0]))
+  for next in editions[1..] { air.switch_at(air.last_switch() + gap, cycle.record(next)) }
+  air
+}
+
 fn truth(built: Volume, path: Str) -> Outcome {
   file = built.files.first_where(each => each.source.path == path) else return :no_such_file
   :delivered(file.source.contents)
@@ -90,6 +97,18 @@ test "a long file still arrives, each part just once, while bulletins keep movin
 
   expect reception.outcome == :delivered(map.contents)
   expect 60 < reception.wait < air.last_switch() and parts_heard == 47
+}
+
+test "a file in a large folder arrives while bulletins come more often than its pages" {
+  towns = List.filled_by(60, number => source("towns/{number}", :normal, 100))
+  editions = List.filled_by(100, number => {
+    Volume(towns + [source("news", :critical, 40, salt: u8(number))], 64)
+  })
+
+  air = in_turn(editions, 60)
+  reception = fetch(air, "towns/30", 0)
+  expect reception.outcome == :delivered(towns[30].contents)
+  expect reception.wait < 2 * air.longest_cycle() < air.last_switch()
 }
 
 test "editions must come in order, and agree on the block size" {
