@@ -1,5 +1,6 @@
 import random
 import ./samples { Sketch, fetch, source, volume_of }
+import ./urgency { Urgency }
 import ./volume { Volume }
 
 test "every file arrives, from every starting slot" (sketches: List<Sketch>) {
@@ -109,6 +110,47 @@ test "a file in a large folder arrives while bulletins come more often than its 
   reception = fetch(air, "towns/30", 0)
   expect reception.outcome == :delivered(towns[30].contents)
   expect reception.wait < 2 * air.longest_cycle() < air.last_switch()
+}
+
+// Where bulletins go. Each one has its own digit in place of the #, so no other file is moved.
+table Posting    | path: Str {
+  edited         | "a/news"
+  renamed        | "n#"
+  renamed_first  | "#"
+  renamed_inside | "a/b#"
+  in_new_folder  | "n#/b"
+}
+
+fn with_bulletins(sketches: [Sketch], posting: Posting, level: Urgency) -> List<Volume> {
+  kept = volume_of(sketches).files.map(file => file.source)
+  List.filled_by(10, digit => {
+    Volume(kept + [source(posting.path.replace("#", "{digit}"), level, 50, salt: u8(digit))], 64)
+  })
+}
+
+test "editions that leave a file and its pages in their slots cost its reader nothing" (
+  sketches: List<Sketch>,
+  posting: Posting,
+  level: Urgency,
+  gap: u8,
+  is_noisy: Bool,
+) {
+  editions = with_bulletins(sketches, posting, level)
+  (steady, changing) = (in_turn(editions[..1], 1), in_turn(editions, 1 + gap % 20))
+  conditions = Conditions { loss: if is_noisy { 30 } else { 0 } }
+  for place in samples.Place.all {
+    for start in 0..changing.last_switch() {
+      expected = fetch(steady, place.path, start, conditions)
+      reception = fetch(changing, place.path, start, conditions)
+
+      // While names come and go, it may take longer to be sure that one isn't there.
+      if expected.outcome is :no_such_file and posting is not :edited {
+        expect reception.outcome is :no_such_file
+      } else {
+        expect reception == expected
+      }
+    }
+  }
 }
 
 test "editions must come in order, and agree on the block size" {
