@@ -1,6 +1,10 @@
 # Notes
 
 ## Open questions
+- **Should a receiver stay awake when new editions keep moving its file?** Here it sleeps. Adding a
+  file, or a block to a bulletin, can move the other files' slots, and their readers then start again
+  from the root. If that happens about once a cycle or more, a slow file may not arrive until it
+  stops. Listening without a break after a few misses would get it, at a cost in battery.
 - **May a new edition cut a cycle short?** Here it may, since a warning shouldn't queue behind a
   map. So "every cycle" means every whole cycle of one edition.
 - **Is an unchanged file in a new volume a new edition of that file?** Here it isn't. A file's
@@ -33,6 +37,9 @@
   Times and means are rounded up, and waking the radio is taken to cost nothing.
 - A new edition joins its cycle where the channel's slot count falls, and not at its top. All the
   editions on a channel have one block size.
+- New editions that leave a file and its pages in their slots cost its reader nothing, however often
+  they come. But while paths keep being added, removed or renamed, a reader of a missing file may
+  give up before it can be sure that there's no such file.
 - `fetch` prints only the file on standard output. Asking for a folder gets "no such file".
 - In `simulate`, receivers tune in from slot 0 until a cycle after the last change. One that falls
   on a volume with no files isn't counted, and the times cover only those that got their file.

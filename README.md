@@ -82,7 +82,8 @@ A cycle is a run of equal frames. Each frame starts with the root of the index, 
 urgency level a few slots, so a receiver can work out when any block of its file comes. It collects
 them in any order, and after a loss it wakes only for those it lacks. A large directory is a tree of
 one-block pages, and a receiver hears just one at each depth. Every block of a file carries that
-file's edition, which is a 64-bit digest of its path and contents.
+file's edition, which is a 64-bit digest of its path and contents. Every page says which folder it's
+for, so a receiver can go on down its path when a new edition takes over.
 
 The layout is drawn at the top of src/schedule.stet, and the formats at the top of src/block.stet,
 src/page.stet and src/cycle.stet.

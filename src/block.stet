@@ -1,7 +1,7 @@
 // The bytes that are sent in one slot. Numbers are big-endian.
 //
 //   1 byte    kind: 0 for the index's root page, 1 for another page, 2 for part of a file, 3 idle
-//   8 bytes   edition: the file's own on part of a file, and otherwise the volume's
+//   8 bytes   edition: the file's or the page's, as edition.stet says, or 0 if it's idle
 //   4 bytes   number: which page of the index, or which part of the file
 //   4 bytes   how many slots after this one the root page comes next
 //   ...       payload, padded with zeros

@@ -153,6 +153,23 @@ test "editions that leave a file and its pages in their slots cost its reader no
   }
 }
 
+// The two editions have one layout, but each name has moved into the slots of the next.
+test "a receiver isn't misled by another page in the slot that it wakes for" {
+  pattern = each("#", "d/#", "#/f", "d/#/f", "#/d/f")
+  editions = List.filled_by(2, first => {
+    paths = List.filled_by(8, number => pattern.replace("#", "{first + number}"))
+    Volume(paths.map(path => source(path, :normal, 1)), 64)
+  })
+
+  (before, after) = each((editions[0], editions[1]), (editions[1], editions[0]))
+  for change in 1..2 * before.schedule.cycle_slots() {
+    air = switching(before, change, after)
+    for digit in 1..8 {
+      expect fetch(air, pattern.replace("#", "{digit}"), 0).outcome == :delivered([0])
+    }
+  }
+}
+
 test "editions must come in order, and agree on the block size" {
   expect switching(volume_of([]), 0, volume_of([])) fails :out_of_order
   expect switching(volume_of([]), 1, volume_of([], 65)) fails :other_block_size

@@ -12,3 +12,31 @@ pub fn of_file(path: Str, contents: [u8]) -> Edition {
 }
 
 expect of_file("a", "hi") == 0xea57e3ca46dec444  // This is sha256sum's answer.
+
+// The paths alone settle how the index is split into pages. So in volumes that share this edition,
+// the page of one number has the same names, whatever the files' contents and levels are.
+pub type IndexEdition = u32
+
+pub fn of_index(paths: [Str]) -> IndexEdition {
+  var hash = sha256.Sha256()
+  for path in paths {
+    hash.add(path)
+    hash.add([0])
+  }
+
+  hash.digest().load_be32(0)
+}
+
+// Returns the index's edition, followed by 32 bits that say which folder the page is for.
+pub fn of_page(index: IndexEdition, folder: Str) -> Edition {
+  claim index_of(result) == index
+
+  (u64(index) << 32) + folder_mark(folder)
+}
+
+pub fn index_of(page: Edition) -> IndexEdition { u32(page >> 32) }
+
+pub fn is_for_folder(page: Edition, folder: Str) -> Bool { u32.wrap(page) == folder_mark(folder) }
+
+// The folder's path may end in a slash.
+fn folder_mark(folder: Str) -> u32 { u32.wrap(of_file(folder.trim_suffix("/"), [])) }

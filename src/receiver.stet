@@ -5,7 +5,7 @@ part proofs/receiver
 import ./assembly { Assembly, History }
 import ./beat { Beat }
 import ./block { Block, BlockSize, Edition }
-import ./edition
+import ./edition { IndexEdition }
 import ./goal { Goal }
 import ./index
 import ./page { Link, Listing }
@@ -29,10 +29,11 @@ pub type Event =
 pub type Next = wake_at(Size) | deliver(List<u8>) | no_such_file
 pub data Step { event: Event, next: Next }
 
-// `depth` is which of the path's names to look for on the page.
+// `depth` is which of the path's names to look for on the page. `sure_in` is the edition of the
+// index in which the linked page is sure to be the one for that name, if any is known.
 type State =
   | awaiting_root
-  | awaiting_page(volume: Edition, link: Link, depth: Size)
+  | awaiting_page(sure_in: IndexEdition?, link: Link, depth: Size)
   | awaiting_part(track: Track, number: Size)
 
 pub type Receiver {
@@ -122,13 +123,14 @@ pub fn Receiver.hear(edit self, now: Slot, bytes: [u8]) -> Step {
     roots_are_awaited(aim, now, heard.to_root)
   }
 
-  if heard.kind is :root { return @read_page(now, heard, 0) }
+  if heard.kind is :root { return @read_page(now, heard, 0, is_sure: true) }
 
   match @state {
     :awaiting_root => {}
-    :awaiting_page(volume, link, depth) => {
-      if heard.kind is :page and heard.edition == volume and heard.number == link.number {
-        return @read_page(now, heard, depth)
+    :awaiting_page(sure_in, link, depth) => {
+      if heard.kind is :page {
+        is_sure = sure_in == edition.index_of(heard.edition) and heard.number == link.number
+        return @read_page(now, heard, depth, is_sure)
       }
     }
     :awaiting_part(timing, number) => {
@@ -139,6 +141,10 @@ pub fn Receiver.hear(edit self, now: Slot, bytes: [u8]) -> Step {
   }
 
   // Either the receiver has just tuned in, or a new volume has made its times useless.
+  @start_over(now, heard)
+}
+
+fn Receiver.start_over(edit self, now: Slot, heard: Block) -> Step {
   Step { event: :stray, next: @await_root(now, heard) }
 }
 
@@ -153,14 +159,23 @@ fn Receiver.carry_on(edit self, now: Slot) -> Step {
   Step { event: :noise, next }
 }
 
-fn Receiver.read_page(edit self, now: Slot, heard: Block, depth: Size) -> Step {
+// If the index has changed, the page may not be the one for this name. Any page of the right folder
+// is still followed, or editions that came faster than pages would keep the file out of reach. But
+// only a page that `is_sure` can show that there's no such file.
+fn Receiver.read_page(edit self, now: Slot, heard: Block, depth: Size, is_sure: Bool) -> Step {
   proved require depth < @path.parts('/').size
   claim result.next is not :deliver(_)
   claim every aim: Goal {
-    if (old self).is_reading(aim, heard, depth, now) { @has_kept_course(aim, result.next) }
+    if is_sure and (old self).is_reading(aim, heard, depth, now) {
+      @has_kept_course(aim, result.next)
+    }
   }
 
   names = @path.split('/').list()
+  if not is_sure and not edition.is_for_folder(heard.edition, names[..depth].join("/")) {
+    return @start_over(now, heard)
+  }
+
   is_last = depth == names.size - 1
   name = names[depth]
   prove every aim: Goal {
@@ -172,18 +187,20 @@ fn Receiver.read_page(edit self, now: Slot, heard: Block, depth: Size) -> Step {
   }
 
   target = page.look_up(heard.payload, name, now) catch _ { return @carry_on(now) }
+  on_air = edition.index_of(heard.edition)
   match target {
-    some(:range(link)) => @descend(heard, link, depth)
-    some(:folder(link)) if not is_last => @descend(heard, link, depth + 1)
+    some(:range(link)) => @descend(if is_sure { on_air } else { none }, link, depth)
+    some(:folder(link)) if not is_last => @descend(on_air, link, depth + 1)
     some(:file(listing)) if is_last => @open(now, listing)
+    _ if not is_sure => @start_over(now, heard)
     else => Step { event: :absent, next: :no_such_file }
   }
 }
 
-fn Receiver.descend(edit self, heard: Block, link: Link, depth: Size) -> Step {
+fn Receiver.descend(edit self, sure_in: IndexEdition?, link: Link, depth: Size) -> Step {
   proved require is_in_range(link.beat) and depth < @path.parts('/').size
 
-  @state = :awaiting_page(heard.edition, link, depth)
+  @state = :awaiting_page(sure_in, link, depth)
   Step { event: :descended, next: :wake_at(link.beat.first) }
 }
 

@@ -46,7 +46,7 @@ test "another file isn't delivered, even if a page lists it under the right name
   built = Volume([source("a", :normal, 3)], 64)
   var renamed = copy built.block_at(0)[17..60]
   renamed[1] = 'b'
-  root = Block { kind: :root, edition: built.edition, number: 0, to_root: 2, payload: renamed }
+  root = Block { kind: :root, edition: 1, number: 0, to_root: 2, payload: renamed }
 
   var radio = Receiver("b", 64)
   expect radio.hear(0, root.encode(64)) == Step { event: :found(1, 0), next: :wake_at(1) }

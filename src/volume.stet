@@ -6,10 +6,9 @@
 // crowd out a warning.
 part proofs/volume
 
-import sha256
 import ./beat { Beat }
 import ./block { Block, BlockSize, Edition }
-import ./edition
+import ./edition { IndexEdition }
 import ./index { Child, Page, Source }
 import ./page { Link, Listing, Target }
 import ./planner { Demand }
@@ -30,7 +29,7 @@ pub type TooLarge = file(Text) | cycle
 
 pub type Volume {
   pub readonly block_size: BlockSize,
-  pub readonly edition: Edition,
+  pub readonly index_edition: IndexEdition,
   pub readonly files: List<File>,  // in order of path
   pub readonly pages: List<Page>,
   pub readonly schedule: Schedule,
@@ -130,7 +129,7 @@ pub fn Volume.new(take sources: List<Source>, block_size: BlockSize) -> Volume {
 
   Volume {
     block_size,
-    edition: edition_of(files),
+    index_edition: edition.of_index(files.map(file => file.source.path[..])),
     files,
     pages,
     schedule: planned,
@@ -204,17 +203,6 @@ fn seat_files(
   files
 }
 
-// The files' editions and levels settle everything that's sent in blocks of one size.
-fn edition_of(files: [File]) -> Edition {
-  var hash = sha256.Sha256()
-  for file in files {
-    hash.add(file.edition.be_bytes())
-    hash.add([u8(Int(file.source.urgency))])
-  }
-
-  hash.digest().load_be64(0)
-}
-
 pub fn File.seat(self, number: Size) -> Seat { Seat { ..@head, position: @head.position + number } }
 
 // Returns none for an idle slot.
@@ -248,13 +236,14 @@ pub fn Volume.block_at(self, slot: Size) -> List<u8> {
   }
 
   to_root = u32(@schedule.frame_slots - slot % @schedule.frame_slots)
-  idle = Block { kind: :idle, edition: @edition, number: 0, to_root, payload: [] }
+  idle = Block { kind: :idle, edition: 0, number: 0, to_root, payload: [] }
   match @cargo_at(slot) {
     none => idle.encode(@block_size)
     some(:page(number)) => {
       payload = @page_at(number, slot)
       kind: block.Kind = if number == @pages.size - 1 { :root } else { :page }
-      Block { ..idle, kind, number: u32(number), payload }.encode(@block_size)
+      marked = edition.of_page(@index_edition, @pages[number].folder)
+      Block { kind, edition: marked, number: u32(number), to_root, payload }.encode(@block_size)
     }
     some(:part(file, number)) => {
       room = block.payload_size(@block_size)
@@ -415,7 +404,7 @@ pub spec fn Volume.is_true_block(self, bytes: [u8], now: Size) -> Bool {
     some(:page(number)) => heard.kind
         == (if number == @pages.size - 1 { block.Kind.root } else { :page })
       and heard.number == number
-      and heard.edition == @edition
+      and edition.index_of(heard.edition) == @index_edition
       and @is_true_page(heard.payload, number, now)
     some(:part(owner, number)) => heard.kind is :part
       and heard.number == number

@@ -37,14 +37,15 @@ test "a more urgent file is sent at least as many times" (sketches: List<Sketch>
   expect by_urgency.map(file => slots_with(built, file, 0).size).is_sorted()
 }
 
-test "a file's edition changes with its contents, and the volume's with its levels too" {
+test "a file's edition changes with its contents, and the index's only with the paths" {
   first = Volume([source("a", :normal, 9), source("b", :normal, 9)], 64)
   edited = Volume([source("a", :normal, 9), source("b", :normal, 9, salt: 1)], 64)
   raised = Volume([source("b", :urgent, 9), source("a", :normal, 9)], 64)
   expect edited.files[0].edition == first.files[0].edition
   expect edited.files[1].edition != first.files[1].edition
   expect raised.files[1].edition == first.files[1].edition
-  expect edited.edition != first.edition and raised.edition != first.edition
+  expect edited.index_edition == first.index_edition and raised.index_edition == first.index_edition
+  expect Volume([source("ab", :normal, 9)], 64).index_edition != first.index_edition
 }
 
 // The bytes of these names lie on both sides of a slash, so paths and names sort differently.

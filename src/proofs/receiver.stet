@@ -7,8 +7,8 @@ pub spec fn Receiver.is_on_course(self, aim: Goal, now: Size) -> Bool {
   built = aim.built
   @is_after(aim) and match @state {
     :awaiting_root => @file is none and aim.can_be_met(now)
-    :awaiting_page(volume, link, depth) => @file is none
-      and volume == built.edition
+    :awaiting_page(sure_in, link, depth) => @file is none
+      and sure_in == built.index_edition
       and link.number < built.pages.size - 1
       and is_at_page(aim, link.number, depth, now)
     :awaiting_part(timing, number) => @file is some(file)
@@ -28,7 +28,7 @@ spec fn Receiver.is_reading(self, aim: Goal, heard: Block, depth: Size, now: Siz
   @is_after(aim)
     and @file is none
     and is_at_page(aim, heard.number, depth, now)
-    and heard.edition == aim.built.edition
+    and edition.index_of(heard.edition) == aim.built.index_edition
     and aim.built.is_true_page(heard.payload, heard.number, now)
 }
 
