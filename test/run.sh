@@ -24,6 +24,9 @@ echo 'critical warnings' > tree/URGENCY
 expect_exit 0 "$PROGRAM" build tree -o tree.air
 expect_text out '1 file in a cycle of 3 slots'
 
+# A cycle that's piped to a transmitter has nothing added to it.
+"$PROGRAM" build tree -o /dev/stdout | cmp - tree.air
+
 # Neither a link nor a pipe is read.
 ln -s ../tree.air tree/odd
 expect_exit 2 "$PROGRAM" build tree -o other.air
