@@ -85,6 +85,10 @@ fn build(tree: Path, options: Build) {
     }
   }
 
+  // Nothing else goes to standard output, which may be where the cycle is saved.
+  claim never uses Console
+  claim never uses Stdout
+
   if io.is_within(options.out.path(), tree) {
     fail Failure { message: "--out is inside the folder, where it would be broadcast" }
   }
