@@ -40,6 +40,8 @@
 - New editions that leave a file and its pages in their slots cost its reader nothing, however often
   they come. But while paths keep being added, removed or renamed, a reader of a missing file may
   give up before it can be sure that there's no such file.
-- `fetch` prints only the file on standard output. Asking for a folder gets "no such file".
+- `fetch` prints only the file on standard output, and `build -o /dev/stdout` only the cycle. Their
+  summaries always go to standard error.
+- Asking for a folder gets "no such file".
 - In `simulate`, receivers tune in from slot 0 until a cycle after the last change. One that falls
   on a volume with no files isn't counted, and the times cover only those that got their file.

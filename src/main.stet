@@ -96,7 +96,7 @@ fn build(tree: Path, options: Build) {
   built = folder.read_volume(tree, options.block_size)
   recorded = cycle.record(built)
   io.save(options.out.path(), recorded.bytes)
-  Console.print(
+  io.print_error(
     "{built.files.size.with_noun("file", "files")} in a cycle of {recorded.slots.with_noun("slot", "slots")}"
   )
 }

@@ -22,7 +22,7 @@ fn refusal(message: Str, exit_code: Int = 2) -> CommandResult {
 test "build writes a cycle" with scenarios {
   with_tool(() => {
     expect run_command("build am -o am.air")
-      == CommandResult { stdout: "2 files in a cycle of 65 slots\n" }
+      == CommandResult { stderr: "2 files in a cycle of 65 slots\n" }
     expect read_file_bytes("am.air")?.size == 12 + 65 * 256
   })
 }

@@ -8,7 +8,7 @@ seq 2700000 > tree/map
 seq 150 > tree/warning
 printf 'critical warning\nbackground map\n' > tree/URGENCY
 
-"$PROGRAM" build tree -o tree.air | grep -q '^42,002 files'
+"$PROGRAM" build tree -o tree.air 2>&1 | grep -q '^42,002 files'
 slots=$("$PROGRAM" schedule tree | wc -l)
 test "$(wc -c < tree.air)" -eq $((12 + 256 * slots))
 

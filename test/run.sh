@@ -22,7 +22,7 @@ mkdir -p tree/warnings
 echo 'Signal No. 3' > tree/warnings/typhoon.txt
 echo 'critical warnings' > tree/URGENCY
 expect_exit 0 "$PROGRAM" build tree -o tree.air
-expect_text out '1 file in a cycle of 3 slots'
+expect_text err '1 file in a cycle of 3 slots'
 
 # A cycle that's piped to a transmitter has nothing added to it.
 "$PROGRAM" build tree -o /dev/stdout | cmp - tree.air

@@ -12,7 +12,7 @@ done
 echo 'critical a/b/c' > tree/URGENCY
 
 (cd tree && find . -type f ! -path ./URGENCY) | cut -b 3- > paths
-"$PROGRAM" build tree -o tree.air | grep -q "^$(($(wc -l < paths))) files"
+"$PROGRAM" build tree -o tree.air 2>&1 | grep -q "^$(($(wc -l < paths))) files"
 while IFS= read -r path; do
   "$PROGRAM" fetch tree.air "$path" > got
   cmp got "tree/$path"
