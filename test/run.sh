@@ -27,6 +27,22 @@ expect_text err '1 file in a cycle of 3 slots'
 # A cycle that's piped to a transmitter has nothing added to it.
 "$PROGRAM" build tree -o /dev/stdout | cmp - tree.air
 
+# No link can put the cycle in the folder, whether or not it leads to a file yet.
+ln -s tree/URGENCY to-file
+ln -s tree/warnings to-folder
+ln -s tree/new.air to-nothing
+ln -s to-nothing to-link
+ln -s to-folder/../new.air by-folder
+for link in to-file to-folder/new.air to-nothing to-link by-folder; do
+  expect_exit 2 "$PROGRAM" build tree -o "$link"
+  expect_text err '--out is inside the folder'
+done
+
+# One that leads elsewhere is followed.
+ln -s spool.air to-spool
+expect_exit 0 "$PROGRAM" build tree -o to-spool
+cmp spool.air tree.air
+
 # Neither a link nor a pipe is read.
 ln -s ../tree.air tree/odd
 expect_exit 2 "$PROGRAM" build tree -o other.air
