@@ -1,5 +1,6 @@
 // The onair command. Only this module and folder.stet touch files.
 import cli
+import file_details
 import io
 import random
 import system
@@ -89,7 +90,8 @@ fn build(tree: Path, options: Build) {
   claim never uses Console
   claim never uses Stdout
 
-  if io.is_within(options.out.path(), tree) {
+  // A save follows even a link to a missing file, which `is_within` alone doesn't.
+  if io.is_within(file_details.resolve_link(options.out.path()), tree) {
     fail Failure { message: "--out is inside the folder, where it would be broadcast" }
   }
 
