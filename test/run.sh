@@ -51,6 +51,27 @@ rm tree/odd
 mkfifo tree/odd
 expect_exit 2 "$PROGRAM" build tree -o other.air
 expect_text err 'tree/odd: only files and folders'
+rm tree/odd
+
+# A file that's too large is refused without being loaded. These are sparse, and take no room.
+mkdir vast
+for size in 4G 1T; do
+  for name in disk.img URGENCY; do
+    truncate -s "$size" "vast/$name"
+    expect_exit 2 "$PROGRAM" build vast -o other.air
+    expect_text err "vast/$name: a file must be under 4 GiB"
+    rm "vast/$name"
+  done
+done
+
+# So is a cycle file that's larger than its header says, or that has no header.
+cp tree.air padded.air
+truncate -s 1T padded.air disk.img
+for name in padded.air disk.img; do
+  expect_exit 2 "$PROGRAM" fetch "$name" warnings/typhoon.txt
+  expect_text err "$name: not a whole cycle"
+  rm "$name"
+done
 
 expect_exit 0 "$PROGRAM" --help
 expect_text out usage
