@@ -8,7 +8,7 @@ import ./block { BlockSize }
 import ./volume { Volume }
 
 const magic = "ONAIR1"
-const header_size = 12
+pub const header_size = 12
 
 pub type SlotCount = Int where 1 <= it < 1 << 32
 
@@ -57,11 +57,22 @@ pub fn record(source: Volume) -> Cycle {
 pub fn parse(take bytes: List<u8>) -> Cycle? {
   claim never panics
 
-  if not bytes.starts_with(magic) { return none }
-  block_size = try BlockSize.of(try bytes.be16(6))
-  slots = try SlotCount.of(try bytes.be32(8))
+  (block_size, slots) = try parse_header(bytes)
   if bytes.size != header_size + slots * block_size { return none }
   Cycle { block_size, slots, bytes }
+}
+
+// Returns the size of the cycle that begins with this header.
+pub fn stated_size(header: [u8]) -> Size? {
+  claim never panics
+
+  (block_size, slots) = try parse_header(header)
+  header_size + slots * block_size
+}
+
+fn parse_header(bytes: [u8]) -> (BlockSize, SlotCount)? {
+  if not bytes.starts_with(magic) { return none }
+  (try BlockSize.of(try bytes.be16(6)), try SlotCount.of(try bytes.be32(8)))
 }
 
 pub fn Cycle.block_at(self, slot: Size) -> [u8] {

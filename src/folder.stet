@@ -8,6 +8,8 @@ import ./volume { Volume }
 // This file, at the top of the tree, gives the urgency levels. It isn't broadcast.
 const rules_name = "URGENCY"
 
+const max_file_size = (1 << 32) - 1
+
 pub data Unfit { message: Text }
 
 pub fn read_volume(path: Path, block_size: BlockSize) -> Volume {
@@ -21,18 +23,23 @@ pub fn read_volume(path: Path, block_size: BlockSize) -> Volume {
   }
 
   tree = io.Folder.open_to_read(path)
-  sources = read_sources(tree)
+  sources = read_sources(tree) catch io.Error { reason: :too_large, path: name, .. } {
+    fail Unfit { message: too_large(name) }
+  }
+
   Volume(sources, block_size) catch e {
     fail Unfit {
       message: match e {
         index.NameTooLong(long) =>
           "{tree.name_of(long.path)}: names can have {long.max_size} bytes at this --block-size"
-        volume.TooLarge(:file(name)) => "{tree.name_of(name)}: a file must be under 4 GiB"
+        volume.TooLarge(:file(name)) => too_large(tree.name_of(name))
         volume.TooLarge(:cycle) => "{tree.name}: a cycle must have under 2^32 slots"
       },
     }
   }
 }
+
+fn too_large(name: Str) -> Text { "{name}: a file must be under 4 GiB" }
 
 spec fn is_broadcast(entry: io.Entry) -> Bool {
   entry.stat.kind is not :folder and entry.name != "URGENCY"
@@ -77,7 +84,7 @@ fn read_sources(tree: io.Folder) -> List<Source> {
     }
 
     if entry.name == rules_name {
-      rules = tree.read_text(rules_name)
+      rules = tree.read_text(rules_name, max_bytes: max_file_size)
     } else {
       paths.push(entry.name)
     }
@@ -91,7 +98,8 @@ fn read_sources(tree: io.Folder) -> List<Source> {
   for at, path in paths {
     invariant sources.map(source => source.path) == paths[..at]
 
-    sources.push(Source { path, urgency: levels[at], contents: tree.read(path) })
+    contents = tree.read(path, max_bytes: max_file_size)
+    sources.push(Source { path, urgency: levels[at], contents })
   }
 
   sources

@@ -147,8 +147,12 @@ fn fetch(first: Path, path: Str, options: Fetch) {
 }
 
 fn read_cycle(path: Path) -> Cycle {
-  cycle.parse(io.read(path))
-    else fail Failure { message: "{path}: not a whole cycle from `onair build`" }
+  refusal = Failure { message: "{path}: not a whole cycle from `onair build`" }
+  var input = io.reader(path)
+  _ = input.fill(cycle.header_size)
+  size = cycle.stated_size(input.buffered()) else fail refusal
+  bytes = input.read_all(max_bytes: size) catch io.Error { reason: :too_large, .. } { fail refusal }
+  cycle.parse(bytes) else fail refusal
 }
 
 fn simulate_crowd(tree: Path, options: Simulate) {

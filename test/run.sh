@@ -24,8 +24,9 @@ echo 'critical warnings' > tree/URGENCY
 expect_exit 0 "$PROGRAM" build tree -o tree.air
 expect_text err '1 file in a cycle of 3 slots'
 
-# A cycle that's piped to a transmitter has nothing added to it.
+# A cycle that's piped to a transmitter has nothing added to it, and one can be read from a pipe.
 "$PROGRAM" build tree -o /dev/stdout | cmp - tree.air
+cat tree.air | "$PROGRAM" fetch /dev/stdin warnings/typhoon.txt | cmp - tree/warnings/typhoon.txt
 
 # No link can put the cycle in the folder, whether or not it leads to a file yet.
 ln -s tree/URGENCY to-file
