@@ -29,3 +29,13 @@ test "a row's means are over the files that were delivered" {
   tally.add(Reception { outcome: :delivered([]), wait: 10, listening: 3 }, false)
   expect tally.row(:urgent, pace)[5..] == ["15 (0:00:15)", "20 (0:00:20)", "4 (0:00:04)"]
 }
+
+test "receivers go on tuning in until a cycle after the last change" {
+  before = Volume([source("a", :critical, 400)], 64)
+  after = Volume([source("a", :urgent, 400)], 64)
+  var air = Channel(cycle.record(before))
+  air.switch_at(3 * air.longest_cycle(), cycle.record(after))
+
+  // The second edition has a quarter of that time.
+  expect 200 < run(air, [before, after], 1000, Conditions {}, 1)[1].delivered < 300
+}

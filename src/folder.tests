@@ -70,3 +70,9 @@ test "a folder with no file below it isn't broadcast" {
   built = read_volume("tree", 128)
   expect built.files.is_empty() and built.schedule.cycle_slots() == 1
 }
+
+test "a long URGENCY is read to its end" {
+  Fs.files["tree/URGENCY"] = ("# This is a comment.\n".repeat(10_000) + "critical a").bytes
+  Fs.files["tree/a"] = []
+  expect read_volume("tree", 128).files[0].source.urgency == :critical
+}

@@ -259,3 +259,14 @@ test "the options for noise reach the receivers" with scenarios {
     expect gave_up == [false, true]
   })
 }
+
+test "every --then goes on the air" with scenarios {
+  with_cycles(() => {
+    changes = "--then 1 am.air --then 2 am.air --then 3 am.air --then 4 pm.air"
+    expect run_command("fetch am.air warn/storm --start 4 {changes}").stdout
+      == "Signal 4! ".repeat(30)
+
+    // Only pm has a normal file.
+    expect run_command("simulate am {changes.replace(".air", "")}").stdout.contains("normal")
+  })
+}

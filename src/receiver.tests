@@ -61,3 +61,10 @@ test "a receiver that's left on after its delivery reads the file afresh" {
     expect radio.hear(root + 1, built.block_at(1)).next == :deliver([0, 1, 2])
   }
 }
+
+test "a receiver that tunes in sleeps right up to the root page, however far off" (gap: u32) {
+  to_root = max(1, gap)
+  idle = Block { kind: :idle, edition: 0, number: 0, to_root, payload: [] }
+  var radio = Receiver("a", 64)
+  expect radio.hear(7, idle.encode(64)) == Step { event: :stray, next: :wake_at(7 + Int(to_root)) }
+}

@@ -75,3 +75,16 @@ test "the index leads to each file of any tree" (drawn: List<(Names, Urgency)>, 
     expect samples.fetch(air, file.path, 0).outcome == :delivered(file.contents)
   }
 }
+
+test "names of the longest size arrive, and a longer one is refused" {
+  (block_size, longest) = each((64, 7), (256, 103), (558, 254), (559, 255), (65535, 255))
+  names = ["a", "b", "c", "d", "e"].map(letter => letter.repeat(longest))
+  air = Channel(cycle.record(Volume(names.map(name => source(name, :normal, 1)), block_size)))
+  for name in names {
+    expect samples.fetch(air, name, 0).outcome == :delivered([0])
+  }
+
+  expect Volume([source("a".repeat(longest + 1), :normal, 1)], block_size) fails index.NameTooLong {
+    ..,
+  }
+}
