@@ -12,6 +12,7 @@
   frequent bulletins would stop a long file from ever arriving.
 - **How much more often should an urgent file repeat?** The spec gives only an order. Here a wait at
   one level counts four times as much as at the next, and two levels may repeat equally often.
+  Then the more urgent file can have the longer worst wait, if its path leads through more pages.
 - **Must a receiver detect a forged broadcast?** Here it needn't. Blocks have checksums against
   noise, and no signatures.
 
@@ -31,6 +32,7 @@
 - An `URGENCY` line that matches no file, or repeats a path, is refused.
 - Names are matched exactly. One can have 103 bytes in the default block, and 255 in a block of 559
   or more. A file must be under 4 GiB, and a cycle under 2^32 slots.
+- A byte of a name that isn't UTF-8 is sent as a private-use character, and counts as four.
 - The planner first tries to bring each level around within ten times what it, the more urgent
   levels and the directories sent with them would take alone. Only then does it weigh the waits.
 - A wait runs from the start of the slot that a receiver tunes in at to the end of its last one.

@@ -68,10 +68,10 @@ takes over when the receiver has half of the morning's warning.
 
     $ ./onair simulate demo/morning --then 60 demo/noon --loss 10
     urgency     delivered  withdrawn  gave up  restarted      mean wait   longest seen  mean listening
-    critical          231          0        0          9   13 (0:00:03)   48 (0:00:11)     6 (0:00:02)
-    urgent            249          0        0          0   29 (0:00:07)   75 (0:00:16)     6 (0:00:02)
-    normal            267          0        0          0   45 (0:00:10)  145 (0:00:31)     6 (0:00:02)
-    background        253          0        0          0  216 (0:00:47)  726 (0:02:35)    20 (0:00:05)
+    critical          235          0        0          6   13 (0:00:03)   32 (0:00:07)     6 (0:00:02)
+    urgent            249          0        0          0   29 (0:00:07)   76 (0:00:17)     6 (0:00:02)
+    normal            250          0        0          0   42 (0:00:09)  121 (0:00:26)     6 (0:00:02)
+    background        266          0        0          0  215 (0:00:46)  566 (0:02:01)    19 (0:00:05)
 
 `restarted` counts those that dropped part of an old edition, and `withdrawn` those whose file was
 gone from a new one. Each command has `--help`. The exit code is 1 if `fetch` gets no file, and 2 if
@@ -136,7 +136,9 @@ to wake in a slot that has passed. Nor can any bytes crash the code that reads a
 
 Reading the command line, what `fetch` does around its receiver, the `schedule` and `simulate`
 commands, listening times, and that a receiver does get its file after noise or a new edition are
-only tested. The limits of 4 GiB for a file and 2^32 slots for a cycle are checked on every build,
-and no test is large enough to reach them.
+only tested. So is that it's never wrongly told "no such file" then. Editions that keep moving a
+file's slots can hold it up for as long as they go on, as NOTES.md says. The limits of 4 GiB for a
+file and 2^32 slots for a cycle are checked on every build, and no test is large enough to reach the
+second.
 
 The proof of the worst wait ends in src/proofs/report.stet, which is a good place to start reading.
