@@ -12,7 +12,7 @@
   frequent bulletins would stop a long file from ever arriving.
 - **How much more often should an urgent file repeat?** The spec gives only an order. Here a wait at
   one level counts four times as much as at the next, and two levels may repeat equally often.
-  Then the more urgent file can have the longer worst wait, if its path leads through more pages.
+  Then the more urgent file can have the longer worst wait, depending on where its pages fall.
 - **Must a receiver detect a forged broadcast?** Here it needn't. Blocks have checksums against
   noise, and no signatures.
 
