@@ -270,3 +270,50 @@ test "every --then goes on the air" with scenarios {
     expect run_command("simulate am {changes.replace(".air", "")}").stdout.contains("normal")
   })
 }
+
+// In these editions a bulletin comes and goes, which moves every town's advisory.
+
+const virac = "Virac: go to the sports center before noon. No boats may leave the port. "
+  + "Keep away from the shore.\n"
+
+fn write_typhoon(tree: Str) {
+  write_file("{tree}/URGENCY", "critical warn\nbackground tides\n")
+  write_file("{tree}/warn/b1", "DRILL. Signal No. 2 over Albay.\n")
+  write_file(
+    "{tree}/towns/daraga",
+    "Daraga: go to the north central school. Bring water and food for three days.\n",
+  )
+  tides =
+    List.filled_by(8, at => "Day {at + 1}: high tide at {at + 6}:10, low tide at {at + 12}:25.\n")
+  write_file("{tree}/tides", tides.join(""))
+}
+
+fn with_typhoon(scene: fn()) {
+  scenarios.run(main, autostart: false, () => {
+    for tree in ["a", "b"] {
+      write_typhoon(tree)
+      write_file("{tree}/towns/naga", "Naga: the coliseum is open. The river road is closed.\n")
+      write_file("{tree}/towns/virac", virac)
+    }
+
+    write_file("b/warn/b2", "DRILL. Signal No. 3 over Albay and Catanduanes.\n")
+    for (tree, slots) in [("a", 84), ("b", 108)] {
+      built = run_command("build {tree} -o {tree}.air --block-size 64")
+      expect built.exit_code == 0 and built.stderr.contains("in a cycle of {slots} slots")
+    }
+
+    scene()
+  })
+}
+
+// Returns the options that put b on the air after `gap` slots, and then a, and so on.
+fn bulletins(count: Size, gap: Size = 30) -> Text {
+  List.filled_by(count, at => "--then {(at + 1) * gap} {["b", "a"][at % 2]}.air").join(" ")
+}
+
+test "a town's advisory arrives while bulletins keep moving it" with scenarios {
+  with_typhoon(() => {
+    expect run_command("fetch a.air towns/virac --patience 2 {bulletins(7)}")
+      == CommandResult { stdout: virac, stderr: "waited 139 slots, and listened for 56\n" }
+  })
+}
