@@ -1,5 +1,5 @@
 import random
-import ./samples { Sketch, fetch, source, volume_of }
+import ./samples { Sketch, fetch, source, truth, volume_of }
 import ./urgency { Urgency }
 import ./volume { Volume }
 
@@ -39,11 +39,6 @@ fn in_turn(editions: [Volume], gap: Size) -> Channel {
   var air = Channel(cycle.record(editions[0]))
   for next in editions[1..] { air.switch_at(air.last_switch() + gap, cycle.record(next)) }
   air
-}
-
-fn truth(built: Volume, path: Str) -> Outcome {
-  file = built.files.first_where(each => each.source.path == path) else return :no_such_file
-  :delivered(file.source.contents)
 }
 
 // Both editions have the same layout, so only the edition in a block's header tells them apart.

@@ -1,7 +1,7 @@
 // Small volumes for tests. Their blocks are tiny, so a few files make a deep index.
 import random
 import ./block { BlockSize }
-import ./channel { Channel, Conditions, Reception }
+import ./channel { Channel, Conditions, Outcome, Reception }
 import ./index { Source }
 import ./urgency { Urgency }
 import ./volume { Volume }
@@ -36,6 +36,11 @@ pub fn volume_of(sketches: [Sketch], block_size: BlockSize = 64) -> Volume {
   }
 
   Volume(by_path.values(), block_size)
+}
+
+pub fn truth(built: Volume, path: Str) -> Outcome {
+  file = built.files.first_where(each => each.source.path == path) else return :no_such_file
+  :delivered(file.source.contents)
 }
 
 // This also checks that the receiver didn't need its last digest to keep a mixed file out.
