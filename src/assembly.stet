@@ -53,6 +53,7 @@ pub spec fn Assembly.is_part_of(self, file: [u8], number: Int, payload: [u8]) ->
 
 pub fn Assembly.new(edition: Edition, size: u32, block_size: BlockSize) -> Assembly {
   claim result.edition == edition and result.size == size and result.held() == 0
+  claim not result.has(0) and result.lacks_a_part()
   claim every file: List<u8> {
     if file.size == size { result.holds_only(file) }
   }

@@ -8,6 +8,7 @@ pub fn line(slot: Size, step: Step) -> Text {
     text.add("; sleeping for {(later - slot - 1).with_noun("slot", "slots")}")
   }
 
+  if step.is_last_miss { text.add("; staying awake") }
   text
 }
 
@@ -15,6 +16,7 @@ fn describe(event: Event) -> Text {
   match event {
     :noise => "lost a block"
     :stray => "learned when the root page comes"
+    :unwanted => "heard nothing that it needs"
     :descended => "read a page that leads to another"
     :found(blocks, kept) => "found the file, and need {blocks - kept} of {parts(blocks)}"
     :replaced(blocks, dropped) =>

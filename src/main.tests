@@ -271,9 +271,13 @@ test "every --then goes on the air" with scenarios {
   })
 }
 
-// In these editions a bulletin comes and goes, which moves every town's advisory.
+// In these editions a bulletin comes and goes, which moves every town's advisory. The last one
+// also changes Virac's, and withdraws Naga's.
 
 const virac = "Virac: go to the sports center before noon. No boats may leave the port. "
+  + "Keep away from the shore.\n"
+
+const virac_later = "Virac: the sports center is full, so go to the college. No boats may leave. "
   + "Keep away from the shore.\n"
 
 fn write_typhoon(tree: Str) {
@@ -296,8 +300,13 @@ fn with_typhoon(scene: fn()) {
       write_file("{tree}/towns/virac", virac)
     }
 
-    write_file("b/warn/b2", "DRILL. Signal No. 3 over Albay and Catanduanes.\n")
-    for (tree, slots) in [("a", 84), ("b", 108)] {
+    write_typhoon("c")
+    write_file("c/towns/virac", virac_later)
+    for tree in ["b", "c"] {
+      write_file("{tree}/warn/b2", "DRILL. Signal No. 3 over Albay and Catanduanes.\n")
+    }
+
+    for (tree, slots) in [("a", 84), ("b", 108), ("c", 132)] {
       built = run_command("build {tree} -o {tree}.air --block-size 64")
       expect built.exit_code == 0 and built.stderr.contains("in a cycle of {slots} slots")
     }
@@ -315,5 +324,40 @@ test "a town's advisory arrives while bulletins keep moving it" with scenarios {
   with_typhoon(() => {
     expect run_command("fetch a.air towns/virac --patience 2 {bulletins(7)}")
       == CommandResult { stdout: virac, stderr: "waited 139 slots, and listened for 56\n" }
+  })
+}
+
+test "two misses, or noise alone, don't keep a receiver awake" with scenarios {
+  with_typhoon(() => {
+    expect run_command("fetch a.air towns/virac {bulletins(2)}")
+      == CommandResult { stdout: virac, stderr: "waited 139 slots, and listened for 17\n" }
+    expect run_command("fetch a.air towns/virac --loss 70 --seed 3")
+      == CommandResult { stdout: virac, stderr: "waited 797 slots, and listened for 36\n" }
+  })
+}
+
+test "a receiver that's staying awake notices that its file is changed or withdrawn"
+    with scenarios {
+  with_typhoon(() => {
+    expect run_command("fetch a.air towns/virac {bulletins(4)} --then 128 c.air")
+      == CommandResult { stdout: virac_later, stderr: "waited 197 slots, and listened for 114\n" }
+    expect run_command("fetch a.air towns/naga {bulletins(3, gap: 29)} --then 116 c.air")
+      == refusal("towns/naga: no such file on the air (waited 163 slots, and listened for 59)", 1)
+  })
+}
+
+test "a trace marks the third miss, and has a line for each slot after it" with scenarios {
+  with_typhoon(() => {
+    trace = run_command("fetch a.air towns/virac {bulletins(7)} --trace").stderr
+    lines = trace.lines()[12..]
+    expect trace.count("staying awake") == 1
+    expect lines[..3] == [
+      "slot 95: learned when the root page comes; staying awake",
+      "slot 96: read a page that leads to another",
+      "slot 97: read a page that leads to another",
+    ]
+    expect lines[3] == "slot 98: heard nothing that it needs"
+    expect lines.size == 45 and lines.last() == "waited 139 slots, and listened for 56"
+    for at, line in lines[..44] { expect line.starts_with("slot {95 + at}: ") }
   })
 }

@@ -1,5 +1,6 @@
 // A receiver that wants one file. It knows only the block size and the bytes that it hears, and
-// after each block it says when to turn the radio on again.
+// after each block it says when to turn the radio on again. If new editions keep spoiling its
+// plans, it leaves the radio on.
 part proofs/receiver
 
 import ./assembly { Assembly, History }
@@ -8,6 +9,7 @@ import ./block { Block, BlockSize, Edition }
 import ./edition { IndexEdition }
 import ./goal { Goal }
 import ./index
+import ./lookout { Lookout }
 import ./page { Link, Listing }
 import ./track { Track }
 
@@ -15,10 +17,15 @@ import ./track { Track }
 const last_slot = 1 << 55
 pub type Slot = Int where 0 <= it <= last_slot
 
+// A receiver stays awake from this many misses on.
+const max_misses = 3
+type Misses = Int where 0 <= it < max_misses
+
 // What a receiver made of one slot.
 pub type Event =
   | noise  // the block was lost or damaged
   | stray  // it wasn't wanted, but said when the root page comes
+  | unwanted  // it was of no use to a receiver that's staying awake
   | descended  // a page led to another page
   | found(blocks: Size, kept: Size)  // a page listed the file
   | replaced(blocks: Size, dropped: Size)  // a page listed another edition than the one being read
@@ -27,19 +34,27 @@ pub type Event =
   | absent  // the index has no such file
 
 pub type Next = wake_at(Size) | deliver(List<u8>) | no_such_file
-pub data Step { event: Event, next: Next }
+
+pub data Step {
+  event: Event,
+  next: Next,
+  is_last_miss: Bool = false,  // the receiver stays awake from here on
+}
 
 // `depth` is which of the path's names to look for on the page. `sure_in` is the edition of the
 // index in which the linked page is sure to be the one for that name, if any is known.
 type State =
+  | tuning_in  // it doesn't know when the root page comes
   | awaiting_root
   | awaiting_page(sure_in: IndexEdition?, link: Link, depth: Size)
   | awaiting_part(track: Track, number: Size)
+  | staying_awake(Lookout)
 
 pub type Receiver {
   pub readonly path: Text,
   pub readonly block_size: BlockSize,
-  state: State = :awaiting_root,
+  state: State = :tuning_in,
+  misses: Misses = 0,  // since it last gained a part
 
   // This outlives a return to the root, since a new volume may have the same edition of the file.
   file: Assembly? = none,
@@ -53,7 +68,7 @@ pub type Receiver {
       and file.lacks_a_part()
   }
   claim match @state {
-    :awaiting_root => true
+    :tuning_in | :awaiting_root | :staying_awake(_) => true
     :awaiting_page(_, link, depth) => is_in_range(link.beat) and depth < @path.parts('/').size
     :awaiting_part(timing, _) => is_track_in_range(timing) and @file is not none
   }
@@ -69,6 +84,13 @@ spec fn is_track_in_range(timing: Track) -> Bool {
 // Whether each part of `contents` was heard in a block that had this edition.
 pub spec fn Receiver.has_heard(self, contents: [u8], marked: Edition) -> Bool {
   assembly.is_joined_from(contents, marked, @history, block.payload_size(@block_size))
+}
+
+// Whether this block is in the history, if it's a part.
+spec fn Receiver.was_heard(self, heard: Block) -> Bool {
+  heard.kind is not :part or any bytes in @history.blocks {
+    block.payload_of(bytes, heard.edition, heard.number) == heard.payload
+  }
 }
 
 pub fn Receiver.new(path: Str, block_size: BlockSize) -> Receiver {
@@ -123,20 +145,89 @@ pub fn Receiver.hear(edit self, now: Slot, bytes: [u8]) -> Step {
     roots_are_awaited(aim, now, heard.to_root)
   }
 
+  if @state is :staying_awake(_) { return @overhear(now, heard) }
+
+  before = @stage()
+  step = @follow(now, heard)
+  if not is_miss(step.event, heard, before, @stage()) { return step }
+  if @misses + 1 < max_misses {
+    @misses += 1
+    return step
+  }
+
+  @stay_awake()
+  Step { event: step.event, next: :wake_at(now + 1), is_last_miss: true }
+}
+
+// Returns how far along its path the block is that the receiver wakes for, or none if any will do.
+fn Receiver.stage(self) -> Int? {
+  match @state {
+    :tuning_in | :staying_awake(_) => none
+    :awaiting_root => 0
+    :awaiting_page(_, _, depth) => 1 + depth
+    :awaiting_part(_, _) => Int.max_value()
+  }
+}
+
+// Whether a receiver woke for a certain block, and what it heard took it no further.
+fn is_miss(event: Event, heard: Block, stage_before: Int?, stage_after: Int?) -> Bool {
+  before = stage_before else return false
+  match event {
+    :stray | :unwanted => true
+    :noise | :part(_) | :spoiled | :absent => false
+
+    // The root is read whenever it's heard, though it may only lead back over old ground.
+    :descended | :found(_, _) | :replaced(_, _) =>
+      heard.kind is :root and stage_after is some(after) and after <= before
+  }
+}
+
+fn Receiver.stay_awake(edit self) {
+  var lookout = Lookout(@path)
+  if @state is :awaiting_page(some(sure_in), link, depth) {
+    lookout.add_lead(sure_in, link.number, depth)
+  }
+
+  @state = :staying_awake(lookout)
+}
+
+// Uses any block that helps, as a receiver does while it's staying awake.
+fn Receiver.overhear(edit self, now: Slot, heard: Block) -> Step {
+  proved require @state is :staying_awake(_) and @was_heard(heard)
+
+  if @file is some(file) and file.accepts(heard) and not file.has(heard.number) {
+    return @keep_part(now, heard)
+  }
+
+  if heard.kind is :part | :idle { return Step { event: :unwanted, next: :wake_at(now + 1) } }
+  :staying_awake(lookout) = edit @state else panic("it's staying awake")
+  finding = lookout.read(heard, now) catch _ { return @carry_on(now) }
+  event: Event = match finding {
+    :nothing => :unwanted
+    :lead => :descended
+    :listed(listing) => @note_edition(listing)
+    :absent => return Step { event: :absent, next: :no_such_file }
+  }
+
+  Step { event, next: :wake_at(now + 1) }
+}
+
+// Goes on along the path, as a receiver does while it sleeps between blocks.
+fn Receiver.follow(edit self, now: Slot, heard: Block) -> Step {
+  proved require @was_heard(heard)
+
   if heard.kind is :root { return @read_page(now, heard, 0, is_sure: true) }
 
   match @state {
-    :awaiting_root => {}
+    :tuning_in | :awaiting_root | :staying_awake(_) => {}
     :awaiting_page(sure_in, link, depth) => {
       if heard.kind is :page {
         is_sure = sure_in == edition.index_of(heard.edition) and heard.number == link.number
         return @read_page(now, heard, depth, is_sure)
       }
     }
-    :awaiting_part(timing, number) => {
-      if heard.number == number and @listed_file().accepts(heard) {
-        return @keep_part(now, heard, timing)
-      }
+    :awaiting_part(_, number) => {
+      if heard.number == number and @listed_file().accepts(heard) { return @keep_part(now, heard) }
     }
   }
 
@@ -150,13 +241,25 @@ fn Receiver.start_over(edit self, now: Slot, heard: Block) -> Step {
 
 // A lost block says nothing about the schedule, so the receiver keeps to the times that it has.
 fn Receiver.carry_on(edit self, now: Slot) -> Step {
-  next: Next = match @state {
-    :awaiting_root => :wake_at(now + 1)
-    :awaiting_page(_, link, _) => :wake_at(link.beat.next(now + 1))
-    :awaiting_part(timing, _) => @await_part(now, timing)
+  Step { event: :noise, next: @keep_waiting(now) }
+}
+
+fn Receiver.keep_waiting(edit self, now: Slot) -> Next {
+  claim every aim: Goal {
+    if old @state is :awaiting_part(timing, _) and (old self).is_collecting(aim, timing, now + 1) {
+      @has_kept_course(aim, result)
+    }
   }
 
-  Step { event: :noise, next }
+  match @state {
+    :tuning_in | :awaiting_root => {
+      @state = :tuning_in
+      :wake_at(now + 1)
+    }
+    :awaiting_page(_, link, _) => :wake_at(link.beat.next(now + 1))
+    :awaiting_part(timing, _) => @await_part(now, timing)
+    :staying_awake(_) => :wake_at(now + 1)
+  }
 }
 
 // If the index has changed, the page may not be the one for this name. Any page of the right folder
@@ -212,46 +315,61 @@ fn Receiver.open(edit self, now: Slot, listing: Listing) -> Step {
     }
   }
 
+  event = @note_edition(listing)
+  prove every aim: Goal {
+    if @is_after(aim) and old @file is none and is_listing_of(aim, listing, now) {
+      @is_collecting(aim, listing.track, now + 1)
+    }
+  }
+
+  Step { event, next: @await_part(now, listing.track) }
+}
+
+// Keeps the parts that are held, unless the listing is of another edition.
+fn Receiver.note_edition(edit self, listing: Listing) -> Event {
   held = @file?.held() else 0
   is_same = @file is some(file) and file.edition == listing.edition and file.size == listing.size
   if not is_same { @file = Assembly(listing.edition, listing.size, @block_size) }
 
   blocks = @listed_file().count
-  Step {
-    event: if is_same or held == 0 { :found(blocks, held) } else { :replaced(blocks, held) },
-    next: @await_part(now, listing.track),
-  }
+  if is_same or held == 0 { :found(blocks, held) } else { :replaced(blocks, held) }
 }
 
-fn Receiver.keep_part(edit self, now: Slot, heard: Block, timing: Track) -> Step {
-  proved require is_track_in_range(timing)
-  proved require any bytes in @history.blocks {
-    block.payload_of(bytes, heard.edition, heard.number) == heard.payload
-  }
-
+fn Receiver.keep_part(edit self, now: Slot, heard: Block) -> Step {
+  proved require @file is not none and @was_heard(heard)
   claim if result.next is :deliver(contents) {
     @has_heard(contents, edition.of_file(@path, contents))
   }
 
   claim every aim: Goal {
-    if (old self).is_keeping(aim, heard, timing, now) { @has_kept_course(aim, result.next) }
+    if (old self).is_keeping(aim, heard, now) { @has_kept_course(aim, result.next) }
   }
 
+  @misses = 0
   edit file = @listed_file()
   _ = file.add(heard)
+  prove every aim: Goal {
+    if (old self).is_keeping(aim, heard, now) {
+      old @state is :awaiting_part(timing, _) and is_collecting(aim, file, timing, now + 1)
+    }
+  }
+
   if not file.is_whole() {
-    return Step { event: :part(heard.number), next: @await_part(now, timing) }
+    return Step { event: :part(heard.number), next: @keep_waiting(now) }
   }
 
   // The digest catches the rare damage that gets past a block's checksum.
   contents = file.join() else panic("every part is held")
-  is_intact = edition.of_file(@path, contents) == file.edition
-  (@file, @state) = (none, :awaiting_root)
-  if is_intact {
+  if edition.of_file(@path, contents) == file.edition {
+    (@file, @state) = (none, :tuning_in)
     return Step { event: :part(heard.number), next: :deliver(contents) }
   }
 
-  Step { event: :spoiled, next: @await_root(now, heard) }
+  @file = Assembly(file.edition, file.size, @block_size)
+  Step {
+    event: :spoiled,
+    next: if @state is :staying_awake(_) { :wake_at(now + 1) } else { @await_root(now, heard) },
+  }
 }
 
 fn Receiver.await_root(edit self, now: Slot, heard: Block) -> Next {

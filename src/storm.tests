@@ -1,5 +1,6 @@
 // Holds receivers to what a radio that's left on would get, while editions keep moving their files.
 import ./cycle { Cycle }
+import ./edition
 import ./receiver { Receiver }
 import ./samples { Place, Sketch, volume_of }
 import ./volume { Volume }
@@ -87,5 +88,19 @@ test "every town's advisory arrives, at whatever pace bulletins come and go" {
   for gap in 1..=60 {
     storm = Storm([typhoon(towns, few), typhoon(towns, many)], gap)
     for town in 0..towns { expect_arrival(storm, "towns/{town}", 0) }
+  }
+}
+
+// Every page of the one folder passes for a page of the other.
+test "a folder with the same mark and the same file name doesn't keep the file from arriving" {
+  expect edition.is_for_folder(edition.of_page(0, "t25182"), "t81869")
+  twins = [samples.source("t25182/f", :normal, 300), samples.source("t81869/f", :normal, 300, 1)]
+  editions = List.filled_by(2, extra => {
+    Volume(twins + [samples.source("news", :critical, 40 + 100 * extra)], 64)
+  })
+
+  for gap in 1..=60 {
+    storm = Storm(editions, gap)
+    for twin in twins { expect_arrival(storm, twin.path, 0) }
   }
 }

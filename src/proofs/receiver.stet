@@ -6,7 +6,9 @@ part of receiver
 pub spec fn Receiver.is_on_course(self, aim: Goal, now: Size) -> Bool {
   built = aim.built
   @is_after(aim) and match @state {
-    :awaiting_root => @file is none and aim.can_be_met(now)
+    :tuning_in => @file is none and aim.can_be_met(now)
+    :awaiting_root =>
+      @file is none and aim.can_be_met(now) and built.cargo_at(now) == :page(built.pages.size - 1)
     :awaiting_page(sure_in, link, depth) => @file is none
       and sure_in == built.index_edition
       and link.number < built.pages.size - 1
@@ -16,6 +18,7 @@ pub spec fn Receiver.is_on_course(self, aim: Goal, now: Size) -> Bool {
       and number < file.count
       and not file.has(number)
       and built.cargo_at(now) == :part(aim.number, number)
+    :staying_awake(_) => false
   }
 }
 
@@ -33,8 +36,9 @@ spec fn Receiver.is_reading(self, aim: Goal, heard: Block, depth: Size, now: Siz
 }
 
 // Whether it has just heard a part of the file.
-spec fn Receiver.is_keeping(self, aim: Goal, heard: Block, timing: Track, now: Size) -> Bool {
-  @is_collecting(aim, timing, now)
+spec fn Receiver.is_keeping(self, aim: Goal, heard: Block, now: Size) -> Bool {
+  @state is :awaiting_part(timing, _)
+    and @is_collecting(aim, timing, now)
     and heard.kind is :part
     and heard.edition == aim.file().edition
     and heard.payload.size == block.payload_size(@block_size)
@@ -77,10 +81,11 @@ pub proof fn courses_end_in_time(radio: Receiver, aim: Goal, now: Size) {
   claim now < aim.deadline
 
   match radio.state {
-    :awaiting_root => goal.time_runs_out(aim, aim.route_from(aim.built.pages.size - 1, 0), now, now)
+    :tuning_in | :awaiting_root =>
+      goal.time_runs_out(aim, aim.route_from(aim.built.pages.size - 1, 0), now, now)
     :awaiting_page(_, link, depth) =>
       goal.time_runs_out(aim, aim.route_from(link.number, depth)[1..], now + 1, now)
-    :awaiting_part(_, _) => {}
+    :awaiting_part(_, _) | :staying_awake(_) => {}
   }
 }
 

@@ -1,0 +1,68 @@
+// Reads the index for a receiver that's staying awake, and so hears its pages in any order.
+import ./block { Block }
+import ./edition { IndexEdition }
+import ./page { Listing, Malformed }
+
+// What a page says of the path.
+pub type Finding =
+  | nothing
+  | lead             // it links to the next page on the path
+  | listed(Listing)  // it lists the file
+  | absent           // it shows that there's no such file
+
+pub type Lookout {
+  pub readonly names: List<Text>,  // the path's
+
+  // The pages that are sure to be on the path, by their index's edition and their number, and which
+  // of the path's names each is for. The root comes in every frame, and mustn't undo any of this.
+  leads: Map<(IndexEdition, u32), Size> = Map(),
+
+  // The indexes in which those have led to the file's own page. Another page that seems to list it
+  // there is for a folder that happens to have the same mark.
+  traced: Set<IndexEdition> = Set(),
+}
+  claim @names.size > 0 and every _, depth in @leads { depth < @names.size }
+
+pub fn Lookout.new(path: Str) -> Lookout {
+  claim result.names.size == path.parts('/').size
+
+  Lookout { names: path.split('/').list().map(name => copy name) }
+}
+
+pub fn Lookout.add_lead(edit self, sure_in: IndexEdition, number: u32, depth: Size) {
+  proved require depth < @names.size
+
+  @leads[(sure_in, number)] = depth
+}
+
+// Any page of the file's folder may list it. But only one that the root of its own index led to can
+// show that there's no such file.
+pub fn Lookout.read(edit self, heard: Block, now: Size) -> Finding fails Malformed {
+  on_air = edition.index_of(heard.edition)
+  sure_depth = if heard.kind is :root { 0 } else { @leads.get((on_air, heard.number)) }
+  depth = sure_depth else return if @traced.has(on_air) { :nothing } else { @glance(heard, now) }
+
+  is_last = depth == @names.size - 1
+  match page.look_up(heard.payload, @names[depth], now) {
+    some(:range(link)) => @add_lead(on_air, link.number, depth)
+    some(:folder(link)) if not is_last => @add_lead(on_air, link.number, depth + 1)
+    some(:file(listing)) if is_last => {
+      @traced.add(on_air)
+      return :listed(listing)
+    }
+    else => return :absent
+  }
+
+  :lead
+}
+
+// Reads a page that nothing has led to, going by its word for which folder it's for.
+fn Lookout.glance(self, heard: Block, now: Size) -> Finding fails Malformed {
+  // No folder has an empty name, though a page of "a" would pass for one of "a/".
+  if @names.any(name => name.is_empty()) { return :nothing }
+
+  last = @names.size - 1
+  if not edition.is_for_folder(heard.edition, @names[..last].join("/")) { return :nothing }
+  some(:file(listing)) = page.look_up(heard.payload, @names[last], now) else return :nothing
+  :listed(listing)
+}
