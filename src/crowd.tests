@@ -39,3 +39,17 @@ test "receivers go on tuning in until a cycle after the last change" {
   // The second edition has a quarter of that time.
   expect 200 < run(air, [before, after], 1000, Conditions {}, 1)[1].delivered < 300
 }
+
+test "a crowd gets its files while bulletins keep moving them, and pays in listening" {
+  towns = List.filled_by(9, at => source("towns/{at}", :normal, 90))
+  volumes = List.filled_by(100, at => {
+    Volume(towns + [source("news", :critical, 40 + 50 * (at % 3))], 64)
+  })
+
+  var air = Channel(cycle.record(volumes[0]))
+  steady = run(air, volumes, 300, Conditions {}, 1)[2]
+  for later in volumes[1..] { air.switch_at(air.last_switch() + 25, cycle.record(later)) }
+  stormy = run(air, volumes, 300, Conditions { patience: 10 }, 1)[2]
+  expect stormy.delivered > 250 and stormy.gave_up + stormy.withdrawn + stormy.restarted == 0
+  expect stormy.total_listening > 5 * steady.total_listening
+}

@@ -1,7 +1,9 @@
 // Holds receivers to what a radio that's left on would get, while editions keep moving their files.
+import random
+import ./channel { Channel, Conditions, Percent }
 import ./cycle { Cycle }
 import ./edition
-import ./receiver { Receiver }
+import ./receiver { Event, Receiver }
 import ./samples { Place, Sketch, volume_of }
 import ./volume { Volume }
 
@@ -102,5 +104,143 @@ test "a folder with the same mark and the same file name doesn't keep the file f
   for gap in 1..=60 {
     storm = Storm(editions, gap)
     for twin in twins { expect_arrival(storm, twin.path, 0) }
+  }
+}
+
+// ## The rule for staying awake, slot by slot
+
+// What a sleeping receiver wakes for. A page's depth is its folder's.
+type Want = anything | root | page(depth: Size) | part
+
+// Returns what a receiver wakes for once it has read this page, or none if that's no help to it.
+fn want_after(on_air: Volume, number: Size, path: Str) -> Want? {
+  listed = on_air.pages[number]
+  name = (try path.strip_prefix(listed.folder)).cut('/').0
+  depth = listed.folder.count("/")
+  entry = try listed.entries.last_where(each => {
+    if each.child is :range(_) { each.name <= name } else { each.name == name }
+  })
+
+  match entry.child {
+    :range(_) => :page(depth)
+    :folder(_) => :page(depth + 1)
+    :file(_) => :part
+  }
+}
+
+// A model of a sleeping receiver's count of misses, and of what it holds.
+type Sleeper { want: Want = :anything, misses: Size = 0, radio: LeftOn }
+
+fn Sleeper.wake(edit self, on_air: Volume, slot: Size, event: Event) {
+  if event is :noise {
+    if @want is :root { @want = :anything }
+    return
+  }
+
+  if event is :stray {
+    @misses += Int(@want is not :anything)
+    @want = :root
+    return
+  }
+
+  _ = @radio.hear(on_air, slot)
+  match on_air.cargo_at(slot) else panic("an idle block is a stray") {
+    :part(_, _) => @misses = 0
+    :page(number) => {
+      next = want_after(on_air, number, @radio.path) else panic("the page led somewhere")
+      is_further = match @want {
+        :anything | :root => true
+        :page(before) => number != on_air.pages.size - 1
+          or next is :part
+          or next is :page(after) and after > before
+        :part => false
+      }
+
+      @misses += Int(not is_further)
+      @want = next
+    }
+  }
+}
+
+// Checks a whole run against the models, and returns whether the receiver stayed awake.
+fn check_run(air: Channel, volumes: [Volume], path: Str, start: Size, loss: Percent) -> Bool {
+  var model = Sleeper { radio: LeftOn { path } }, noise = random.new(start), listening = 0
+  reception = air.fetch(path, start, Conditions { loss }, edit noise, (slot, step) => {
+    on_air = volumes[air.edition_at(slot) % volumes.size]
+    listening += 1
+    if step.next is :no_such_file {
+      expect samples.truth(on_air, path) is :no_such_file
+    } else if model.misses < 3 {
+      model.wake(on_air, slot, step.event)
+      expect step.is_last_miss == (model.misses == 3)
+      if step.is_last_miss { expect step.next == :wake_at(slot + 1) }
+    } else {
+      (listed, held) = (copy model.radio.listed, model.radio.held.size)
+      whole = if step.event is :noise { none } else { model.radio.hear(on_air, slot) }
+      expect step.next
+        == if whole is some(contents) { :deliver(contents) } else { :wake_at(slot + 1) }
+      expect (step.event is :replaced(_, _)) == (held > 0 and model.radio.listed != listed)
+      expect (step.event is :part(_)) == (model.radio.held.size > held)
+      expect not step.is_last_miss
+    }
+  })
+
+  last_heard = volumes[air.edition_at(start + reception.wait - 1) % volumes.size]
+  expect reception.outcome == samples.truth(last_heard, path) and reception.listening == listening
+  model.misses == 3
+}
+
+// The storm's first editions, of which the last one stays.
+fn Storm.passing(self, changes: Size) -> Channel {
+  var air = Channel(@cycles[0])
+  for change in 1..=changes { air.switch_at(change * @gap, @cycles[@turn(change * @gap)]) }
+  air
+}
+
+test "a receiver stays awake from just its third miss, and then wastes no chance" (
+  common: List<Sketch>,
+  others: [List<Sketch>; 3],
+  gap: Gap,
+  is_noisy: Bool,
+) {
+  storm = Storm(others.map(sketches => volume_of(common + sketches)), gap)
+  air = storm.passing(20)
+  for place in Place.all {
+    for start in 0..3 * gap by 3 {
+      _ = check_run(air, storm.volumes, place.path, start, if is_noisy { 30 } else { 0 })
+    }
+  }
+}
+
+// Town 4 comes and goes, and town 7 is never there. The bulletins have the towns' names.
+test "the same holds in a folder of many pages, where most receivers do stay awake" {
+  loss = each(0, 30)
+  var runs = 0, awake = 0
+  for gap in 5..=40 {
+    storm = Storm([typhoon(5, 1), typhoon(4, 3), typhoon(5, 2)], gap)
+    air = storm.passing(30)
+    for town in [0, 2, 4, 7] {
+      for start in 0..20 {
+        runs += 1
+        awake += Int(check_run(air, storm.volumes, "towns/{town}", start, loss))
+      }
+    }
+  }
+
+  expect 2 * awake > runs
+}
+
+test "with one edition on the air, a receiver never stays awake, at any loss" (
+  sketches: List<Sketch>,
+  loss: Percent,
+) {
+  air = Channel(cycle.record(volume_of(sketches)))
+  var noise = random.new(loss)
+  for place in Place.all {
+    for start in 0..air.longest_cycle() by 5 {
+      _ = air.fetch(place.path, start, Conditions { loss }, edit noise, (_, step) => {
+        expect not step.is_last_miss
+      })
+    }
   }
 }
