@@ -1,7 +1,7 @@
 // A receiver that wants one file. It knows only the block size and the bytes that it hears, and
 // after each block it says when to turn the radio on again. If new editions keep spoiling its
 // plans, it leaves the radio on.
-part proofs/receiver
+part proofs/awake, proofs/receiver
 
 import ./assembly { Assembly, History }
 import ./beat { Beat }
@@ -120,6 +120,17 @@ pub fn Receiver.hear(edit self, now: Slot, bytes: [u8]) -> Step {
   // have one edition, and it's that of these very contents, at the path that was asked for.
   claim if result.next is :deliver(contents) {
     @has_heard(contents, edition.of_file(@path, contents))
+  }
+
+  // From its last miss until its answer, it never sleeps, and never passes up a part or forgets
+  // one. It can't sit on a whole file either, since what it holds always lacks a part.
+  claim if (old self).is_awake() or result.is_last_miss { @stays_awake(result.next, now) }
+  claim every marked: Edition {
+    every number: Int {
+      if (old self).is_awake() and (old self).is_offered(bytes, marked, number) {
+        @holds(marked, number) or result.ends_an_edition()
+      }
+    }
   }
 
   // On a clear channel, it meets any goal that can be met.
