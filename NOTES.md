@@ -1,28 +1,21 @@
 # Notes
 
 ## Open questions
-- **Should a receiver stay awake when new editions keep moving its file?** Here it sleeps. Adding a
-  file, or a block to a bulletin, can move the other files' slots, and their readers then start again
-  from the root. If that happens about once a cycle or more, a slow file may not arrive until it
-  stops. Listening without a break after a few misses would get it, at a cost in battery.
-- **May a new edition cut a cycle short?** Here it may, since a warning shouldn't queue behind a
-  map. So "every cycle" means every whole cycle of one edition.
-- **Is an unchanged file in a new volume a new edition of that file?** Here it isn't. A file's
-  edition comes from its path and contents, so a receiver keeps the blocks it has. Otherwise
-  frequent bulletins would stop a long file from ever arriving.
-- **How much more often should an urgent file repeat?** The spec gives only an order. Here a wait at
-  one level counts four times as much as at the next, and two levels may repeat equally often.
-  Then the more urgent file can have the longer worst wait, depending on where its pages fall.
-- **Must a receiver detect a forged broadcast?** Here it needn't. Blocks have checksums against
-  noise, and no signatures.
+- **Is it a miss to hear the wrong page of the right folder, if it leads on to another page?** Here
+  it isn't. A receiver can't tell how far down a new edition's pages it has landed, so it follows the
+  link, and counts a miss if that comes to nothing. That can put off its staying awake.
 
 ## Rules that must always hold
 1. Every file appears, whole, in every cycle.
 2. A more urgent file never repeats less often than a less urgent one.
-3. A receiver never joins blocks from different editions of a file.
+3. Awake or asleep, a receiver never joins blocks from different editions of a file, delivers another
+   folder's file of the same name, or wrongly says "no such file".
 4. On a clear channel, nobody waits longer than the reported worst wait, whatever slot they start in.
 5. A directory entry tells the truth: a receiver that sleeps as long as it says wakes to that file.
 6. Noise can delay a file, but a receiver never delivers a damaged one, and never crashes.
+7. A receiver that's staying awake wastes no chance. It has its file as soon as it has heard a page
+   that lists it, and then every part that it lacks of that edition.
+8. With one edition on the air there are no misses, at any loss, so no receiver stays awake.
 
 ## Other rules
 - Every file in the folder is broadcast, hidden ones too, except the `URGENCY` at its top. Without
@@ -37,11 +30,22 @@
   levels and the directories sent with them would take alone. Only then does it weigh the waits.
 - A wait runs from the start of the slot that a receiver tunes in at to the end of its last one.
   Times and means are rounded up, and waking the radio is taken to cost nothing.
+- A wait at one level counts four times as much as at the next. Urgency orders only how often files
+  repeat, so two levels may repeat equally often, and the more urgent file may then wait longer.
+- Blocks have checksums against noise, and no signatures.
+- A new edition may cut a cycle short, so "every cycle" means every whole cycle of one edition.
+- A file that's unchanged in a new volume keeps its edition, and a receiver keeps its parts.
 - A new edition joins its cycle where the channel's slot count falls, and not at its top. All the
   editions on a channel have one block size.
 - New editions that leave a file and its pages in their slots cost its reader nothing, however often
   they come. But while paths keep being added, removed or renamed, a reader of a missing file may
   give up before it can be sure that there's no such file.
+- Hearing the root page in place of another block is a miss, unless it leads to a deeper folder than
+  the receiver had reached, or to the file when the receiver was still waiting for a page.
+- The block of the third miss is treated as a sleeping receiver would treat it. Using whatever comes
+  starts in the next slot.
+- A page names its folder by 32 bits. Where two folders share those and a file's name, a receiver
+  that's staying awake can lose time and parts, until the root's links have led it to the right page.
 - `fetch` prints only the file on standard output, and `build -o /dev/stdout` only the cycle. Their
   summaries always go to standard error.
 - Asking for a folder gets "no such file".

@@ -77,6 +77,25 @@ takes over when the receiver has half of the morning's warning.
 gone from a new one. Each command has `--help`. The exit code is 1 if `fetch` gets no file, and 2 if
 an argument, a folder or a cycle is wrong.
 
+## When editions keep coming
+A new edition can move a file's slots, so that a receiver wakes to the wrong block. It's a *miss*
+when it wakes for a certain page or part, and hears an undamaged block that takes it no further.
+Tuning in isn't one, and nor is a lost block or finding its place after one. Gaining a part sets the
+count back to zero.
+
+From its third miss, a receiver stays awake until it has its answer or its patience ends. It learns
+the file's edition from any page that lists the path, and keeps any part of that edition that it
+lacks, in whichever slot they come. In `--trace`, the third miss's line ends with "; staying awake".
+
+**That costs battery,** since every one of those slots counts as listening, and `report`'s figures
+don't cover it. In a day's trial on 1,772 files, with a bulletin added every 15 minutes, 20 towns had
+a median wait of an hour and a half. One that stayed awake listened for 58 minutes, where it would
+need 3 seconds with one edition. Tuning in later that day, another listened for four hours.
+
+**A file that itself changes faster than it can be sent may still not arrive,** because each of its
+editions makes the receiver drop the parts of the last. And staying awake can't bring a part that
+isn't sent, as when each new edition moves it past the slots that are on the air.
+
 ## How it works
 A cycle is a run of equal frames. Each frame starts with the root of the index, and gives each
 urgency level a few slots, so a receiver can work out when any block of its file comes. It collects
@@ -131,14 +150,19 @@ different contents having different 64-bit digests, and anyone who can transmit 
   printing the table are only tested. The tests run a receiver from every slot of small volumes, and
   search for the worst start of some 400 files in a volume whose waits pass 500,000 slots.
 
+**A receiver that's staying awake passes up no part.** Whatever bytes it hears, it listens in every
+slot until its answer. It keeps each part that comes of the edition that it's collecting, and holds
+them until it has them all and joins them, or reports dropping them for another edition. Counting
+the misses, and learning the edition from every page that lists the file, are only tested, slot by
+slot against a model. So is that it never stays awake with one edition and noise.
+
 **No bytes can crash a receiver.** It always finishes with the block that it hears, and never asks
 to wake in a slot that has passed. Nor can any bytes crash the code that reads a cycle's header.
 
 Reading the command line, what `fetch` does around its receiver, the `schedule` and `simulate`
 commands, listening times, and that a receiver does get its file after noise or a new edition are
-only tested. So is that it's never wrongly told "no such file" then. Editions that keep moving a
-file's slots can hold it up for as long as they go on, as NOTES.md says. The limits of 4 GiB for a
-file and 2^32 slots for a cycle are checked on every build, and no test is large enough to reach the
+only tested. So is that it's never wrongly told "no such file" then. The limits of 4 GiB for a file
+and 2^32 slots for a cycle are checked on every build, and no test is large enough to reach the
 second.
 
 The proof of the worst wait ends in src/proofs/report.stet, which is a good place to start reading.
