@@ -2,15 +2,16 @@
 
 ## Open questions
 - **Is it a miss to hear the wrong page of the right folder, if it leads on to another page?** Here
-  it isn't. A receiver can't tell how far down a new edition's pages it has landed, so it follows the
-  link, and counts a miss if that comes to nothing. That can put off its staying awake.
+  it isn't. A receiver can't tell how far down a new edition's pages it has landed, so it follows
+  the link, and counts a miss if that comes to nothing. That can put off its staying awake.
 
 ## Rules that must always hold
 1. Every file appears, whole, in every cycle.
 2. A more urgent file never repeats less often than a less urgent one.
-3. Awake or asleep, a receiver never joins blocks from different editions of a file, delivers another
-   folder's file of the same name, or wrongly says "no such file".
-4. On a clear channel, nobody waits longer than the reported worst wait, whatever slot they start in.
+3. Awake or asleep, a receiver never joins blocks from different editions of a file, delivers
+   another folder's file of the same name, or wrongly says "no such file".
+4. On a clear channel, nobody waits longer than the reported worst wait, whatever slot they start
+   in.
 5. A directory entry tells the truth: a receiver that sleeps as long as it says wakes to that file.
 6. Noise can delay a file, but a receiver never delivers a damaged one, and never crashes.
 7. A receiver that's staying awake wastes no chance. It has its file as soon as it has heard a page
@@ -45,7 +46,8 @@
 - The block of the third miss is treated as a sleeping receiver would treat it. Using whatever comes
   starts in the next slot.
 - A page names its folder by 32 bits. Where two folders share those and a file's name, a receiver
-  that's staying awake can lose time and parts, until the root's links have led it to the right page.
+  that's staying awake can lose time and parts, until the root's links have led it to the right
+  page.
 - `fetch` prints only the file on standard output, and `build -o /dev/stdout` only the cycle. Their
   summaries always go to standard error.
 - Asking for a folder gets "no such file".

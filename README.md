@@ -88,8 +88,8 @@ the file's edition from any page that lists the path, and keeps any part of that
 lacks, in whichever slot they come. In `--trace`, the third miss's line ends with "; staying awake".
 
 **That costs battery,** since every one of those slots counts as listening, and `report`'s figures
-don't cover it. In a day's trial on 1,772 files, with a bulletin added every 15 minutes, 20 towns had
-a median wait of an hour and a half. One that stayed awake listened for 58 minutes, where it would
+don't cover it. In a day's trial on 1,772 files, with a bulletin added every 15 minutes, 20 towns
+had a median wait of an hour and a half. The most that one listened was 58 minutes, where it would
 need 3 seconds with one edition. Tuning in later that day, another listened for four hours.
 
 **A file that itself changes faster than it can be sent may still not arrive,** because each of its
