@@ -225,7 +225,8 @@ fn Receiver.overhear(edit self, now: Slot, heard: Block) -> Step {
 
 // Goes on along the path, as a receiver does while it sleeps between blocks.
 fn Receiver.follow(edit self, now: Slot, heard: Block) -> Step {
-  proved require @was_heard(heard)
+  proved require heard.to_root > 0 and @was_heard(heard)
+  claim if result.next is :wake_at(slot) { now < slot <= now + (1 << 32) }
 
   if heard.kind is :root { return @read_page(now, heard, 0, is_sure: true) }
 
