@@ -1,9 +1,12 @@
 # Notes
 
 ## Open questions
-- **Is it a miss to hear the wrong page of the right folder, if it leads on to another page?** Here
-  it isn't. A receiver can't tell how far down a new edition's pages it has landed, so it follows
-  the link, and counts a miss if that comes to nothing. That can put off its staying awake.
+- **Which checks can bring a watcher up to date?** Here, only one that began after the last miss
+  that it counted, and that's sure of every page in the watched folders. Any other may have skipped
+  some names. So while paths come and go faster than those pages can be read, it stays awake.
+- **Is it a miss for a watcher to hear another page of the right folder, with only files on it?**
+  Here it isn't, if the page lists an edition that the watcher lacks. Nor is it if the page has a
+  name that the watcher woke for, and leaves out none of those that it knows. Otherwise it is.
 
 ## Rules that must always hold
 1. Every file appears, whole, in every cycle.
@@ -17,6 +20,11 @@
 7. A receiver that's staying awake wastes no chance. It has its file as soon as it has heard a page
    that lists it, and then every part that it lacks of that edition.
 8. With one edition on the air there are no misses, at any loss, so no receiver stays awake.
+9. Each of a watcher's lines is true of the edition on the air in its slot, with noise or without.
+   It never repeats an unchanged file, or wrongly says that one is withdrawn.
+10. On a clear channel, a watcher holds each watched file within `--every` slots plus that file's
+    worst wait, counted from the later of its start and the last change of edition.
+11. With one edition on the air, a watcher never collects a file twice.
 
 ## Other rules
 - Every file in the folder is broadcast, hidden ones too, except the `URGENCY` at its top. Without
@@ -43,6 +51,8 @@
   give up before it can be sure that there's no such file.
 - Hearing the root page in place of another block is a miss, unless it leads to a deeper folder than
   the receiver had reached, or to the file when the receiver was still waiting for a page.
+- Another page of the right folder that leads onward isn't a miss. A receiver can't tell how far
+  down it has landed, so it follows the link, and counts a miss if that comes to nothing.
 - The block of the third miss is treated as a sleeping receiver would treat it. Using whatever comes
   starts in the next slot.
 - A page names its folder by 32 bits. Where two folders share those and a file's name, a receiver
@@ -53,3 +63,13 @@
 - Asking for a folder gets "no such file".
 - In `simulate`, receivers tune in from slot 0 until a cycle after the last change. One that falls
   on a volume with no files isn't counted, and the times cover only those that got their file.
+- A watcher's PATH of `/`, or an empty one, is the whole volume. `--for` can be up to 10^15, as
+  `--start` can.
+- A watcher counts a miss, and starts an extra check, only if it learned that block's time since the
+  last miss that it counted. An older plan may have been spoiled by the same change.
+- After a miss a watcher keeps its other plans. A file whose part was missed waits to be listed
+  again. If the block that it heard is the root page, the extra check starts right there.
+- While a watcher stays awake there are no misses, and each root page serves as a check. It can use
+  any page of a folder whose name it has learned.
+- A watcher drops an unfinished edition, with no line, if a page lists the one that it holds.
+- `--show` prints a file's bytes as they are. Only paths have their control characters replaced.
