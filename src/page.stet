@@ -105,6 +105,18 @@ pub fn look_up(page: [u8], name: [u8], now: Size) -> Target? fails Malformed {
   found
 }
 
+// Returns every entry of a page that was heard in slot `now`.
+pub fn decode(page: [u8], now: Size) -> List<Entry> fails Malformed {
+  var input = cursor.new(page), found = List<Entry>()
+  while input.rest.first() is some(name_size) and name_size > 0 {
+    (listed, target) = read_entry(edit input, now) catch _ { fail Malformed {} }
+    name = listed.utf8() else fail Malformed {}
+    found.push(Entry { name, target })
+  }
+
+  found
+}
+
 fn read_entry(edit input: cursor.Cursor, now: Size) -> ([u8], Target) {
   claim every entry: Entry {
     written = entry_bytes(entry.name, entry.target, now)

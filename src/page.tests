@@ -43,4 +43,16 @@ test "an unknown kind, a wait, period or width of 0, and a cut entry are malform
   expect look_up(sample()[..20], "a.txt", 100) fails Malformed {}
 }
 
+test "a whole page decodes, unless it's cut or a name isn't text" {
+  expect decode(sample() + List.filled(each(0, 9), u8(0)), 100) == [
+    Entry { name: "a.txt", target: :file(sample_listing()) },
+    Entry { name: "maps", target: :folder(link_to(5)) },
+  ]
+
+  var page = sample()
+  page[1] = 0xff
+  expect decode(page, 100) fails Malformed {}
+  expect decode(sample()[..20], 100) fails Malformed {}
+}
+
 expect [64, 256, 559].map(size => max_name_size(size)) == [7, 103, 255]

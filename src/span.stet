@@ -1,0 +1,56 @@
+// A stretch of paths, in the order of the index. What a watcher watches is one, and so is what a
+// page or any of its entries stands for.
+
+// A path with a zero for each slash, so that all that's below "a" sorts before "a.txt".
+pub type PathKey = List<u8>
+
+// The keys from `low` up to `high`, which is left out.
+pub data Span { low: PathKey, high: PathKey }
+
+// No text has this byte, so it sorts after any name.
+const past_names: u8 = 0xff
+
+pub fn key_of(path: Str) -> PathKey {
+  path.bytes.map(byte => if byte == '/' { 0 } else { byte })
+}
+
+pub fn of_file(path: Str) -> Span {
+  low = key_of(path)
+  Span { high: low + [0], low }
+}
+
+// `folder` is empty for the top, and otherwise ends in a slash.
+pub fn of_folder(folder: Str) -> Span {
+  low = key_of(folder)
+  Span { high: low + [past_names], low }
+}
+
+// Returns the span of a path that may be a file or a folder. The empty one is the top.
+pub fn of_tree(path: Str) -> Span {
+  if path.is_empty() { return of_folder(path) }
+  Span { low: key_of(path), high: of_folder("{path}/").high }
+}
+
+pub fn Span.has(self, path: Str) -> Bool { @low <= key_of(path) < @high }
+
+pub fn Span.overlaps(self, other: Span) -> Bool { @low < other.high and other.low < @high }
+
+// Returns the paths that are in both, or none if there aren't any.
+pub fn Span.clipped(take self, other: Span) -> Span? {
+  if @low < other.low { @low = other.low }
+  if other.high < @high { @high = other.high }
+  if @low < @high { self } else { none }
+}
+
+// Returns the stretches that none of `covered` has. Those must be in order.
+pub fn Span.gaps(self, covered: [Span]) -> List<Span> {
+  var found = List<Span>(), from = copy @low
+  for each in covered {
+    if not @overlaps(each) { continue }
+    if from < each.low { found.push(Span { low: from, high: each.low }) }
+    if from < each.high { from = each.high }
+  }
+
+  if from < @high { found.push(Span { low: from, high: @high }) }
+  found
+}
