@@ -1,0 +1,94 @@
+// Reads a page for a watcher, which wants every name in a span of paths.
+import ./beat { Beat }
+import ./block { Block }
+import ./edition { IndexEdition }
+import ./page { Entry, Listing }
+import ./span { Span }
+
+// Pages that share this have the same names.
+pub data PageId { index: IndexEdition, number: u32 }
+
+pub PageId is Ordered
+
+// How much a watcher knows of a page's place in the index.
+pub type Trust =
+  | traced  // the root's own links led to it
+  | marked  // so did those of a page that was known only by its mark, so its own must match too
+  | adrift  // it's somewhere in the folder, and so can't show that a name is missing
+
+// A page to read, and the watched paths that it should account for.
+pub data Lead { page: PageId, folder: Text, paths: Span, trust: Trust }
+
+// What a page says of the watched paths.
+pub data Reading {
+  page: PageId,
+  is_sure: Bool,  // whether there's no file in the gaps
+  files: List<(Text, Listing)>,
+  links: List<(Lead, Beat)>,
+  gaps: List<Span>,  // the lead's paths that no entry stands for
+}
+
+pub fn id_of(heard: Block) -> PageId {
+  PageId { index: edition.index_of(heard.edition), number: heard.number }
+}
+
+pub fn to_root(heard: Block, watched: Span) -> Lead {
+  Lead { page: id_of(heard), folder: "", paths: watched, trust: :traced }
+}
+
+// Returns none if the page is of no use in place of this one.
+fn Lead.trust_in(self, heard: Block) -> Trust? {
+  is_same = id_of(heard) == @page
+  if is_same and @trust is :traced { return :traced }
+  if not edition.is_for_folder(heard.edition, @folder) { return none }
+  if is_same { @trust } else { :adrift }
+}
+
+// Reads the page that came for this lead. Returns none if it's another folder's.
+pub fn Lead.read(self, heard: Block, entries: [Entry], watched: Span) -> Reading? {
+  trust = try @trust_in(heard)
+  id = id_of(heard)
+  var files = List<(Text, Listing)>(), links = List<(Lead, Beat)>(), covered = List<Span>()
+  for at, entry in entries {
+    paths = @span_of(entries, at).clipped(watched) else continue
+    match entry.target {
+      :file(listing) => files.push(("{@folder}{entry.name}", listing))
+      :range(link) => {
+        below = PageId { ..id, number: link.number }
+        links.push((Lead { page: below, folder: @folder, paths, trust }, link.beat))
+      }
+      :folder(link) => {
+        inner = Lead {
+          page: PageId { ..id, number: link.number },
+          folder: "{@folder}{entry.name}/",
+          paths,
+          trust: if trust is :traced { :traced } else { :marked },
+        }
+
+        links.push((inner, link.beat))
+      }
+    }
+
+    covered.push(paths)
+  }
+
+  Reading { page: id, is_sure: trust is not :adrift, files, links, gaps: @paths.gaps(covered) }
+}
+
+// Returns the paths that one of a page's entries stands for.
+fn Lead.span_of(self, entries: [Entry], at: Size) -> Span {
+  path = "{@folder}{entries[at].name}"
+  match entries[at].target {
+    :file(_) => span.of_file(path)
+    :folder(_) => span.of_folder("{path}/")
+    :range(_) => {
+      low = span.key_of(path)
+      if entries.get(at + 1) is some(next) {
+        return Span { low, high: span.key_of("{@folder}{next.name}") }
+      }
+
+      // The last range ends where the lead does, unless the page is from further along.
+      Span { high: if low < @paths.high { @paths.high } else { span.of_folder(@folder).high }, low }
+    }
+  }
+}
