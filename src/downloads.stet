@@ -1,0 +1,143 @@
+// The files that a watcher has begun and not finished, and when the next part of each comes.
+import sorted { SortedSet }
+import ./assembly { Assembly }
+import ./block { Block, BlockSize, Edition }
+import ./page { Listing }
+import ./receiver { Event, Slot }
+import ./track { Track }
+import ./edition
+
+data Plan { slot: Int, number: Size }
+
+data Download {
+  parts: Assembly,
+  track: Track,
+  listed_at: Slot,
+  plan: Plan? = none,  // after a miss there's none, until the file is listed again
+}
+
+pub type Progress = partial | whole(List<u8>) | spoiled
+
+pub type Downloads {
+  block_size: BlockSize,
+  files: Map<Text, Download> = Map(),
+
+  // These find the files that a block may be for. An edition is only listed for two paths if one
+  // folder's page was taken for another's.
+  by_slot: SortedSet<(Int, Text)> = SortedSet(),
+  by_edition: SortedSet<(Edition, Text)> = SortedSet(),
+}
+
+pub fn Downloads.new(block_size: BlockSize) -> Downloads { Downloads { block_size } }
+
+pub fn Downloads.paths(self) -> List<Text> { @files.keys() }
+
+pub fn Downloads.next_slot(self) -> Int? { @by_slot.first().map(first => first.0) }
+
+// Starts a file or goes on with it. The parts that are held are kept, unless the listing is of
+// another edition. Returns none if the file was under way already.
+pub fn Downloads.open(edit self, path: Str, listing: Listing, now: Slot) -> Event? {
+  if edit @files.get(path) is some(file)
+      and file.parts.edition == listing.edition
+      and file.parts.size == listing.size {
+    event: Event? = if file.plan is none {
+      :found(file.parts.count, file.parts.held())
+    } else {
+      none
+    }
+
+    (file.track, file.listed_at) = (listing.track, now)
+    @await_part(path, now)
+    return event
+  }
+
+  dropped = @files.get(path)?.parts.held() else 0
+  _ = @drop(path)
+  parts = Assembly(listing.edition, listing.size, @block_size)
+  blocks = parts.count
+  @files[path] = Download { parts, track: listing.track, listed_at: now }
+  _ = @by_edition.add((listing.edition, path))
+  @await_part(path, now)
+  if dropped == 0 { :found(blocks, 0) } else { :replaced(blocks, dropped) }
+}
+
+// Returns whether the file had been begun.
+pub fn Downloads.drop(edit self, path: Str) -> Bool {
+  file = @files.swap_remove(path) else return false
+  if file.plan is some(plan) { _ = @by_slot.remove((plan.slot, path)) }
+  _ = @by_edition.remove((file.parts.edition, path))
+  true
+}
+
+// Returns the files that woke for this very block.
+pub fn Downloads.awaiting(self, heard: Block, now: Slot) -> List<Text> {
+  @due(now).filter(path => {
+    @files[path].plan?.number == heard.number and @files[path].parts.accepts(heard)
+  })
+}
+
+// Returns the files that can use this block, whenever it comes.
+pub fn Downloads.lacking(self, heard: Block) -> List<Text> {
+  paths_at(@by_edition, heard.edition).filter(path => {
+    @files[path].parts.accepts(heard) and not @files[path].parts.has(heard.number)
+  })
+}
+
+pub fn Downloads.keep(edit self, path: Str, heard: Block, now: Slot) -> Progress {
+  edit parts = @files[path].parts
+  if not parts.add(heard) { panic("the block is one of this file's") }
+  if not parts.is_whole() {
+    @await_part(path, now)
+    return :partial
+  }
+
+  // The digest catches the rare damage that gets past a block's checksum.
+  contents = parts.join() else panic("every part is held")
+  if edition.of_file(path, contents) == parts.edition {
+    _ = @drop(path)
+    return :whole(contents)
+  }
+
+  parts = Assembly(parts.edition, parts.size, @block_size)
+  @set_plan(path, none)
+  :spoiled
+}
+
+// Has each file whose part didn't come go on to the next one that it lacks.
+pub fn Downloads.carry_on(edit self, now: Slot) {
+  for path in @due(now) { @await_part(path, now) }
+}
+
+// Stops waking for each file whose part didn't come. Returns the slots that they were listed in.
+pub fn Downloads.set_aside(edit self, now: Slot) -> List<Slot> {
+  missed = @due(now)
+  for path in missed { @set_plan(path, none) }
+  missed.map(path => @files[path].listed_at)
+}
+
+fn Downloads.due(self, now: Slot) -> List<Text> { paths_at(@by_slot, Int(now)) }
+
+fn paths_at<K: Key + Ordered + Copy>(pairs: SortedSet<(K, Text)>, wanted: K) -> List<Text> {
+  var found = List<Text>()
+  for (key, path) in pairs.iter().at_least((wanted, "")) {
+    if key != wanted { break }
+    found.push(path)
+  }
+
+  found
+}
+
+// Plans for whichever missing part comes first.
+fn Downloads.await_part(edit self, path: Str, now: Slot) {
+  file = @files[path]
+  number = file.parts.next_missing(file.track.next_number(file.parts.count, now + 1))
+  slot = file.track.beat(number).next(now + 1)
+  @set_plan(path, Plan { slot, number })
+}
+
+fn Downloads.set_plan(edit self, path: Str, plan: Plan?) {
+  before = replace(edit @files[path].plan, plan)
+  if before == plan { return }
+  if before is some(dropped) { _ = @by_slot.remove((dropped.slot, path)) }
+  if plan is some(next) { _ = @by_slot.add((next.slot, path)) }
+}
