@@ -3,11 +3,13 @@
 // The station's slot count runs on through a change, and each cycle is laid over it from slot 0. If
 // a new edition started from its top, frequent ones would keep the cycle's end off the air.
 import random { Rng }
+import ./beat { Positive }
 import ./block { BlockSize }
 import ./cycle { Cycle }
 import ./goal { Goal }
 import ./receiver { Receiver, Step }
 import ./volume { Volume }
+import ./watcher { Turn, Watcher }
 
 pub const default_patience = 100
 
@@ -134,6 +136,33 @@ pub spec fn Channel.allows(
     and path.trim_prefix("/") == aim.file().source.path
     and aim.can_be_met(start)
     and aim.deadline <= start + conditions.patience * aim.built.schedule.exact_cycle()
+}
+
+// What to watch, from when, and for how long. A check starts every `interval` slots.
+pub data Duty { path: Text, start: Size = 0, interval: Positive, slots: Size }
+
+// Runs a watcher, and tells `report` of each slot that it's awake in. Returns how many there were.
+pub fn Channel.watch<E>(
+  self,
+  duty: Duty,
+  loss: Percent,
+  edit noise: Rng,
+  report: fn(Size, Turn) fails E,
+) -> Size {
+  end = duty.start + duty.slots
+  var radio = Watcher(duty.path, duty.start, duty.interval, @block_size)
+  var now = duty.start, listening = 0
+  while now < end {
+    sent = @block_at(now)
+    is_lost = noise.below(100) < loss
+    turn = if is_lost { radio.hear(now, damaged(sent, edit noise)) } else { radio.hear(now, sent) }
+    listening += 1
+    report(now, turn)
+    if turn.sleep >= end - now { break }
+    now += 1 + turn.sleep
+  }
+
+  listening
 }
 
 // Changes one byte. The receiver isn't told, and has to notice for itself.

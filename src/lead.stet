@@ -10,7 +10,7 @@ pub data PageId { index: IndexEdition, number: u32 }
 
 pub PageId is Ordered
 
-// How much a watcher knows of a page's place in the index.
+// How much a watcher knows of a page's place in the index, from most to least.
 pub type Trust =
   | traced  // the root's own links led to it
   | marked  // so did those of a page that was known only by its mark, so its own must match too
