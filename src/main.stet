@@ -6,7 +6,7 @@ import random
 import system
 import ./beat { Positive }
 import ./block { BlockSize }
-import ./channel { Channel, Conditions, Patience, Percent }
+import ./channel { Channel, Conditions, Duty, Patience, Percent }
 import ./crowd
 import ./cycle { Cycle }
 import ./diary
@@ -17,8 +17,9 @@ import ./volume { Volume }
 const default_block_size = 256
 const default_bit_rate = 9600
 
-// This leaves room to count on through the longest patience.
+// This leaves room to count on through the longest patience, or the longest watch.
 type Slot = Int where 0 <= it <= 1_000_000_000_000_000
+type Slots = Int where 1 <= it <= 1_000_000_000_000_000
 
 // Broadcasts a folder as a repeating cycle of blocks, and simulates its receivers.
 type Command =
@@ -26,6 +27,7 @@ type Command =
   | schedule(folder: cli.File, Listing)        // list what each slot of the cycle carries
   | report(folder: cli.File, Report)           // list each file's worst wait and listening time
   | fetch(cycle: cli.File, path: Text, Fetch)  // run one receiver, and print the file that it gets
+  | watch(cycle: cli.File, path: Text, Watch)  // keep watch on a folder, and print what changes
   | simulate(folder: cli.File, Simulate)       // run many receivers, and sum up how they did
 
 data Build {
@@ -51,6 +53,17 @@ data Fetch {
   trace: Bool,  // describe each slot that the receiver is awake in
 }
 
+data Watch {
+  interval: Positive,            // how often to start a check
+  slots: Slots,                  // how long to watch
+  show: Bool,                    // print the contents of each new or changed file
+  start: Slot = 0,               // the slot to tune in at
+  then: List<(Slot, cli.File)>,  // put another edition on the air at this slot
+  loss: Percent = 0,             // the share of blocks that noise damages
+  seed: Int = 0,                 // the same seed gives the same noise
+  trace: Bool,                   // describe each slot that the receiver is awake in
+}
+
 data Simulate {
   receivers: Size = 1000,                         // how many tune in
   then: List<(Slot, cli.File)>,                   // put another edition on the air at this slot
@@ -66,6 +79,14 @@ Build is cli.Cli { out as "-o --out CYCLE" }
 
 Fetch is cli.Cli {
   start as "--start SLOT", then as "--then SLOT CYCLE", loss as "--loss PERCENT"
+}
+
+Watch is cli.Cli {
+  interval as "--every SLOTS",
+  slots as "--for SLOTS",
+  start as "--start SLOT",
+  then as "--then SLOT CYCLE",
+  loss as "--loss PERCENT"
 }
 
 Simulate is cli.Cli { then as "--then SLOT FOLDER", loss as "--loss PERCENT" }
@@ -124,9 +145,8 @@ fn print_report(tree: Path, options: Report) {
 }
 
 fn fetch(first: Path, path: Str, options: Fetch) {
-  var air = Channel(read_cycle(first)), noise = random.new(options.seed)
-  for (slot, file) in options.then { air.switch_at(slot, read_cycle(file.path())) }
-
+  air = read_channel(first, options.then)
+  var noise = random.new(options.seed)
   conditions = Conditions { loss: options.loss, patience: options.patience }
   reception = air.fetch(path, options.start, conditions, edit noise, (slot, step) => {
     if options.trace { io.print_error(diary.line(slot, step)) }
@@ -144,6 +164,26 @@ fn fetch(first: Path, path: Str, options: Fetch) {
     }
     :gave_up => fail Failure { message: "{path}: gave up ({summary})", exit_code: 1 }
   }
+}
+
+fn watch(first: Path, path: Str, options: Watch) {
+  air = read_channel(first, options.then)
+  var noise = random.new(options.seed), listening = 0
+  duty = Duty { path, start: options.start, interval: options.interval, slots: options.slots }
+  io.with_stdout(add => {
+    listening = air.watch(duty, options.loss, edit noise, (slot, turn) => {
+      if options.trace { io.print_error(diary.watch_line(slot, turn)) }
+      for update in turn.updates { add(diary.announcement(slot, update, options.show)) }
+    })
+  })
+
+  io.print_error(diary.watch_summary(options.slots, listening))
+}
+
+fn read_channel(first: Path, later: [(Slot, cli.File)]) -> Channel {
+  var air = Channel(read_cycle(first))
+  for (slot, file) in later { air.switch_at(slot, read_cycle(file.path())) }
+  air
 }
 
 fn read_cycle(path: Path) -> Cycle {
@@ -178,6 +218,7 @@ fn run(command: Command) {
     :schedule(tree, options) => print_schedule(folder.read_volume(tree.path(), options.block_size))
     :report(tree, options) => print_report(tree.path(), options)
     :fetch(first, path, options) => fetch(first.path(), path, options)
+    :watch(first, path, options) => watch(first.path(), path, options)
     :simulate(tree, options) => simulate_crowd(tree.path(), options)
   }
 }

@@ -361,3 +361,130 @@ test "a trace marks the third miss, and has a line for each slot after it" with 
     for at, line in lines[..44] { expect line.starts_with("slot {95 + at}: ") }
   })
 }
+
+// Edition b adds a warning in a new folder, changes Virac's advisory and withdraws Naga's.
+fn with_surge(scene: fn()) {
+  scenarios.run(main, autostart: false, () => {
+    write_file("a/towns/naga", "Naga: the coliseum is open. The river road is closed.\n")
+    write_file("a/towns/virac", virac)
+    write_file("b/towns/virac", virac_later)
+    write_file("b/warn/surge/albay", "DRILL. A surge of 3 m. Lumikas na ngayon.")
+    for (tree, slots) in [("a", 108), ("b", 130)] {
+      write_typhoon(tree)
+      write_file("{tree}/warnkey", "Signal No. 1 is the weakest.\n")
+      built = run_command("build {tree} -o {tree}.air --block-size 64")
+      expect built.exit_code == 0 and built.stderr.contains("in a cycle of {slots} slots")
+    }
+
+    scene()
+  })
+}
+
+fn watched(slots: Size, listening: Size, lines: [Str]) -> CommandResult {
+  CommandResult {
+    stdout: lines.map(line => "{line}\n").join(""),
+    stderr: "watched {slots} slots, and listened for {listening}\n",
+  }
+}
+
+test "watch announces each file once" with scenarios {
+  with_surge(() => {
+    expect run_command("watch a.air towns --every 200 --for 600 --start 3") == watched(600, 37, [
+      "slot 43: new towns/naga",
+      "slot 70: new towns/virac",
+      "slot 133: new towns/daraga",
+    ])
+  })
+}
+
+test "watch announces what's changed and withdrawn" with scenarios {
+  with_surge(() => {
+    expect run_command(
+      "watch a.air /towns/ --every 200 --for 600 --then 190 b.air --then 390 a.air"
+    )
+      == watched(600, 41, [
+        "slot 43: new towns/naga",
+        "slot 70: new towns/virac",
+        "slot 133: new towns/daraga",
+        "slot 256: withdrawn towns/naga",
+        "slot 297: changed towns/virac",
+        "slot 475: new towns/naga",
+        "slot 502: changed towns/virac",
+      ])
+  })
+}
+
+test "watch shows a warning that comes and goes, and can wait for its folder" with scenarios {
+  with_surge(() => {
+    changes = "--then 90 b.air --then 190 a.air --then 290 b.air"
+    expect run_command("watch a.air warn --every 100 --for 400 {changes} --show")
+      == watched(400, 28, [
+        "slot 4: new warn/b1",
+        "DRILL. Signal No. 2 over Albay.",
+        "slot 112: new warn/surge/albay",
+        "DRILL. A surge of 3 m. Lumikas na ngayon.",
+        "slot 210: withdrawn warn/surge/albay",
+        "slot 320: new warn/surge/albay",
+        "DRILL. A surge of 3 m. Lumikas na ngayon.",
+      ])
+    expect run_command("watch a.air warn/surge --every 100 --for 320 {changes}")
+      == watched(320, 24, [
+        "slot 112: new warn/surge/albay",
+        "slot 210: withdrawn warn/surge/albay",
+      ])
+  })
+}
+
+test "watch keeps the parts of a file that a new edition only moves" with scenarios {
+  with_surge(() => {
+    expect run_command("watch a.air . --every 65 --for 300 --then 65 b.air").stdout.lines() == [
+      "slot 4: new warn/b1",
+      "slot 43: new towns/naga",
+      "slot 73: new warn/surge/albay",
+      "slot 114: new warnkey",
+      "slot 116: new tides",
+      "slot 126: withdrawn towns/naga",
+      "slot 153: new towns/daraga",
+      "slot 167: new towns/virac",
+    ]
+  })
+}
+
+test "watch prints a path as report does, and adds nothing to an empty file" with scenarios {
+  with_tool(() => {
+    write_file("odd/a\nb", "")
+    _ = run_command("build odd -o odd.air")
+    expect run_command("watch odd.air {each(".", "/", "./")} --every 9 --for 5 --show")
+      == watched(5, 2, ["slot 1: new a\u{fffd}b"])
+  })
+}
+
+test "a watch's trace has a line for each slot that it listens in" with scenarios {
+  with_cycles(() => {
+    expect run_command("watch am.air warn --every 20 --for 9 --then 3 pm.air --trace").stderr == """
+      slot 0: read a page
+      slot 1: read a page; found the file, and need 2 of 2 parts (warn/storm)
+      slot 2: got part 0 (warn/storm)
+      slot 3: learned when the root page comes
+      slot 4: read a page
+      slot 5: read a page; found a new edition of 2 parts, and dropped 1 of the old (warn/storm)
+      slot 6: got part 0 (warn/storm)
+      slot 7: got the last part (warn/storm); sleeping for 12 slots
+      watched 9 slots, and listened for 8
+
+      """
+  })
+}
+
+test "watch takes fetch's noise, and refuses bad arguments and cycles" with scenarios {
+  with_cycles(() => {
+    command = "watch am.air map --every {Int.max_value()} --for 300"
+    expect run_command("{command} --loss 100") == watched(300, 300, [])
+    expect run_command("{command} --loss 40") != run_command("{command} --loss 40 --seed 1")
+    expect run_command("{command} --then 9 am/map")
+      == refusal("am/map: not a whole cycle from `onair build`")
+    for numbers in ["--every 1", "--for 1", "--every 0 --for 1", "--every 1 --for 0"] {
+      expect run_command("watch am.air map {numbers}").exit_code == 2
+    }
+  })
+}
