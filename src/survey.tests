@@ -1,0 +1,31 @@
+import ./samples { source }
+import ./volume { Volume }
+
+fn volume_with(paths: [Str]) -> Volume { Volume(paths.map(path => source(path, :normal, 1)), 64) }
+
+// Returns whether something had led to the page.
+fn Survey.hear(edit self, built: Volume, number: Size) -> Bool {
+  var slot = 0
+  while built.cargo_at(slot) != :page(number) { slot += 1 }
+  sent = built.block_at(slot)
+  heard = block.decode(sent) else panic("it's undamaged")
+  @read(heard, page.decode(heard.payload, slot), span.of_tree("")) is not none
+}
+
+test "a survey ends when it has heard each page of one index after the page that leads to it" {
+  (one, other) = (volume_with(["a/b/c"]), volume_with(["a/b/d"]))
+  var pages = Survey([])
+  expect not pages.hear(one, 1)
+  expect pages.hear(one, 2) and pages.hear(one, 1)
+  expect pages.hear(other, 2) and not pages.hear(other, 0)
+  expect pages.hear(one, 2) and not pages.has_read_all
+  expect pages.hear(one, 0) and pages.has_read_all
+}
+
+test "a page that a check was waiting for can be read at once, but isn't the whole index" {
+  built = volume_with(["a/b"])
+  id = PageId { index: built.index_edition, number: 0 }
+  var pages = Survey([Lead { page: id, folder: "a/", paths: span.of_folder("a/"), trust: :traced }])
+  expect pages.hear(built, 0) and not pages.has_read_all
+  expect pages.hear(built, 1) and pages.has_read_all
+}
