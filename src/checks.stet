@@ -6,12 +6,17 @@ import ./block { Block }
 import ./lead { Lead, PageId, Reading }
 import ./receiver { Slot }
 
-pub data Visit { lead: Lead, beat: Beat, learned_at: Slot }
+// A check goes by the slot of its root page.
+pub data Visit { lead: Lead, beat: Beat, learned_at: Slot, checks: Set<Slot> }
 
 pub type Checks {
   pub readonly is_tuning_in: Bool = false,
   roots: SortedMap<Int, Slot> = SortedMap(),  // when a root page comes, and when that was learned
   visits: SortedMap<(Int, PageId), Visit> = SortedMap(),
+
+  // The checks that count toward being up to date, and how many pages each is waiting for.
+  unread: Map<Slot, Size> = Map(),
+  pub readonly has_read_all: Bool = false,  // whether one of those has ended
 }
 
 pub fn Checks.new() -> Checks { Checks {} }
@@ -23,16 +28,34 @@ pub fn Checks.await_root(edit self, heard: Block, now: Slot) {
   _ = @roots.put(now + heard.to_root, now)
 }
 
-pub fn Checks.begin(edit self, root: Reading, now: Slot) {
+pub fn Checks.begin(edit self, root: Reading, counts: Bool, now: Slot) {
   @is_tuning_in = false
-  @follow(root, now)
+  if counts { @unread[now] = 0 }
+  @follow(root, Set.of([now]), now)
 }
 
-pub fn Checks.follow(edit self, reading: Reading, now: Slot) {
+pub fn Checks.follow(edit self, reading: Reading, readers: Set<Slot>, now: Slot) {
   for (next, timing) in reading.links {
-    @plan(Visit { lead: next, beat: timing, learned_at: now }, now)
+    @plan(Visit { lead: next, beat: timing, learned_at: now, checks: copy readers }, now)
+  }
+
+  if readers.any(check => @unread.get(check) == 0) {
+    @has_read_all = true
+    @unread.clear()
   }
 }
+
+// These checks go on, but no longer count toward being up to date.
+pub fn Checks.discount(edit self, readers: Set<Slot>) {
+  for check in readers { @unread.swap_remove(check) }
+}
+
+pub fn Checks.discount_all(edit self) {
+  @has_read_all = false
+  @unread.clear()
+}
+
+pub fn Checks.leads(self) -> List<Lead> { @visits.iter().map((_, visit) => visit.lead) }
 
 // If the root page is due, stops waiting for it, and returns when its time was learned.
 pub fn Checks.take_root(edit self, now: Slot) -> Slot? { @roots.remove(now) }
@@ -41,7 +64,12 @@ pub fn Checks.take_root(edit self, now: Slot) -> Slot? { @roots.remove(now) }
 pub fn Checks.take_visits(edit self, now: Slot) -> List<Visit> {
   var due = List<Visit>()
   while @visits.first() is some(first) and first.key.0 == now {
-    due.push((@visits.pop_first() else panic("there's a first")).value)
+    visit = (@visits.pop_first() else panic("there's a first")).value
+    for check in visit.checks {
+      if edit @unread.get(check) is some(count) { count -= 1 }
+    }
+
+    due.push(visit)
   }
 
   due
@@ -62,16 +90,15 @@ pub fn earlier(one: Int?, other: Int?) -> Int? {
   if one is some(first) and other is some(second) { min(first, second) } else { one else other }
 }
 
-fn Checks.plan(edit self, take visit: Visit, now: Slot) {
-  key = (visit.beat.next(now + 1), visit.lead.page)
-  edit planned = @visits.get(key) else {
-    _ = @visits.put(key, visit)
-    return
-  }
-
+fn Checks.plan(edit self, visit: Visit, now: Slot) {
+  fresh = Visit { lead: visit.lead, beat: visit.beat, learned_at: visit.learned_at, checks: Set() }
+  edit planned = @visits.get_or_insert((visit.beat.next(now + 1), visit.lead.page), fresh)
   if visit.learned_at > planned.learned_at {
     (planned.beat, planned.learned_at) = (visit.beat, visit.learned_at)
   }
 
   if Int(visit.lead.trust) < Int(planned.lead.trust) { planned.lead = visit.lead }
+  for check in visit.checks {
+    if @unread.has(check) and planned.checks.add(check) { @unread[check] += 1 }
+  }
 }

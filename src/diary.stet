@@ -44,6 +44,8 @@ pub fn watch_line(slot: Size, turn: Turn) -> Text {
   doings.append(turn.updates.map(describe_update))
   if turn.has_timed_root { doings.push(describe(:stray)) }
   if doings.is_empty() { doings.push(describe(:unwanted)) }
+  if turn.is_last_miss { doings.push("staying awake") }
+  if turn.has_caught_up { doings.push("up to date") }
 
   "slot {slot}: {doings.join("; ")}{sleeping(turn.sleep)}"
 }

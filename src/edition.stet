@@ -36,7 +36,9 @@ pub fn of_page(index: IndexEdition, folder: Str) -> Edition {
 
 pub fn index_of(page: Edition) -> IndexEdition { u32(page >> 32) }
 
-pub fn is_for_folder(page: Edition, folder: Str) -> Bool { u32.wrap(page) == folder_mark(folder) }
+pub fn mark_of(page: Edition) -> u32 { u32.wrap(page) }
+
+pub fn is_for_folder(page: Edition, folder: Str) -> Bool { mark_of(page) == folder_mark(folder) }
 
 // The folder's path may end in a slash.
-fn folder_mark(folder: Str) -> u32 { u32.wrap(of_file(folder.trim_suffix("/"), [])) }
+pub fn folder_mark(folder: Str) -> u32 { u32.wrap(of_file(folder.trim_suffix("/"), [])) }

@@ -36,6 +36,11 @@ pub fn to_root(heard: Block, watched: Span) -> Lead {
   Lead { page: id_of(heard), folder: "", paths: watched, trust: :traced }
 }
 
+// For a page that nothing has led to, but which has this folder's mark.
+pub fn by_mark(heard: Block, folder: Str) -> Lead {
+  Lead { page: id_of(heard), folder, paths: span.of_folder(folder), trust: :adrift }
+}
+
 // Returns none if the page is of no use in place of this one.
 fn Lead.trust_in(self, heard: Block) -> Trust? {
   is_same = id_of(heard) == @page

@@ -488,3 +488,16 @@ test "watch takes fetch's noise, and refuses bad arguments and cycles" with scen
     }
   })
 }
+
+test "a watcher stays awake while editions keep moving its file, and then sleeps" with scenarios {
+  with_surge(() => {
+    command = "watch a.air towns/daraga --every 1000 --for 600 {bulletins(7, gap: 25)}"
+    expect run_command(command).stdout == "slot 218: new towns/daraga\n"
+    trace = run_command("{command} --trace").stderr
+    expect trace.count("staying awake") == 1
+
+    // It overheard the file's listing, and has all of a check's pages only later.
+    expect trace.lines().last_items(2)[0]
+      == "slot 256: read a page; up to date; sleeping for 743 slots"
+  })
+}

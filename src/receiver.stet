@@ -18,7 +18,7 @@ const last_slot = 1 << 55
 pub type Slot = Int where 0 <= it <= last_slot
 
 // A receiver stays awake from this many misses on.
-const max_misses = 3
+pub const max_misses = 3
 type Misses = Int where 0 <= it < max_misses
 
 // What a receiver made of one slot.

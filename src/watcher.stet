@@ -3,11 +3,13 @@
 import ./beat { Positive }
 import ./block { Block, BlockSize }
 import ./checks { Checks }
+import ./edition
 import ./lead { Lead, Reading }
 import ./page { Entry }
 import ./receiver { Slot }
 import ./shelf { Shelf, Update }
 import ./span { Span }
+import ./survey { Survey }
 
 // What a watcher made of one slot.
 pub data Turn {
@@ -15,7 +17,9 @@ pub data Turn {
   has_read_page: Bool = false,
   has_timed_root: Bool = false,  // it learned when the root page comes
   updates: List<Update> = [],
-  sleep: Int = 0,  // how many slots pass before it listens again
+  sleep: Int = 0,               // how many slots pass before it listens again
+  is_last_miss: Bool = false,   // it stays awake from here on
+  has_caught_up: Bool = false,  // it was staying awake, and is now up to date
 }
 
 pub type Watcher {
@@ -24,14 +28,25 @@ pub type Watcher {
   interval: Positive,  // from one check to the next
   checks: Checks = Checks(),
   shelf: Shelf,
+  folders: Map<u32, Set<Text>> = Map(),  // those that it has heard of, by their marks
+  misses: Size = 0,                      // since it last gained a part or was up to date
   last_miss: Slot = 0,
+  survey: Survey? = none,  // there's one just while it's staying awake
+
+  // Once it has read all of a check's pages, these files stand between it and being up to date.
+  owed: Set<Text>? = none,
 }
 
 pub fn Watcher.new(path: Str, start: Slot, interval: Positive, block_size: BlockSize) -> Watcher {
   trimmed = path.trim_chars("/")
   tree = if trimmed == "." { "" } else { trimmed }
-  Watcher { watched: span.of_tree(tree), start, interval, shelf: Shelf(block_size) }
+  var radio = Watcher { watched: span.of_tree(tree), start, interval, shelf: Shelf(block_size) }
+  radio.note_folder(if tree.find_last('/') is some(at) { tree[..at + 1] } else { "" })
+  if not tree.is_empty() { radio.note_folder("{tree}/") }
+  radio
 }
+
+fn Watcher.is_awake(self) -> Bool { @survey is not none }
 
 // It has to be given the slot that it starts in, and then each one that it asks for.
 pub fn Watcher.hear(edit self, now: Slot, bytes: [u8]) -> Turn {
@@ -40,13 +55,22 @@ pub fn Watcher.hear(edit self, now: Slot, bytes: [u8]) -> Turn {
 
   var turn = Turn {}
   if block.decode(bytes) is some(heard) and entries_of(heard, now) is some(entries) {
-    @use_block(now, heard, entries, edit turn)
+    if @is_awake() {
+      @overhear(now, heard, entries, edit turn)
+    } else {
+      @follow_plans(now, heard, entries, edit turn)
+    }
+
+    if @checks.is_tuning_in { @tune_in(now, heard, entries, edit turn) }
+    @catch_up(edit turn)
+    if @misses == receiver.max_misses { @stay_awake(heard, entries, edit turn) }
   } else {
     turn.is_lost = true
     @checks.carry_on(now)
     @shelf.carry_on(now)
   }
 
+  if @is_awake() { return turn }
   turn.sleep = @interval - since_check - 1
   if checks.earlier(@checks.next_slot(now), @shelf.unfinished.next_slot()) is some(slot) {
     turn.sleep = min(turn.sleep, slot - now - 1)
@@ -61,29 +85,76 @@ fn entries_of(heard: Block, now: Slot) -> List<Entry>? {
   page.decode(heard.payload, now) catch _ { return none }
 }
 
-fn Watcher.use_block(edit self, now: Slot, heard: Block, entries: [Entry], edit turn: Turn) {
-  for path in @shelf.unfinished.awaiting(heard, now) {
-    what = @shelf.keep_part(path, heard, now)
-    if what is :progress(:spoiled) { @checks.tune_in() }
-    turn.updates.push(Update { path, what })
-  }
-
-  // For each plan that has just failed, this has the slot that it was made in.
-  var failed = @shelf.set_aside(now)
-  failed.append(@visit_pages(now, heard, entries, edit turn))
-  if @checks.take_root(now) is some(learned_at) {
-    if heard.kind is :root { @checks.tune_in() } else { failed.push(learned_at) }
-  }
+// Uses the block for whatever woke for it, as a watcher does while it sleeps between blocks.
+fn Watcher.follow_plans(edit self, now: Slot, heard: Block, entries: [Entry], edit turn: Turn) {
+  gainers = @shelf.unfinished.awaiting(heard, now)
+  for path in gainers { @keep_part(now, path, heard, edit turn) }
 
   // A plan from before the last miss may have been spoiled by the same change of edition, and the
   // check that followed that miss makes up for it.
+  var failed = @shelf.set_aside(now)
+  failed.append(@visit_pages(now, heard, entries, edit turn))
   if failed.any(learned_at => learned_at >= @last_miss) { @count_miss(now) }
-  if @checks.is_tuning_in { @tune_in(now, heard, entries, edit turn) }
+  if not gainers.is_empty() { @misses = 0 }
+}
+
+// Uses any block that helps, as a watcher does while it's staying awake. It still keeps its plans,
+// for when it sleeps again.
+fn Watcher.overhear(edit self, now: Slot, heard: Block, entries: [Entry], edit turn: Turn) {
+  for path in @shelf.unfinished.lacking(heard) { @keep_part(now, path, heard, edit turn) }
+  @shelf.carry_on(now)
+  _ = @visit_pages(now, heard, entries, edit turn)
+  if heard.kind is :part | :idle { return }
+
+  edit pages = @survey else panic("it's staying awake")
+  if pages.read(heard, entries, @watched) is some(reading) {
+    @note_page(now, reading, edit turn)
+    return
+  }
+
+  folders = @folders.get(edition.mark_of(heard.edition))?.keys() else return
+  for folder in folders {
+    reading =
+      lead.by_mark(heard, folder).read(heard, entries, @watched) else panic("it has the mark")
+    @note_page(now, reading, edit turn)
+  }
 }
 
 fn Watcher.count_miss(edit self, now: Slot) {
-  @last_miss = now
+  @misses += 1
+  (@last_miss, @owed) = (now, none)
+  @checks.discount_all()
   @checks.tune_in()
+}
+
+// The survey takes over the checks that are under way.
+fn Watcher.stay_awake(edit self, heard: Block, entries: [Entry], edit turn: Turn) {
+  var pages = Survey(@checks.leads())
+  if heard.kind is :root { _ = pages.read(heard, entries, @watched) }
+  (@survey, @checks, @misses) = (pages, Checks(), 0)
+  turn.is_last_miss = true
+}
+
+// Clears the count and lets the watcher sleep, if it's now up to date.
+fn Watcher.catch_up(edit self, edit turn: Turn) {
+  if edit @owed is some(owed) {
+    for update in turn.updates {
+      if update.what is not :progress(_) { owed.swap_remove(update.path) }
+    }
+  } else if @checks.has_read_all or @survey?.has_read_all == true {
+    @owed = Set.of(@shelf.unfinished.paths())
+  }
+
+  if @owed?.is_empty() != true { return }
+  turn.has_caught_up = @is_awake()
+  (@survey, @owed, @misses) = (none, none, 0)
+  @checks.discount_all()
+}
+
+fn Watcher.keep_part(edit self, now: Slot, path: Str, heard: Block, edit turn: Turn) {
+  what = @shelf.keep_part(path, heard, now)
+  if what is :progress(:spoiled) { @checks.tune_in() }
+  turn.updates.push(Update { path, what })
 }
 
 fn Watcher.tune_in(edit self, now: Slot, heard: Block, entries: [Entry], edit turn: Turn) {
@@ -95,7 +166,7 @@ fn Watcher.tune_in(edit self, now: Slot, heard: Block, entries: [Entry], edit tu
 
   root = lead.to_root(heard, @watched).read(heard, entries, @watched) else panic("it's the root")
   @note_page(now, root, edit turn)
-  @checks.begin(root, now)
+  @checks.begin(root, counts: @misses > 0 or @is_awake(), now: now)
 }
 
 // Reads the block for each check that woke for a page. Returns when the others made their plans.
@@ -110,13 +181,27 @@ fn Watcher.visit_pages(
   for visit in @checks.take_visits(now) {
     if heard.kind is :page and visit.lead.read(heard, entries, @watched) is some(reading) {
       @note_page(now, reading, edit turn)
-      @checks.follow(reading, now)
-      if not @is_headway(visit.lead, reading) { failed.push(visit.learned_at) }
-    } else if is_shortcut(visit.lead, heard, entries) {
-      @checks.tune_in()
+      is_headway = @is_headway(visit.lead, reading)
+
+      // On the way to the path just one name matters, but below it such a page may skip some.
+      if not reading.is_sure and (@watched.has(visit.lead.folder) or not is_headway) {
+        @checks.discount(visit.checks)
+      }
+
+      @checks.follow(reading, visit.checks, now)
+      if not is_headway { failed.push(visit.learned_at) }
     } else {
-      failed.push(visit.learned_at)
+      @checks.discount(visit.checks)
+      if is_shortcut(visit.lead, heard, entries) {
+        @checks.tune_in()
+      } else {
+        failed.push(visit.learned_at)
+      }
     }
+  }
+
+  if @checks.take_root(now) is some(learned_at) {
+    if heard.kind is :root { @checks.tune_in() } else { failed.push(learned_at) }
   }
 
   failed
@@ -140,4 +225,9 @@ fn is_shortcut(wanted: Lead, heard: Block, entries: [Entry]) -> Bool {
 fn Watcher.note_page(edit self, now: Slot, reading: Reading, edit turn: Turn) {
   turn.has_read_page = true
   turn.updates.append(@shelf.note_page(reading, now))
+  for (next, _) in reading.links { @note_folder(next.folder) }
+}
+
+fn Watcher.note_folder(edit self, folder: Str) {
+  @folders.get_or_insert(edition.folder_mark(folder), Set()).add(folder)
 }
