@@ -31,12 +31,14 @@ pub fn Checks.await_root(edit self, heard: Block, now: Slot) {
 pub fn Checks.begin(edit self, root: Reading, counts: Bool, now: Slot) {
   @is_tuning_in = false
   if counts { @unread[now] = 0 }
-  @follow(root, Set.of([now]), now)
+  @follow(root, Set.of([now]), planned_at: now, now: now)
 }
 
-pub fn Checks.follow(edit self, reading: Reading, readers: Set<Slot>, now: Slot) {
+pub fn Checks.follow(edit self, reading: Reading, readers: Set<Slot>, planned_at: Slot, now: Slot) {
   for (next, timing) in reading.links {
-    @plan(Visit { lead: next, beat: timing, learned_at: now, checks: copy readers }, now)
+    // If a check has gone astray, the change that did that may yet make it miss.
+    learned_at = if next.trust is :traced { now } else { planned_at }
+    @plan(Visit { lead: next, beat: timing, learned_at, checks: copy readers }, now)
   }
 
   if readers.any(check => @unread.get(check) == 0) {

@@ -188,7 +188,7 @@ fn Watcher.visit_pages(
         @checks.discount(visit.checks)
       }
 
-      @checks.follow(reading, visit.checks, now)
+      @checks.follow(reading, visit.checks, visit.learned_at, now)
       if not is_headway { failed.push(visit.learned_at) }
     } else {
       @checks.discount(visit.checks)

@@ -1,0 +1,157 @@
+// Holds watchers to the rules while editions keep coming. All of this goes by what the station says
+// that each slot carries.
+import random { Rng }
+import ./block { BlockSize }
+import ./channel { Channel, Conditions, Duty, Percent }
+import ./cycle
+import ./index { Source }
+import ./report
+import ./samples { source, truth }
+import ./urgency { Urgency }
+import ./volume { Volume }
+import ./watcher { Turn }
+
+type Gap = Int where 1 <= it <= 90
+type Interval = Int where 1 <= it <= 400
+type Changes = Int where 0 <= it <= 20
+
+// Some of these are a file in one edition and a folder in another.
+const paths: List<Text> = [
+  "a", "a.txt", "a/1", "a/2", "a/3", "a/4", "a/5", "a/d", "a/d/1", "a/d/2", "ab", "m/1", "m/d/1",
+  "z",
+]
+
+const watched_paths: List<Text> = [".", "a", "a/3", "a/d", "m/d/1", "z"]
+
+fn is_watched(path: Str, watched: Str) -> Bool {
+  watched == "." or "{path}/".starts_with("{watched}/")
+}
+
+// Editions that take turns, `gap` slots each, until the last one stays.
+type Season { volumes: List<Volume>, air: Channel }
+
+fn Season.new(take volumes: List<Volume>, gap: Size, changes: Size) -> Season {
+  cycles = volumes.map(built => cycle.record(built))
+  var air = Channel(cycles[0])
+  for change in 1..=changes { air.switch_at(change * gap, cycles[change % cycles.size]) }
+  Season { volumes, air }
+}
+
+fn Season.on_air(self, slot: Size) -> read Volume {
+  @volumes[@air.edition_at(slot) % @volumes.size]
+}
+
+fn Season.turns(self, duty: Duty, loss: Percent = 0) -> List<(Size, Turn)> {
+  var found = List<(Size, Turn)>(), noise = random.new(duty.start)
+  _ = @air.watch(duty, loss, edit noise, (slot, turn) => found.push((slot, turn)))
+  found
+}
+
+// Adds, changes or removes a few files.
+fn revise(edit sources: List<Source>, count: Size, edit dice: Rng) {
+  for _ in 0..count {
+    path = paths[dice.below(paths.size)]
+    sources.retain(kept => not samples.clashes(kept.path, [path]))
+    if dice.below(4) > 0 {
+      sources.push(source(path, Urgency.all[dice.below(4)], 90 * dice.below(4), u8(dice.below(2))))
+    }
+  }
+}
+
+fn random_season(seed: u32, gap: Size, changes: Size) -> Season {
+  var dice = random.new(seed), sources = List<Source>()
+  block_size: BlockSize = 64 + 40 * dice.below(3)
+  revise(edit sources, dice.below(20), edit dice)
+  volumes = List.filled_by(3, _ => {
+    revise(edit sources, 1 + dice.below(3), edit dice)
+    Volume(sources, block_size)
+  })
+
+  Season(volumes, gap, changes)
+}
+
+// Expects each line before slot `end` to be true and to be news. Returns the files that are held.
+fn Season.held_before(self, end: Size, turns: [(Size, Turn)], watched: Str) -> Map<Text, List<u8>> {
+  var held = Map<Text, List<u8>>()
+  for (slot, turn) in turns {
+    if slot >= end { break }
+    lines = turn.updates.filter(update => update.what is :new(_) | :changed(_) | :withdrawn)
+    expect lines.map(line => line.path).is_sorted()
+    for line in lines {
+      expect is_watched(line.path, watched) and held.has(line.path) == (line.what is not :new(_))
+      if line.what is :new(contents) | :changed(contents) {
+        expect truth(@on_air(slot), line.path) == :delivered(contents)
+        expect held.put(line.path, contents) != contents
+      } else {
+        expect truth(@on_air(slot), line.path) is :no_such_file
+        held.swap_remove(line.path)
+      }
+    }
+  }
+
+  held
+}
+
+// Expects true lines, and on a clear channel each file in time, and then a watcher that sleeps.
+fn Season.check_watch(self, watched: Str, start: Size, interval: Interval, loss: Percent) {
+  settled = max(start, @air.last_switch())
+  slots = settled - start + interval + 10 * @air.longest_cycle()
+  turns = @turns(Duty { path: watched, start, interval, slots }, loss)
+  held = @held_before(start + slots, turns, watched)
+
+  // One change of edition is one miss at most.
+  wakings = turns.count(((_, turn)) => turn.is_last_miss)
+  expect 3 * wakings <= @air.edition_at(settled) - @air.edition_at(start)
+  if loss > 0 { return }
+
+  last = @on_air(settled)
+  for cost in report.costs(last) {
+    file = last.files[cost.file].source
+    if not is_watched(file.path, watched) { continue }
+    deadline = settled + interval + cost.worst_wait
+    expect @held_before(deadline, turns, watched).get(file.path) == file.contents
+  }
+
+  expect held.all((path, contents) => truth(last, path) == :delivered(contents))
+  expect turns.count(((_, turn)) => turn.has_caught_up) == wakings
+}
+
+test "through any run of editions, each line is true, and each file is held in time" (
+  seed: u32,
+  gap: Gap,
+  changes: Changes,
+  start: u8,
+  interval: Interval,
+) {
+  season = random_season(seed, gap, changes)
+  for path in watched_paths {
+    for loss in [0, 30] { season.check_watch(path, start, interval, loss) }
+  }
+}
+
+test "a change isn't counted again when a page that it put in another's place leads nowhere" {
+  for path in watched_paths { random_season(5, 51, 2).check_watch(path, 22, 1, 0) }
+}
+
+test "until it has its answer, a watcher of one file listens and misses just as fetch does" (
+  seed: u32,
+  gap: Gap,
+  is_noisy: Bool,
+) {
+  season = random_season(seed, gap, 20)
+  loss = if is_noisy { 30 } else { 0 }
+  for path in ["a.txt", "a/1", "a/4", "a/d/2", "m/d/1", "z"] {
+    for start in 0..40 by 7 {
+      var steps = List<(Size, Bool)>(), noise = random.new(start)
+      reception = season.air.fetch(path, start, Conditions { loss }, edit noise, (slot, step) => {
+        steps.push((slot, step.is_last_miss))
+      })
+
+      duty = Duty { path, start, interval: reception.wait, slots: reception.wait }
+      turns = season.turns(duty, loss)
+      expect turns.map(((slot, turn)) => (slot, turn.is_last_miss)) == steps
+      expect season.held_before(start + reception.wait, turns, path).has(path)
+        == (reception.outcome is :delivered(_))
+    }
+  }
+}
