@@ -155,3 +155,102 @@ test "until it has its answer, a watcher of one file listens and misses just as 
     }
   }
 }
+
+// A model of what a watcher has learned since it began to stay awake.
+type Overheard {
+  folders: Set<Text>,
+  listed: Map<Text, (List<u8>, Set<Size>)> = Map(),  // each file's contents, and its parts since
+}
+
+// Returns the path that this slot has completed, if any.
+fn Overheard.hear(edit self, on_air: Volume, slot: Size) -> Text? {
+  match try on_air.cargo_at(slot) {
+    :page(number) => if @folders.has(on_air.pages[number].folder) {
+      for entry in on_air.pages[number].entries {
+        if entry.child is :folder(inner) { @folders.add(on_air.pages[inner].folder) }
+        :file(owner) = entry.child else continue
+        file = on_air.files[owner].source
+        if @listed.get(file.path).map(known => known.0 == file.contents) != true {
+          @listed[file.path] = (file.contents, Set())
+        }
+      }
+    }
+    :part(owner, number) => {
+      file = on_air.files[owner]
+      edit known = try @listed.get(file.source.path)
+      if known.0 != file.source.contents { return none }
+      known.1.add(number)
+      if known.1.size == file.blocks { return file.source.path }
+    }
+  }
+
+  none
+}
+
+test "a watcher that's staying awake never sleeps, and wastes no chance" (
+  seed: u32,
+  gap: Gap,
+  interval: Interval,
+  is_noisy: Bool,
+) {
+  season = random_season(seed, gap, 20)
+  for (path, folder) in [(".", ""), ("a", "a/")] {
+    turns = season.turns(Duty { path, interval, slots: 25 * gap }, if is_noisy { 30 } else { 0 })
+    var model: Overheard? = none
+    for (slot, turn) in turns {
+      if not turn.is_lost
+          and edit model is some(awake)
+          and awake.hear(season.on_air(slot), slot) is some(whole) {
+        contents = season.held_before(slot + 1, turns, path)[whole]
+        expect truth(season.on_air(slot), whole) == :delivered(contents)
+      }
+
+      // A file that's rightly forgotten has to be heard afresh.
+      for update in turn.updates {
+        is_gone = truth(season.on_air(slot), update.path) is :no_such_file
+        if is_gone and edit model is some(awake) { awake.listed.swap_remove(update.path) }
+      }
+
+      if turn.is_last_miss { model = Overheard { folders: Set.of([copy folder]) } }
+      if turn.has_caught_up { model = none }
+      expect model is none or turn.sleep == 0
+    }
+  }
+}
+
+// Five towns' advisories, which a bulletin of another size moves.
+fn towns(bulletin_size: Size, others: [Source] = []) -> Volume {
+  advisories = List.filled_by(5, at => source("towns/{at}", :normal, 90))
+  Volume(advisories + [source("news", :critical, bulletin_size)] + others, 64)
+}
+
+test "being up to date clears the count, so only editions in quick succession keep a watcher awake" {
+  for (gap, stays_awake) in [(701, false), (23, true)] {
+    season = Season([towns(40), towns(140)], gap, 12)
+    turns = season.turns(Duty { path: "towns", interval: 10, slots: 13 * gap })
+    expect turns.any(((_, turn)) => turn.is_last_miss) == stays_awake
+  }
+}
+
+test "one check and its misses bring every file, and the watcher sleeps only once it has them" {
+  var wakings = 0
+  for gap in 5..=60 {
+    season = Season([towns(40), towns(140)], gap, 30)
+    turns = season.turns(Duty { path: "towns", interval: 5000, slots: 5000 })
+    for at, (slot, turn) in turns {
+      if not turn.has_caught_up { continue }
+      wakings += 1
+      expect at == turns.size - 1 and season.held_before(slot + 1, turns, "towns").size == 5
+    }
+  }
+
+  expect wakings > 40
+}
+
+test "editions that leave the watched files and their pages in their slots cost nothing" {
+  editions = List.filled_by(3, at => towns(40, [source("n{at}", :critical, 1)]))
+  duty = Duty { path: "towns", interval: 70, slots: 900 }
+  loss = each(0, 30)
+  expect Season(editions, each(1, 7, 30), 30).turns(duty, loss)
+    == Season(editions, 1, 0).turns(duty, loss)
+}

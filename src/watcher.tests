@@ -1,7 +1,7 @@
 import random
 import ./channel { Channel, Duty, Percent }
 import ./cycle
-import ./samples { Sketch, volume_of }
+import ./samples { Sketch, source, volume_of }
 import ./volume { Volume }
 
 type Interval = Int where 1 <= it <= 150
@@ -96,4 +96,73 @@ test "with one edition, a watcher listens in just the slots that it needs, at an
       expect lines.size <= 1 and lines.first() == model.hear(built, slot, turn.is_lost)
     }
   }
+}
+
+// Plays a volume to a watcher from slot `from`, with any changes to its blocks, and returns what
+// became of its files.
+fn play(
+  edit radio: Watcher,
+  built: Volume,
+  from: Size,
+  alter: fn(Size, Block) -> List<u8>,
+) -> List<Update> {
+  var lines = List<Update>(), now = from
+  while now < from + 100 {
+    sent = built.block_at(now)
+    turn = radio.hear(now, alter(now, block.decode(sent) else panic("it's undamaged")))
+    lines.append(turn.updates.filter(update => update.what is not :progress(_)))
+    expect turn.sleep >= 0
+    now += 1 + turn.sleep
+  }
+
+  lines
+}
+
+test "a watcher reads a file again if damage got past a checksum, and doesn't wait for a check" {
+  built = Volume([source("a", :normal, 3)], 64)
+  var radio = Watcher(".", 0, 1000, 64)
+  expect play(edit radio, built, 0, (slot, heard) => {
+    Block { ..heard, payload: if slot == 1 { "wrong".bytes } else { heard.payload } }.encode(64)
+  }) == [Update { path: "a", what: :new([0, 1, 2]) }]
+}
+
+test "a bad page with a good checksum can't crash a watcher, or make it announce a wrong file" {
+  file = source("a/b", :normal, 100)
+  (bad_slot, at, byte) = (each(0, 1), each(0..35), each(0, 1, 2, 47, 255))
+  var radio = Watcher(".", 0, 40, 64)
+  lines = play(edit radio, Volume([file], 64), 0, (slot, heard) => {
+    var payload = copy heard.payload
+    if slot == bad_slot { payload[at] = u8(byte) }
+    Block { ..heard, payload }.encode(64)
+  })
+
+  expect lines.filter(line => line.what is not :dropped)
+    == [Update { path: "a/b", what: :new(file.contents) }]
+}
+
+// Returns a watcher that has woken three times for a root page that didn't come.
+fn wide_awake(block_size: BlockSize) -> Watcher {
+  idle = Block { kind: :idle, edition: 0, number: 0, to_root: 1, payload: [] }.encode(block_size)
+  var radio = Watcher(".", 0, 1000, block_size)
+  for slot in 0..4 { expect radio.hear(slot, idle).is_last_miss == (slot == 3) }
+  radio
+}
+
+// Cycles from before pages had a folder's mark are like this.
+test "awake or asleep, a watcher can follow pages that don't name their folder" {
+  var radio = each(wide_awake(64), Watcher(".", 4, 1000, 64))
+  expect play(edit radio, Volume([source("a/b", :normal, 3)], 64), 4, (_, heard) => {
+    Block { ..heard, edition: if heard.kind is :part { heard.edition } else { 7 } }.encode(64)
+  }) == [Update { path: "a/b", what: :new([0, 1, 2]) }]
+}
+
+test "a file that's listed after a check has ended doesn't keep the watcher awake" {
+  (warning, map) = (source("a", :critical, 1), source("map", :background, 5000))
+  var radio = wide_awake(256)
+  expect not radio.hear(4, Volume([warning], 256).block_at(4)).has_caught_up
+
+  later = Volume([warning, map], 256)
+  expect not radio.hear(5, later.block_at(0)).has_caught_up
+  expect radio.hear(6, later.block_at(1)).has_caught_up
+  expect radio.shelf.unfinished.paths() == ["map"]
 }
