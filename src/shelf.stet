@@ -2,6 +2,7 @@
 import sorted { SortedMap }
 import ./block { Block, BlockSize, Edition }
 import ./downloads { Downloads }
+import ./edition { IndexEdition }
 import ./lead { Reading }
 import ./page { Listing }
 import ./receiver { Event, Slot }
@@ -20,6 +21,9 @@ pub type Shelf {
   pub readonly held: Map<Text, Edition> = Map(),
   pub readonly unfinished: Downloads,
   known: SortedMap<PathKey, Text> = SortedMap(),  // the paths of both
+
+  // The page that's sure to list each unfinished file, in each index where that's known.
+  homes: Map<Text, Map<IndexEdition, u32>> = Map(),
 }
 
 pub fn Shelf.new(block_size: BlockSize) -> Shelf { Shelf { unfinished: Downloads(block_size) } }
@@ -42,7 +46,9 @@ pub fn Shelf.note_page(edit self, reading: Reading, now: Slot) -> List<Update> {
   }
 
   for (path, listing) in reading.files {
-    if @note_listing(path, listing, now) is some(what) { updates.push(Update { path, what }) }
+    if @note_listing(path, listing, reading, now) is some(what) {
+      updates.push(Update { path, what })
+    }
   }
 
   updates
@@ -50,14 +56,31 @@ pub fn Shelf.note_page(edit self, reading: Reading, now: Slot) -> List<Update> {
 
 fn Shelf.forget(edit self, path: Str) -> Happening {
   _ = @known.remove(span.key_of(path))
-  _ = @unfinished.drop(path)
+  _ = @drop(path)
   if @held.swap_remove(path) is none { :dropped } else { :withdrawn }
 }
 
-fn Shelf.note_listing(edit self, path: Str, listing: Listing, now: Slot) -> Happening? {
+// Returns whether the file was unfinished.
+fn Shelf.drop(edit self, path: Str) -> Bool {
+  @homes.swap_remove(path)
+  @unfinished.drop(path)
+}
+
+fn Shelf.note_listing(
+  edit self,
+  path: Str,
+  listing: Listing,
+  reading: Reading,
+  now: Slot,
+) -> Happening? {
   if not @lacks(path, listing) {
-    return if @unfinished.drop(path) { :dropped } else { none }
+    return if @drop(path) { :dropped } else { none }
   }
+
+  // Any other page that seems to list the file is for a folder that happens to have the same mark.
+  id = reading.page
+  if reading.is_sure { @homes.get_or_insert(path, Map())[id.index] = id.number }
+  if @homes.get(path)?.get(id.index) is some(home) and home != id.number { return none }
 
   _ = @known.put(span.key_of(path), path)
   :progress(try @unfinished.open(path, listing, now))
@@ -67,10 +90,9 @@ pub fn Shelf.keep_part(edit self, path: Str, heard: Block, now: Slot) -> Happeni
   match take @unfinished.keep(path, heard, now) {
     :partial => :progress(:part(heard.number))
     :spoiled => :progress(:spoiled)
-    :whole(contents) => if @held.put(path, heard.edition) is none {
-      :new(contents)
-    } else {
-      :changed(contents)
+    :whole(contents) => {
+      @homes.swap_remove(path)
+      if @held.put(path, heard.edition) is none { :new(contents) } else { :changed(contents) }
     }
   }
 }

@@ -254,3 +254,14 @@ test "editions that leave the watched files and their pages in their slots cost 
   expect Season(editions, each(1, 7, 30), 30).turns(duty, loss)
     == Season(editions, 1, 0).turns(duty, loss)
 }
+
+// Every page of the one folder passes for a page of the other.
+test "a folder with the same mark and the same file name doesn't hold up a watcher" {
+  twins = [source("t25182/f", :normal, 300), source("t81869/f", :normal, 300, 1)]
+  editions = List.filled_by(2, extra => {
+    Volume(twins + [source("news", :critical, 40 + 100 * extra)], 64)
+  })
+
+  (path, interval) = (each(".", "t25182", "t81869/f"), each(9, 400))
+  for gap in 1..=60 by 2 { Season(editions, gap, 12).check_watch(path, 0, interval, 0) }
+}
