@@ -23,3 +23,6 @@ test "$(awk '$1 == "critical" { print $4 }' report)" -le 50
 
 "$PROGRAM" simulate tree --receivers 20000 --loss 10 > crowd
 test "$(awk 'NR > 1 { delivered += $2 } END { print delivered }' crowd)" -eq 20000
+
+# A week's watch of everything, with a check each minute.
+test "$("$PROGRAM" watch tree.air . --every 281 --for 2835000 | wc -l)" -eq 42002

@@ -22,3 +22,10 @@ for path in $(cd tree && ls towns/* | awk 'NR % 200 == 0') maps/a; do
   waited=$(tr -d , < summary | cut -d ' ' -f 2)
   [ "$waited" -lt $((8 * hour)) ] || { echo "$path: $(cat summary)"; exit 1; }
 done
+
+# A day's watch, with a check each minute, announces each file once, with those bulletins or without.
+day="--every $((hour / 60)) --for $((24 * hour))"
+(cd tree && ls */* | sed 's/^/new /' | sort) > expected
+"$PROGRAM" watch 0.air . $day $changes | cut -d ' ' -f 3- | sort | cmp - expected
+grep towns/ expected > towns
+"$PROGRAM" watch 0.air towns $day --loss 10 | cut -d ' ' -f 3- | sort | cmp - towns
