@@ -27,10 +27,20 @@ pub type Downloads {
   by_slot: SortedSet<(Int, Text)> = SortedSet(),
   by_edition: SortedSet<(Edition, Text)> = SortedSet(),
 }
+  claim every _, file in @files { file.parts.lacks_a_part() }
 
 pub fn Downloads.new(block_size: BlockSize) -> Downloads { Downloads { block_size } }
 
 pub fn Downloads.paths(self) -> List<Text> { @files.keys() }
+
+pub spec fn Downloads.edition_of(self, path: Str) -> Edition? {
+  (try @files.get(path)).parts.edition
+}
+
+// Whether the block is a part of the edition that has just these contents at this path.
+pub spec fn is_edition_of(heard: Block, path: Str, contents: [u8]) -> Bool {
+  heard.kind is :part and heard.edition == edition.of_file(path, contents)
+}
 
 pub fn Downloads.next_slot(self) -> Int? { @by_slot.first().map(first => first.0) }
 
@@ -84,6 +94,8 @@ pub fn Downloads.lacking(self, heard: Block) -> List<Text> {
 }
 
 pub fn Downloads.keep(edit self, path: Str, heard: Block, now: Slot) -> Progress {
+  claim if result is :whole(contents) { is_edition_of(heard, path, contents) }
+
   edit parts = @files[path].parts
   if not parts.add(heard) { panic("the block is one of this file's") }
   if not parts.is_whole() {
@@ -93,12 +105,12 @@ pub fn Downloads.keep(edit self, path: Str, heard: Block, now: Slot) -> Progress
 
   // The digest catches the rare damage that gets past a block's checksum.
   contents = parts.join() else panic("every part is held")
+  parts = Assembly(parts.edition, parts.size, @block_size)
   if edition.of_file(path, contents) == parts.edition {
     _ = @drop(path)
     return :whole(contents)
   }
 
-  parts = Assembly(parts.edition, parts.size, @block_size)
   @set_plan(path, none)
   :spoiled
 }

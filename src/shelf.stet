@@ -25,6 +25,8 @@ pub type Shelf {
   // The page that's sure to list each unfinished file, in each index where that's known.
   homes: Map<Text, Map<IndexEdition, u32>> = Map(),
 }
+  // It never collects an edition that it holds.
+  claim every path, marked in @held { @unfinished.edition_of(path) != marked }
 
 pub fn Shelf.new(block_size: BlockSize) -> Shelf { Shelf { unfinished: Downloads(block_size) } }
 
@@ -39,12 +41,50 @@ fn Shelf.known_in(self, paths: Span) -> List<Text> {
 
 pub fn Shelf.lacks(self, path: Str, listing: Listing) -> Bool { @held.get(path) != listing.edition }
 
-pub fn Shelf.note_page(edit self, reading: Reading, now: Slot) -> List<Update> {
-  var updates = List<Update>()
-  if reading.is_sure {
-    for path in @left_out(reading) { updates.push(Update { what: @forget(path), path }) }
+// Whether the updates announce just the files that were held before and aren't now, as withdrawn.
+spec fn are_withdrawals(
+  updates: [Update],
+  before: Map<Text, Edition>,
+  after: Map<Text, Edition>,
+) -> Bool {
+  are_true = every update in updates {
+    update.what is not :new(_) | :changed(_)
+      and if update.what is :withdrawn { before.has(update.path) and not after.has(update.path) }
   }
 
+  are_true and every path: Text {
+    after.get(path) == before.get(path)
+      or any update in updates { update.path == path and update.what is :withdrawn }
+  }
+}
+
+pub fn Shelf.note_page(edit self, reading: Reading, now: Slot) -> List<Update> {
+  // A page brings no file. Only a sure one can take one away, and never in silence.
+  claim are_withdrawals(result, old @held, @held)
+  claim reading.is_sure or identical(@held, old @held)
+
+  gone = if reading.is_sure { @forget_all(@left_out(reading)) } else { List<Update>() }
+  gone + @note_listings(reading, now)
+}
+
+fn Shelf.forget_all(edit self, paths: [Text]) -> List<Update> {
+  claim are_withdrawals(result, old @held, @held)
+
+  var updates = List<Update>()
+  for path in paths {
+    invariant are_withdrawals(updates, old @held, @held)
+
+    updates.push(Update { what: @forget(path), path })
+  }
+
+  updates
+}
+
+fn Shelf.note_listings(edit self, reading: Reading, now: Slot) -> List<Update> {
+  claim identical(@held, old @held)
+  claim every update in result { update.what is :progress(_) | :dropped }
+
+  var updates = List<Update>()
   for (path, listing) in reading.files {
     if @note_listing(path, listing, reading, now) is some(what) {
       updates.push(Update { path, what })
@@ -87,6 +127,20 @@ fn Shelf.note_listing(
 }
 
 pub fn Shelf.keep_part(edit self, path: Str, heard: Block, now: Slot) -> Happening {
+  claim match result {
+    :new(contents) => downloads.is_edition_of(heard, path, contents) and not (old @held).has(path)
+    :changed(contents) => downloads.is_edition_of(heard, path, contents)
+      and (old @held).get(path) is some(before)
+      and before != heard.edition
+    :progress(_) => identical(@held, old @held)
+    :dropped | :withdrawn => false
+  }
+
+  claim if result is not :progress(_) { @held.get(path) == heard.edition }
+  claim every other: Text {
+    if other != path { @held.get(other) == (old @held).get(other) }
+  }
+
   match take @unfinished.keep(path, heard, now) {
     :partial => :progress(:part(heard.number))
     :spoiled => :progress(:spoiled)

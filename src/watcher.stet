@@ -1,7 +1,7 @@
 // A receiver that keeps watch on a folder. Like one that wants a single file, it knows only the
 // block size and the bytes that it hears, and after each block it says how long to sleep.
 import ./beat { Positive }
-import ./block { Block, BlockSize }
+import ./block { Block, BlockSize, Edition }
 import ./checks { Checks }
 import ./edition
 import ./lead { Lead, Reading }
@@ -20,6 +20,15 @@ pub data Turn {
   sleep: Int = 0,               // how many slots pass before it listens again
   is_last_miss: Bool = false,   // it stays awake from here on
   has_caught_up: Bool = false,  // it was staying awake, and is now up to date
+}
+
+// Whether any file that it announces is of this edition.
+spec fn Turn.brings_only(self, marked: Edition) -> Bool {
+  every update in @updates {
+    if update.what is :new(contents) | :changed(contents) {
+      marked == edition.of_file(update.path, contents)
+    }
+  }
 }
 
 pub type Watcher {
@@ -50,6 +59,21 @@ fn Watcher.is_awake(self) -> Bool { @survey is not none }
 
 // It has to be given the slot that it starts in, and then each one that it asks for.
 pub fn Watcher.hear(edit self, now: Slot, bytes: [u8]) -> Turn {
+  // Whatever is on the air, a file that it announces has the edition of the block in this slot.
+  claim every update in result.updates {
+    if update.what is :new(contents) | :changed(contents) {
+      block.decode(bytes) is some(heard) and heard.edition == edition.of_file(update.path, contents)
+    }
+  }
+
+  // It never sleeps through the start of a check, or at all from its last miss until it's up to
+  // date.
+  claim @start == old @start and @interval == old @interval
+  claim (now - @start).floor_mod(@interval) + result.sleep < @interval
+  claim if ((old self).is_awake() and not result.has_caught_up) or result.is_last_miss {
+    @is_awake() and result.sleep == 0
+  }
+
   since_check = (now - @start).floor_mod(@interval)
   if since_check == 0 { @checks.tune_in() }
 
@@ -87,6 +111,8 @@ fn entries_of(heard: Block, now: Slot) -> List<Entry>? {
 
 // Uses the block for whatever woke for it, as a watcher does while it sleeps between blocks.
 fn Watcher.follow_plans(edit self, now: Slot, heard: Block, entries: [Entry], edit turn: Turn) {
+  claim if (old turn).brings_only(heard.edition) { turn.brings_only(heard.edition) }
+
   gainers = @shelf.unfinished.awaiting(heard, now)
   for path in gainers { @keep_part(now, path, heard, edit turn) }
 
@@ -101,6 +127,9 @@ fn Watcher.follow_plans(edit self, now: Slot, heard: Block, entries: [Entry], ed
 // Uses any block that helps, as a watcher does while it's staying awake. It still keeps its plans,
 // for when it sleeps again.
 fn Watcher.overhear(edit self, now: Slot, heard: Block, entries: [Entry], edit turn: Turn) {
+  claim if (old turn).brings_only(heard.edition) { turn.brings_only(heard.edition) }
+  claim @is_awake() == (old self).is_awake()
+
   for path in @shelf.unfinished.lacking(heard) { @keep_part(now, path, heard, edit turn) }
   @shelf.carry_on(now)
   _ = @visit_pages(now, heard, entries, edit turn)
@@ -152,12 +181,16 @@ fn Watcher.catch_up(edit self, edit turn: Turn) {
 }
 
 fn Watcher.keep_part(edit self, now: Slot, path: Str, heard: Block, edit turn: Turn) {
+  claim if (old turn).brings_only(heard.edition) { turn.brings_only(heard.edition) }
+
   what = @shelf.keep_part(path, heard, now)
   if what is :progress(:spoiled) { @checks.tune_in() }
   turn.updates.push(Update { path, what })
 }
 
 fn Watcher.tune_in(edit self, now: Slot, heard: Block, entries: [Entry], edit turn: Turn) {
+  claim if (old turn).brings_only(heard.edition) { turn.brings_only(heard.edition) }
+
   if heard.kind is not :root {
     @checks.await_root(heard, now)
     turn.has_timed_root = true
@@ -177,6 +210,8 @@ fn Watcher.visit_pages(
   entries: [Entry],
   edit turn: Turn,
 ) -> List<Slot> {
+  claim if (old turn).brings_only(heard.edition) { turn.brings_only(heard.edition) }
+
   var failed = List<Slot>()
   for visit in @checks.take_visits(now) {
     if heard.kind is :page and visit.lead.read(heard, entries, @watched) is some(reading) {
@@ -223,6 +258,10 @@ fn is_shortcut(wanted: Lead, heard: Block, entries: [Entry]) -> Bool {
 }
 
 fn Watcher.note_page(edit self, now: Slot, reading: Reading, edit turn: Turn) {
+  claim every marked: Edition {
+    if (old turn).brings_only(marked) { turn.brings_only(marked) }
+  }
+
   turn.has_read_page = true
   turn.updates.append(@shelf.note_page(reading, now))
   for (next, _) in reading.links { @note_folder(next.folder) }
