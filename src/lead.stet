@@ -51,6 +51,11 @@ fn Lead.trust_in(self, heard: Block) -> Trust? {
 
 // Reads the page that came for this lead. Returns none if it's another folder's.
 pub fn Lead.read(self, heard: Block, entries: [Entry], watched: Span) -> Reading? {
+  // Only the very page that a sure link named is sure.
+  claim if result is some(reading) and reading.is_sure {
+    id_of(heard) == @page and @trust is not :adrift
+  }
+
   trust = try @trust_in(heard)
   id = id_of(heard)
   var files = List<(Text, Listing)>(), links = List<(Lead, Beat)>(), covered = List<Span>()

@@ -107,8 +107,21 @@ pub fn look_up(page: [u8], name: [u8], now: Size) -> Target? fails Malformed {
 
 // Returns every entry of a page that was heard in slot `now`.
 pub fn decode(page: [u8], now: Size) -> List<Entry> fails Malformed {
+  // It reads back what was written, and leaves nothing out.
+  claim every entries: List<Entry> {
+    if lists(page, entries, now) and succeeds { are_read_as(entries, result, now) }
+  }
+
   var input = cursor.new(page), found = List<Entry>()
   while input.rest.first() is some(name_size) and name_size > 0 {
+    invariant every entries: List<Entry> {
+      if lists(page, entries, now) {
+        found.size <= entries.size
+          and lists(input.rest, entries[found.size..], now)
+          and are_read_as(entries[..found.size], found, now)
+      }
+    }
+
     (listed, target) = read_entry(edit input, now) catch _ { fail Malformed {} }
     name = listed.utf8() else fail Malformed {}
     found.push(Entry { name, target })
@@ -216,6 +229,12 @@ pub spec fn is_read_as(sent: Target, heard: Target, now: Int) -> Bool {
       :folder(link) => heard is :folder(read) and read.number == link.number
       :range(link) => heard is :range(read) and read.number == link.number
     }
+}
+
+spec fn are_read_as(sent: [Entry], heard: [Entry], now: Int) -> Bool {
+  heard.size == sent.size and every at, entry in sent {
+    heard[at].name == entry.name and is_read_as(entry.target, heard[at].target, now)
+  }
 }
 
 pub spec fn Entry.covers(self, name: [u8]) -> Bool {

@@ -42,10 +42,31 @@ pub fn Span.clipped(take self, other: Span) -> Span? {
   if @low < @high { self } else { none }
 }
 
+spec fn are_in_order(spans: [Span]) -> Bool {
+  every later in 0..spans.size {
+    every earlier in 0..later { spans[earlier].low <= spans[later].low }
+  }
+}
+
+spec fn Span.is_gap_in(self, whole: Span, covered: [Span]) -> Bool {
+  whole.low <= @low and @high <= whole.high and every each in covered { not @overlaps(each) }
+}
+
 // Returns the stretches that none of `covered` has. Those must be in order.
 pub fn Span.gaps(self, covered: [Span]) -> List<Span> {
+  // A file that's listed is never in a gap, where it would be taken as withdrawn.
+  claim if are_in_order(covered) {
+    every gap in result { gap.is_gap_in(self, covered) }
+  }
+
   var found = List<Span>(), from = copy @low
-  for each in covered {
+  for at, each in covered {
+    invariant @low <= from
+      and every done in covered[..at] { done.high <= from or not @overlaps(done) }
+    invariant if are_in_order(covered) {
+      every gap in found { gap.is_gap_in(self, covered) }
+    }
+
     if not @overlaps(each) { continue }
     if from < each.low { found.push(Span { low: from, high: each.low }) }
     if from < each.high { from = each.high }
