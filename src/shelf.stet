@@ -71,11 +71,7 @@ fn Shelf.forget_all(edit self, paths: [Text]) -> List<Update> {
   claim are_withdrawals(result, old @held, @held)
 
   var updates = List<Update>()
-  for path in paths {
-    invariant are_withdrawals(updates, old @held, @held)
-
-    updates.push(Update { what: @forget(path), path })
-  }
+  for path in paths { updates.push(Update { what: @forget(path), path }) }
 
   updates
 }

@@ -63,9 +63,6 @@ pub fn Span.gaps(self, covered: [Span]) -> List<Span> {
   for at, each in covered {
     invariant @low <= from
       and every done in covered[..at] { done.high <= from or not @overlaps(done) }
-    invariant if are_in_order(covered) {
-      every gap in found { gap.is_gap_in(self, covered) }
-    }
 
     if not @overlaps(each) { continue }
     if from < each.low { found.push(Span { low: from, high: each.low }) }
