@@ -29,3 +29,11 @@ test "a page that a check was waiting for can be read at once, but isn't the who
   expect pages.hear(built, 0) and not pages.has_read_all
   expect pages.hear(built, 1) and pages.has_read_all
 }
+
+test "a page that a check wasn't sure of isn't taken over" {
+  built = volume_with(["a/b"])
+  id = PageId { index: built.index_edition, number: 0 }
+  trust = each(lead.Trust.marked, :adrift)
+  var pages = Survey([Lead { page: id, folder: "a/", paths: span.of_folder("a/"), trust }])
+  expect not pages.hear(built, 0)
+}

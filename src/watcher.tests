@@ -1,7 +1,10 @@
 import random
+import ./beat { Beat }
 import ./channel { Channel, Duty, Percent }
 import ./cycle
+import ./page { Link, Listing }
 import ./samples { Sketch, source, volume_of }
+import ./track { Track }
 import ./volume { Volume }
 
 type Interval = Int where 1 <= it <= 150
@@ -165,4 +168,95 @@ test "a file that's listed after a check has ended doesn't keep the watcher awak
   expect not radio.hear(5, later.block_at(0)).has_caught_up
   expect radio.hear(6, later.block_at(1)).has_caught_up
   expect radio.shelf.unfinished.paths() == ["map"]
+}
+
+// ## Blocks that are written by hand
+// Each file is one byte long, and each block comes every 1,000 slots.
+
+fn link_at(number: u32, slot: Int) -> Link {
+  Link { number, beat: Beat { first: slot, period: 1000 } }
+}
+
+fn folder_at(name: Str, number: u32, slot: Int) -> Entry {
+  Entry { name, target: :folder(link_at(number, slot)) }
+}
+
+fn file_at(name: Str, slot: Int) -> Entry {
+  track = Track { head: Beat { first: slot, period: 1000 }, frame_slots: 10, width: 1, column: 0 }
+  Entry {
+    name,
+    target: :file(Listing { edition: edition.of_file("w/{name}", [0]), size: 1, track }),
+  }
+}
+
+// The top folder's page is the root. `id` has the index's edition and the page's number.
+fn Watcher.hear_page(edit self, now: Slot, folder: Str, id: (u32, u32), entries: [Entry]) -> Turn {
+  kind: block.Kind = if folder.is_empty() { :root } else { :page }
+  (marked, payload) = (edition.of_page(id.0, folder), page.encode(entries, now))
+  @hear(now, Block { kind, edition: marked, number: id.1, to_root: 5, payload }.encode(256))
+}
+
+fn Watcher.hear_file(edit self, now: Slot, name: Str) -> Turn {
+  marked = edition.of_file("w/{name}", [0])
+  @hear(now, Block { kind: :part, edition: marked, number: 0, to_root: 5, payload: [] }.encode(256))
+}
+
+// Returns a watcher that holds w/1 and w/2, and whose second check wakes for their page in slot 11.
+fn holding_two() -> Watcher {
+  var radio = Watcher("w", 0, 10, 256)
+  _ = radio.hear_page(0, "", (1, 9), [folder_at("w", 0, 1)])
+  _ = radio.hear_page(1, "w", (1, 0), [file_at("1", 2), file_at("2", 3)])
+  _ = radio.hear_file(2, "1")
+  _ = radio.hear_file(3, "2")
+  _ = radio.hear_page(10, "", (1, 9), [folder_at("w", 0, 11)])
+  radio
+}
+
+test "another page of the right folder withdraws nothing, and is a miss only if it's no help" {
+  cases: List<(List<Entry>, Bool)> = [
+    ([file_at("1", 50), file_at("2", 51)], false),
+    ([file_at("3", 50)], false),
+    ([Entry { name: "5", target: :range(link_at(4, 50)) }], false),
+    ([file_at("1", 50)], true),
+  ]
+
+  for (entries, is_miss) in cases {
+    var radio = holding_two()
+    turn = radio.hear_page(11, "w", (2, 0), entries)
+    expect turn.has_timed_root == is_miss and radio.misses == Int(is_miss)
+    expect radio.shelf.held.size == 2
+  }
+}
+
+test "a check that's sure of a page can withdraw a file, though another came to it unsure" {
+  var radio = holding_two()
+  ranges = [Entry { name: "1", target: :range(link_at(4, 25)) }]
+  _ = radio.hear_page(11, "w", (2, 5), ranges)
+  _ = radio.hear_page(20, "", (2, 9), [folder_at("w", 5, 21)])
+  _ = radio.hear_page(21, "w", (2, 5), ranges)
+  expect radio.hear_page(25, "w", (2, 4), [file_at("1", 50)]).updates
+    == [Update { path: "w/2", what: :withdrawn }]
+}
+
+test "a check that missed a page, or isn't sure of one, doesn't bring a watcher up to date" {
+  (has_missed, is_sure) = (each(false, true), each(false, true))
+  var radio = Watcher { ..wide_awake(256), interval: 4 }
+  folders = [folder_at("v", 1, 5), folder_at("w", 0, 6)]
+  _ = radio.hear_page(4, "", (1, 9), folders.last_items(1 + Int(has_missed)))
+  _ = radio.hear_file(5, "other")
+  _ = radio.hear_page(6, "w", (if is_sure { 1 } else { 2 }, 0), [file_at("1", 7)])
+  expect radio.hear_file(7, "1").has_caught_up == (is_sure and not has_missed)
+}
+
+test "a root page that's the third miss still counts as read, and no plan is lost while awake" {
+  var radio = Watcher("w", 0, 5000, 256)
+  for slot in 0..4 {
+    turn = radio.hear_page(slot, "", (1, 9), [folder_at("w", 0, slot + 1)])
+    expect turn.is_last_miss == (slot == 3)
+  }
+
+  _ = radio.hear_page(4, "w", (1, 0), [file_at("1", 50)])
+  _ = radio.hear_page(5, "w", (2, 0), [file_at("2", 6)])
+  turn = radio.hear_file(6, "1")
+  expect turn.has_caught_up and turn.sleep == 999
 }
