@@ -5,8 +5,9 @@
   that it counted, and that's sure of every page in the watched folders. Any other may have skipped
   some names. So while paths come and go faster than those pages can be read, it stays awake.
 - **Is it a miss for a watcher to hear another page of the right folder, with only files on it?**
-  Here it isn't, if the page lists an edition that the watcher lacks. Nor is it if the page has a
-  name that the watcher woke for, and leaves out none of those that it knows. Otherwise it is.
+  Here it isn't, if the page lists an edition that the watcher lacks. Nor is it if, of the names
+  that the wanted page was for, it has some and leaves out none that the watcher knows. Otherwise it
+  is.
 
 ## Rules that must always hold
 1. Every file appears, whole, in every cycle.
@@ -66,9 +67,11 @@
 - A watcher's PATH of `/`, or an empty one, is the whole volume. `--for` can be up to 10^15, as
   `--start` can.
 - A watcher counts a miss, and starts an extra check, only if it learned that block's time since the
-  last miss that it counted. An older plan may have been spoiled by the same change.
+  last miss that it counted. An older plan may have been spoiled by the same change. A link from a
+  page that came in another's place is as old as the plan for that other page.
 - After a miss a watcher keeps its other plans. A file whose part was missed waits to be listed
-  again. If the block that it heard is the root page, the extra check starts right there.
+  again. If the block that it heard is the root page, the extra check starts right there. That's
+  no miss if the root has become the top folder's only page, and came in place of another of those.
 - While a watcher stays awake there are no misses, and each root page serves as a check. It can use
   any page of a folder whose name it has learned.
 - A watcher drops an unfinished edition, with no line, if a page lists the one that it holds.

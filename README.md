@@ -96,6 +96,45 @@ need 3 seconds with one edition. Tuning in later that day, another listened for 
 editions makes the receiver drop the parts of the last. And staying awake can't bring a part that
 isn't sent, as when each new edition moves it past the slots that are on the air.
 
+## Keeping watch
+`watch` runs a receiver that sits on a shelf, and speaks up when a file is `new`, `changed` or
+`withdrawn`. Its path is a folder, one file or `.`, and needn't be on the air yet. `--show` adds
+each file's contents, and `--start`, `--then`, `--loss`, `--seed` and `--trace` are as for `fetch`.
+
+    $ ./onair watch morning.air . --every 280 --for 900 --then 400 noon.air
+    slot 4: new warnings/typhoon.txt
+    slot 21: new shelters/albay.txt
+    slot 22: new guides/water.txt
+    slot 111: new tides/legazpi.txt
+    slot 564: changed warnings/typhoon.txt
+    watched 900 slots, and listened for 42
+
+Every `--every` slots it starts a *check*, which reads the pages that lead to the path and all those
+below it. It collects each listed edition that it doesn't hold, and otherwise sleeps. No check or
+file waits for another. On a clear channel, it holds a file within `--every` slots plus that file's
+worst wait, counted from its start or the last change of edition, whichever is later.
+
+This is a day's watch of the demo's `warnings`, whose worst wait is 12 slots. A check costs about 3.
+The last column is for a folder of 1,770 towns' advisories, where a check is much dearer, though
+checks that overlap share their slots. Both are for a clear channel with one edition.
+
+| `--every`        | Delay, at most   | Listening in a day | For 1,770 towns  |
+|------------------|------------------|--------------------|------------------|
+| 47 (10 seconds)  | 59 (13 s)        | 24,776 (88 min)    | 63,939 (227 min) |
+| 281 (a minute)   | 293 (63 s)       | 4,147 (15 min)     | 52,340 (186 min) |
+| 1406 (5 minutes) | 1,418 (5 min)    | 796 (3 min)        | 50,194 (178 min) |
+| 16875 (an hour)  | 16,887 (60 min)  | 71 (15 s)          | 16,598 (59 min)  |
+
+A miss starts an extra check, and one change of edition counts as one miss at most. From its third,
+a watcher stays awake until it's *up to date*: it has read all of a check's pages, and holds every
+watched file that they list. That clears the count, as gaining a part does. `--trace` marks the two
+moments with "; staying awake" and "; up to date".
+
+**Watching a large folder through a typhoon can cost most of a day's listening,** because a check
+can't end while editions keep moving its pages. With a check each minute and a bulletin added every
+15, a watcher of those towns listened for 17 hours of the 24. One that watched just the bulletins
+listened for 1. Each of those days takes under a second to simulate.
+
 ## How it works
 A cycle is a run of equal frames. Each frame starts with the root of the index, and gives each
 urgency level a few slots, so a receiver can work out when any block of its file comes. It collects
@@ -112,7 +151,8 @@ cycle are held in memory.
 
 ## What's proved
 Unless it says that nothing crashes, a proof is about the runs that finish. That building a volume
-and reporting on it do finish is tested.
+and reporting on it do finish is tested. A "receiver" here is the one that `fetch` and `simulate`
+run, and a watcher has its own paragraph.
 
 **Every file is in every cycle.**
 - The volume has each file that the walk of the folder lists, except the top `URGENCY`, with the
@@ -158,6 +198,21 @@ slot against a model. So is that it never stays awake with one edition and noise
 
 **No bytes can crash a receiver.** It always finishes with the block that it hears, and never asks
 to wake in a slot that has passed. Nor can any bytes crash the code that reads a cycle's header.
+
+**A watcher announces only true files, and repeats none.**
+- Whatever bytes it hears, a new or changed file has the edition of the block in that very slot.
+  That rests on the digest, which is checked on every delivery, as it is for `fetch`.
+- Its record of what it holds calls a file `new` only if it has no edition of it, and `changed` only
+  if it has a different one. A file leaves that record only as `withdrawn`, and only by a page that
+  the watcher is sure of. That each of these is then printed is only tested.
+- It never sleeps through the start of a check, or at all between saying that it's staying awake and
+  that it's up to date.
+- That it's never wrong to say `withdrawn` is only tested, though three steps toward it are proved.
+  A page that decodes has every entry that was written, the gaps between ordered entries have none
+  of their names, and it's only sure of the very page that a link named.
+- The limit on its delay, counting its misses and being up to date are only tested, through
+  generated runs of editions and against `fetch`. With one edition and any loss, each slot that it
+  listens in is tested against a model. That bad pages can't crash it is only tested too.
 
 Reading the command line, what `fetch` does around its receiver, the `schedule` and `simulate`
 commands, listening times, and that a receiver does get its file after noise or a new edition are
