@@ -165,6 +165,14 @@ test "a receiver isn't misled by another page in the slot that it wakes for" {
   }
 }
 
+test "a folder with the same mark can't lead a receiver to a page that leaves its file out" {
+  wanted = source("t25182/w/f", :normal, 1)
+  (before, after) = (Volume([wanted], 256), Volume([wanted, source("t81869/w/g", :normal, 1)], 256))
+  for change in 1..8 {
+    expect fetch(switching(before, change, after), wanted.path, 0).outcome == :delivered([0])
+  }
+}
+
 test "editions must come in order, and agree on the block size" {
   expect switching(volume_of([]), 0, volume_of([])) fails :out_of_order
   expect switching(volume_of([]), 1, volume_of([], 65)) fails :other_block_size

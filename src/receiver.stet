@@ -56,6 +56,10 @@ pub type Receiver {
   state: State = :tuning_in,
   misses: Misses = 0,  // since it last gained a part
 
+  // Whether it has taken a page's word for its folder since the root. Two folders can share a mark,
+  // so each page after that must have the right one too.
+  goes_by_mark: Bool = false,
+
   // This outlives a return to the root, since a new volume may have the same edition of the file.
   file: Assembly? = none,
 
@@ -228,7 +232,10 @@ fn Receiver.follow(edit self, now: Slot, heard: Block) -> Step {
   proved require heard.to_root > 0 and @was_heard(heard)
   claim if result.next is :wake_at(slot) { now < slot <= now + (1 << 32) }
 
-  if heard.kind is :root { return @read_page(now, heard, 0, is_sure: true) }
+  if heard.kind is :root {
+    @goes_by_mark = false
+    return @read_page(now, heard, 0, is_sure: true)
+  }
 
   match @state {
     :tuning_in | :awaiting_root | :staying_awake(_) => {}
@@ -287,7 +294,8 @@ fn Receiver.read_page(edit self, now: Slot, heard: Block, depth: Size, is_sure: 
   }
 
   names = @path.split('/').list()
-  if not is_sure and not edition.is_for_folder(heard.edition, names[..depth].join("/")) {
+  if not is_sure { @goes_by_mark = true }
+  if @goes_by_mark and not edition.is_for_folder(heard.edition, names[..depth].join("/")) {
     return @start_over(now, heard)
   }
 
