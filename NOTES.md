@@ -1,13 +1,10 @@
 # Notes
 
 ## Open questions
-- **Which checks can bring a watcher up to date?** Here, only one that began after the last miss
-  that it counted, and that's sure of every page in the watched folders. Any other may have skipped
-  some names. So while paths come and go faster than those pages can be read, it stays awake.
-- **Is it a miss for a watcher to hear another page of the right folder, with only files on it?**
-  Here it isn't, if the page lists an edition that the watcher lacks. Nor is it if, of the names
-  that the wanted page was for, it has some and leaves out none that the watcher knows. Otherwise it
-  is.
+- **Should a watcher say so when a file that it holds grows past `--max-size`?** Here it prints
+  nothing, since the file isn't withdrawn, and goes on holding the old edition. So a display may go
+  on showing an advisory that has been replaced. Later the file is `withdrawn` if it leaves the air,
+  or `changed` if another edition fits. If the held one comes back, there's no line.
 
 ## Rules that must always hold
 1. Every file appears, whole, in every cycle.
@@ -23,9 +20,12 @@
 8. With one edition on the air there are no misses, at any loss, so no receiver stays awake.
 9. Each of a watcher's lines is true of the edition on the air in its slot, with noise or without.
    It never repeats an unchanged file, or wrongly says that one is withdrawn.
-10. On a clear channel, a watcher holds each watched file within `--every` slots plus that file's
-    worst wait, counted from the later of its start and the last change of edition.
+10. On a clear channel, a watcher holds each watched file that fits within `--every` slots plus that
+    file's worst wait, counted from the later of its start and the last change of edition.
 11. With one edition on the air, a watcher never collects a file twice.
+12. No `new` or `changed` line is ever for an edition of more than `--max-size` bytes.
+13. On a clear channel with one edition, each file that fits arrives in the same slot as it does
+    without `--max-size`, and the watcher never listens for longer.
 
 ## Other rules
 - Every file in the folder is broadcast, hidden ones too, except the `URGENCY` at its top. Without
@@ -65,7 +65,13 @@
 - In `simulate`, receivers tune in from slot 0 until a cycle after the last change. One that falls
   on a volume with no files isn't counted, and the times cover only those that got their file.
 - A watcher's PATH of `/`, or an empty one, is the whole volume. `--for` can be up to 10^15, as
-  `--start` can.
+  `--start` can, and `--max-size` up to 2^63 - 1.
+- A check can bring a watcher up to date only if it began after the last miss that was counted, and
+  is sure of every page in the watched folders. So while paths come and go faster than those pages
+  can be read, the watcher stays awake.
+- It's a miss for a watcher to hear another page of the right folder, with only files on it, unless
+  the page lists an edition that it lacks and that fits. Nor is it one if, of the names that the
+  wanted page was for, it has some, of any size, and leaves out none that's held or begun.
 - A watcher counts a miss, and starts an extra check, only if it learned that block's time since the
   last miss that it counted. An older plan may have been spoiled by the same change. A link from a
   page that came in another's place is as old as the plan for that other page.
@@ -74,5 +80,6 @@
   no miss if the root has become the top folder's only page, and came in place of another of those.
 - While a watcher stays awake there are no misses, and each root page serves as a check. It can use
   any page of a folder whose name it has learned.
-- A watcher drops an unfinished edition, with no line, if a page lists the one that it holds.
+- A watcher drops an unfinished edition, with no line, if a page lists the one that it holds, or one
+  that's too large.
 - `--show` prints a file's bytes as they are. Only paths have their control characters replaced.
