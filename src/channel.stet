@@ -8,6 +8,7 @@ import ./block { BlockSize }
 import ./cycle { Cycle }
 import ./goal { Goal }
 import ./receiver { Receiver, Step }
+import ./shelf { MaxSize }
 import ./volume { Volume }
 import ./watcher { Turn, Watcher }
 
@@ -139,7 +140,13 @@ pub spec fn Channel.allows(
 }
 
 // What to watch, from when, and for how long. A check starts every `interval` slots.
-pub data Duty { path: Text, start: Size = 0, interval: Positive, slots: Size }
+pub data Duty {
+  path: Text,
+  start: Size = 0,
+  interval: Positive,
+  slots: Size,
+  max_size: MaxSize? = none,
+}
 
 // Runs a watcher, and tells `report` of each slot that it's awake in. Returns how many there were.
 pub fn Channel.watch<E>(
@@ -150,7 +157,7 @@ pub fn Channel.watch<E>(
   report: fn(Size, Turn) fails E,
 ) -> Size {
   end = duty.start + duty.slots
-  var radio = Watcher(duty.path, duty.start, duty.interval, @block_size)
+  var radio = Watcher(duty.path, duty.start, duty.interval, @block_size, duty.max_size)
   var now = duty.start, listening = 0
   while now < end {
     sent = @block_at(now)

@@ -12,6 +12,7 @@ import ./cycle { Cycle }
 import ./diary
 import ./folder
 import ./report { Pace }
+import ./shelf { MaxSize }
 import ./volume { Volume }
 
 const default_block_size = 256
@@ -57,6 +58,7 @@ data Watch {
   interval: Positive,            // how often to start a check
   slots: Slots,                  // how long to watch
   show: Bool,                    // print the contents of each new or changed file
+  max_size: MaxSize?,            // pass over any file of more bytes than this
   start: Slot = 0,               // the slot to tune in at
   then: List<(Slot, cli.File)>,  // put another edition on the air at this slot
   loss: Percent = 0,             // the share of blocks that noise damages
@@ -84,6 +86,7 @@ Fetch is cli.Cli {
 Watch is cli.Cli {
   interval as "--every SLOTS",
   slots as "--for SLOTS",
+  max_size as "--max-size BYTES",
   start as "--start SLOT",
   then as "--then SLOT CYCLE",
   loss as "--loss PERCENT"
@@ -169,7 +172,14 @@ fn fetch(first: Path, path: Str, options: Fetch) {
 fn watch(first: Path, path: Str, options: Watch) {
   air = read_channel(first, options.then)
   var noise = random.new(options.seed), listening = 0
-  duty = Duty { path, start: options.start, interval: options.interval, slots: options.slots }
+  duty = Duty {
+    path,
+    start: options.start,
+    interval: options.interval,
+    slots: options.slots,
+    max_size: options.max_size,
+  }
+
   io.with_stdout(add => {
     listening = air.watch(duty, options.loss, edit noise, (slot, turn) => {
       if options.trace { io.print_error(diary.watch_line(slot, turn)) }

@@ -501,3 +501,87 @@ test "a watcher stays awake while editions keep moving its file, and then sleeps
       == "slot 256: read a page; up to date; sleeping for 743 slots"
   })
 }
+
+// In edition a, the shelter has 64 bytes, the roads 107 and the map 360. Edition b changes the
+// warning, shortens the roads, and withdraws the map and the drill.
+fn with_albay(scene: fn()) {
+  scenarios.run(main, autostart: false, () => {
+    shelter = "Sto. Niño school is open. Bring water and food for three days.\n"
+    rows = List.filled_by(12, row => "{"~".repeat(3 + row).pad_end(29, '.')}\n")
+    write_file("a/URGENCY", "critical albay/warning\nbackground albay/map\n")
+    write_file("a/albay/warning", "DRILL. Signal No. 2 over Albay.\n")
+    write_file("a/albay/shelter", shelter)
+    write_file("a/albay/map", rows.join(""))
+    write_file("a/albay/drill", "")
+    write_file(
+      "a/albay/roads",
+      "Closed: the Daraga bridge, the coast road to Tiwi, the river road at Guinobatan, "
+        + "and every trail on Mayon.\n",
+    )
+
+    write_file("b/URGENCY", "critical albay/warning\n")
+    write_file("b/albay/warning", "DRILL. Signal No. 4 over Albay.\n")
+    write_file("b/albay/shelter", shelter)
+    write_file("b/albay/roads", "Every road is closed.\n")
+    for (tree, files, slots) in [("a", 5, 90), ("b", 3, 21)] {
+      expect run_command("build {tree} -o {tree}.air --block-size 64")
+        == CommandResult { stderr: "{files} files in a cycle of {slots} slots\n" }
+    }
+
+    scene()
+  })
+}
+
+test "watch collects a file of just --max-size bytes, and passes over a larger one" with scenarios {
+  with_albay(() => {
+    command = "watch a.air albay --every 300 --for 600"
+    expect run_command("{command} --max-size 64") == watched(600, 28, [
+      "slot 5: new albay/warning",
+      "slot 68: new albay/shelter",
+      "slot 108: new albay/drill",
+    ])
+    expect run_command("{command} --max-size 63 --start 3 --show") == watched(600, 28, [
+      "slot 15: new albay/warning",
+      "DRILL. Signal No. 2 over Albay.",
+      "slot 108: new albay/drill",
+    ])
+  })
+}
+
+test "--max-size applies to a critical file, and to one that's watched by name" with scenarios {
+  with_albay(() => {
+    expect run_command("watch a.air . --every 300 --for 600 --max-size 0")
+      == watched(600, 25, ["slot 108: new albay/drill"])
+    expect run_command("watch a.air albay/map --every 300 --for 900 --max-size 359")
+      == watched(900, 15, [])
+  })
+}
+
+test "watch collects a file that was too large once it fits" with scenarios {
+  with_albay(() => {
+    expect run_command("watch a.air albay --every 300 --for 900 --max-size 100 --then 290 b.air")
+      == watched(900, 34, [
+        "slot 5: new albay/warning",
+        "slot 68: new albay/shelter",
+        "slot 108: new albay/drill",
+        "slot 302: withdrawn albay/drill",
+        "slot 305: changed albay/warning",
+        "slot 342: new albay/roads",
+      ])
+  })
+}
+
+test "--max-size is a whole number, which may be more than any file has" with scenarios {
+  with_albay(() => {
+    command = "watch a.air albay --every 300 --for 600"
+    for bytes in [360, 1 << 32, Int.max_value()] {
+      expect run_command("{command} --max-size {bytes}") == run_command(command)
+    }
+
+    for bytes in ["2k", "-1", "1.5", ""] {
+      refused = run_command("{command} --max-size {bytes}")
+      expect refused.exit_code == 2 and refused.stdout == ""
+      expect refused.stderr.contains("--max-size")
+    }
+  })
+}

@@ -17,7 +17,11 @@ pub type Happening =
 
 pub data Update { path: Text, what: Happening }
 
+// The most bytes that a file may have, if a watcher is to collect it.
+pub type MaxSize = Int where it >= 0
+
 pub type Shelf {
+  pub readonly max_size: MaxSize?,
   pub readonly held: Map<Text, Edition> = Map(),
   pub readonly unfinished: Downloads,
   known: SortedMap<PathKey, Text> = SortedMap(),  // the paths of both
@@ -28,7 +32,9 @@ pub type Shelf {
   // It never collects an edition that it holds.
   claim every path, marked in @held { @unfinished.edition_of(path) != marked }
 
-pub fn Shelf.new(block_size: BlockSize) -> Shelf { Shelf { unfinished: Downloads(block_size) } }
+pub fn Shelf.new(block_size: BlockSize, max_size: MaxSize? = none) -> Shelf {
+  Shelf { max_size, unfinished: Downloads(block_size) }
+}
 
 // Returns the held or unfinished files that a page leaves out, in order of path.
 pub fn Shelf.left_out(self, reading: Reading) -> List<Text> {
@@ -39,7 +45,15 @@ fn Shelf.known_in(self, paths: Span) -> List<Text> {
   @known.iter().at_least(paths.low).less_than(paths.high).map((_, path) => copy path)
 }
 
-pub fn Shelf.lacks(self, path: Str, listing: Listing) -> Bool { @held.get(path) != listing.edition }
+pub fn Shelf.wants(self, path: Str, listing: Listing) -> Bool {
+  @lacks(path, listing) and not @is_too_large(listing)
+}
+
+fn Shelf.lacks(self, path: Str, listing: Listing) -> Bool { @held.get(path) != listing.edition }
+
+fn Shelf.is_too_large(self, listing: Listing) -> Bool {
+  @max_size is some(limit) and listing.size > limit
+}
 
 // Whether the updates announce just the files that were held before and aren't now, as withdrawn.
 spec fn are_withdrawals(
@@ -115,11 +129,22 @@ fn Shelf.note_listing(
 
   // Any other page that seems to list the file is for a folder that happens to have the same mark.
   id = reading.page
-  if reading.is_sure { @homes.get_or_insert(path, Map())[id.index] = id.number }
-  if @homes.get(path)?.get(id.index) is some(home) and home != id.number { return none }
+  if not reading.is_sure and @homes.get(path)?.get(id.index) is some(home) and home != id.number {
+    return none
+  }
 
+  if @is_too_large(listing) { return @pass_over(path) }
+
+  if reading.is_sure { @homes.get_or_insert(path, Map())[id.index] = id.number }
   _ = @known.put(span.key_of(path), path)
   :progress(try @unfinished.open(path, listing, now))
+}
+
+// The file isn't withdrawn, so an edition that's held stays. An unfinished one has left the air.
+fn Shelf.pass_over(edit self, path: Str) -> Happening? {
+  if not @drop(path) { return none }
+  if not @held.has(path) { _ = @known.remove(span.key_of(path)) }
+  :dropped
 }
 
 pub fn Shelf.keep_part(edit self, path: Str, heard: Block, now: Slot) -> Happening {

@@ -7,7 +7,7 @@ import ./edition
 import ./lead { Lead, Reading }
 import ./page { Entry }
 import ./receiver { Slot }
-import ./shelf { Shelf, Update }
+import ./shelf { MaxSize, Shelf, Update }
 import ./span { Span }
 import ./survey { Survey }
 
@@ -46,10 +46,22 @@ pub type Watcher {
   owed: Set<Text>? = none,
 }
 
-pub fn Watcher.new(path: Str, start: Slot, interval: Positive, block_size: BlockSize) -> Watcher {
+pub fn Watcher.new(
+  path: Str,
+  start: Slot,
+  interval: Positive,
+  block_size: BlockSize,
+  max_size: MaxSize? = none,
+) -> Watcher {
   trimmed = path.trim_chars("/")
   tree = if trimmed == "." { "" } else { trimmed }
-  var radio = Watcher { watched: span.of_tree(tree), start, interval, shelf: Shelf(block_size) }
+  var radio = Watcher {
+    watched: span.of_tree(tree),
+    start,
+    interval,
+    shelf: Shelf(block_size, max_size),
+  }
+
   radio.note_folder(if tree.find_last('/') is some(at) { tree[..at + 1] } else { "" })
   if not tree.is_empty() { radio.note_folder("{tree}/") }
   radio
@@ -245,7 +257,7 @@ fn Watcher.visit_pages(
 // Whether a page of the right folder leads onward, or could well be the one that was wanted.
 fn Watcher.is_headway(self, wanted: Lead, reading: Reading) -> Bool {
   if reading.is_sure or not reading.links.is_empty() { return true }
-  if reading.files.any(((path, listing)) => @shelf.lacks(path, listing)) { return true }
+  if reading.files.any(((path, listing)) => @shelf.wants(path, listing)) { return true }
   reading.files.any(((path, _)) => wanted.paths.has(path)) and @shelf.left_out(reading).is_empty()
 }
 
