@@ -3,6 +3,7 @@ import random
 import ./block { BlockSize }
 import ./channel { Channel, Conditions, Outcome, Reception }
 import ./index { Source }
+import ./shelf { MaxSize }
 import ./urgency { Urgency }
 import ./volume { Volume }
 
@@ -36,6 +37,11 @@ pub fn volume_of(sketches: [Sketch], block_size: BlockSize = 64) -> Volume {
   }
 
   Volume(by_path.values(), block_size)
+}
+
+pub fn fits(contents: [u8], max_size: MaxSize?) -> Bool {
+  limit = max_size else return true
+  contents.size <= limit
 }
 
 pub fn truth(built: Volume, path: Str) -> Outcome {

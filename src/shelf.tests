@@ -3,10 +3,10 @@ import ./edition
 import ./lead { PageId }
 import ./track { Track }
 
-// Each of these files is one byte long.
-fn Shelf.see_listed(edit self, path: Str, byte: u8) -> List<Happening> {
+// Each of these files is one byte long, unless it's given a size.
+fn Shelf.see_listed(edit self, path: Str, byte: u8, size: u32 = 1) -> List<Happening> {
   track = Track { head: Beat { first: 1, period: 2 }, frame_slots: 2, width: 1, column: 0 }
-  listing = Listing { edition: edition.of_file(path, [byte]), size: 1, track }
+  listing = Listing { edition: edition.of_file(path, List.filled(size, byte)), size, track }
   reading = Reading { ..empty_page(true), files: [(path, listing)], gaps: [] }
   @note_page(reading, 0).map(update => update.what)
 }
@@ -51,4 +51,23 @@ test "files are withdrawn in order of path, and only if they were held" {
     Update { path: "c", what: :dropped },
   ]
   expect files.unfinished.next_slot() is none
+}
+
+test "a file that grows too large is still held, until it's changed or withdrawn" {
+  var files = Shelf(64, max_size: 1)
+  expect files.see_listed("a", 1, size: 2).is_empty()
+  expect files.collect("a", 1) == :new([1])
+  expect files.see_listed("a", 1, size: 2).is_empty() and files.see_listed("a", 1).is_empty()
+  expect files.see_listed("a", 1, size: 2).is_empty() and files.collect("a", 2) == :changed([2])
+
+  _ = files.see_listed("a", 3)
+  expect files.see_listed("a", 1, size: 2) == [:dropped]
+  expect files.note_page(empty_page(true), 0) == [Update { path: "a", what: :withdrawn }]
+}
+
+test "an unfinished file that grows too large is forgotten" {
+  var files = Shelf(64, max_size: 1)
+  _ = files.see_listed("a", 1)
+  expect files.see_listed("a", 1, size: 2) == [:dropped] and files.unfinished.next_slot() is none
+  expect files.left_out(empty_page(true)).is_empty()
 }

@@ -3,7 +3,7 @@ import ./beat { Beat }
 import ./channel { Channel, Duty, Percent }
 import ./cycle
 import ./page { Link, Listing }
-import ./samples { Sketch, source, volume_of }
+import ./samples { Sketch, SmallSize, source, volume_of }
 import ./track { Track }
 import ./volume { Volume }
 
@@ -19,6 +19,7 @@ fn is_watched(path: Str, watched: Str) -> Bool {
 // carries, and so needs no times.
 type Steady {
   watched: Text,
+  max_size: MaxSize?,
   is_tuning_in: Bool = false,
   pages: Set<Size> = Set(),
   listed: Set<Size> = Set(),
@@ -71,9 +72,29 @@ fn Steady.read(edit self, on_air: Volume, number: Size) {
   for child in children {
     match child {
       :range(next) | :folder(next) => _ = @pages.add(next)
-      :file(file) => if @listed.add(file) {
+      :file(file) => if samples.fits(on_air.files[file].source.contents, @max_size)
+          and @listed.add(file) {
         for part in 0..on_air.files[file].blocks { @parts.add((file, part)) }
       }
+    }
+  }
+}
+
+fn check_steady(built: Volume, start: u8, interval: Interval, loss: Percent, max_size: MaxSize?) {
+  air = Channel(cycle.record(built))
+  for path in watched_paths {
+    var turns = Map<Size, Turn>()
+    var noise = random.new(start)
+    var model = Steady { watched: path, max_size }
+    duty = Duty { path, start, interval, slots: 500, max_size }
+    listening = air.watch(duty, loss, edit noise, (slot, turn) => { turns[slot] = turn })
+    expect listening == turns.size and turns.all((slot, _) => slot < duty.start + 500)
+    for slot in duty.start..duty.start + 500 {
+      if (slot - start) % interval == 0 { model.is_tuning_in = true }
+      expect turns.has(slot) == model.wants(built, slot)
+      turn = turns.get(slot) else continue
+      lines = turn.updates.filter(update => update.what is not :progress(_))
+      expect lines.size <= 1 and lines.first() == model.hear(built, slot, turn.is_lost)
     }
   }
 }
@@ -83,20 +104,41 @@ test "with one edition, a watcher listens in just the slots that it needs, at an
   start: u8,
   interval: Interval,
   loss: Percent,
+  max_size: SmallSize,
+) {
+  built = volume_of(sketches)
+  check_steady(built, start, interval, loss, none)
+  check_steady(built, start, interval, loss, max_size)
+}
+
+// Returns each slot that a watcher listens in on a clear channel, with the files that arrive in it.
+fn arrivals(air: Channel, duty: Duty) -> Map<Size, List<Update>> {
+  var found = Map<Size, List<Update>>(), noise = random.new(0)
+  _ = air.watch(duty, 0, edit noise, (slot, turn) => {
+    found[slot] = turn.updates.filter(update => update.what is not :progress(_))
+  })
+
+  found
+}
+
+test "with one edition and no loss, a size limit delays no file that fits, and adds no listening" (
+  sketches: List<Sketch>,
+  start: u8,
+  interval: Interval,
 ) {
   built = volume_of(sketches)
   air = Channel(cycle.record(built))
-  for path in watched_paths {
-    var turns = Map<Size, Turn>(), noise = random.new(start), model = Steady { watched: path }
+  sizes = built.files.map(file => file.source.contents.size)
+  for path in [".", "a", "a/b"] {
     duty = Duty { path, start, interval, slots: 500 }
-    listening = air.watch(duty, loss, edit noise, (slot, turn) => { turns[slot] = turn })
-    expect listening == turns.size and turns.all((slot, _) => slot < duty.start + 500)
-    for slot in duty.start..duty.start + 500 {
-      if (slot - start) % interval == 0 { model.is_tuning_in = true }
-      expect turns.has(slot) == model.wants(built, slot)
-      turn = turns.get(slot) else continue
-      lines = turn.updates.filter(update => update.what is not :progress(_))
-      expect lines.size <= 1 and lines.first() == model.hear(built, slot, turn.is_lost)
+    unlimited = arrivals(air, duty)
+    for limit in sizes + sizes.filter(size => size > 0).map(size => size - 1) {
+      limited = arrivals(air, Duty { ..duty, max_size: limit })
+      expect limited.all((slot, _) => unlimited.has(slot))
+      for slot, lines in unlimited {
+        expect (limited.get(slot) else [])
+          == lines.filter(line => line.what is :new(contents) and contents.size <= limit)
+      }
     }
   }
 }
@@ -144,9 +186,9 @@ test "a bad page with a good checksum can't crash a watcher, or make it announce
 }
 
 // Returns a watcher that has woken three times for a root page that didn't come.
-fn wide_awake(block_size: BlockSize) -> Watcher {
+fn wide_awake(block_size: BlockSize, max_size: MaxSize? = none) -> Watcher {
   idle = Block { kind: :idle, edition: 0, number: 0, to_root: 1, payload: [] }.encode(block_size)
-  var radio = Watcher(".", 0, 1000, block_size)
+  var radio = Watcher(".", 0, 1000, block_size, max_size)
   for slot in 0..4 { expect radio.hear(slot, idle).is_last_miss == (slot == 3) }
   radio
 }
@@ -171,7 +213,7 @@ test "a file that's listed after a check has ended doesn't keep the watcher awak
 }
 
 // ## Blocks that are written by hand
-// Each file is one byte long, and each block comes every 1,000 slots.
+// Each file is one zero byte unless it's given a size, and each block comes every 1,000 slots.
 
 fn link_at(number: u32, slot: Int) -> Link {
   Link { number, beat: Beat { first: slot, period: 1000 } }
@@ -181,12 +223,10 @@ fn folder_at(name: Str, number: u32, slot: Int) -> Entry {
   Entry { name, target: :folder(link_at(number, slot)) }
 }
 
-fn file_at(name: Str, slot: Int) -> Entry {
+fn file_at(name: Str, slot: Int, size: u32 = 1) -> Entry {
   track = Track { head: Beat { first: slot, period: 1000 }, frame_slots: 10, width: 1, column: 0 }
-  Entry {
-    name,
-    target: :file(Listing { edition: edition.of_file("w/{name}", [0]), size: 1, track }),
-  }
+  marked = edition.of_file("w/{name}", List.filled(size, u8(0)))
+  Entry { name, target: :file(Listing { edition: marked, size, track }) }
 }
 
 // The top folder's page is the root. `id` has the index's edition and the page's number.
@@ -202,8 +242,8 @@ fn Watcher.hear_file(edit self, now: Slot, name: Str) -> Turn {
 }
 
 // Returns a watcher that holds w/1 and w/2, and whose second check wakes for their page in slot 11.
-fn holding_two() -> Watcher {
-  var radio = Watcher("w", 0, 10, 256)
+fn holding_two(max_size: MaxSize? = none) -> Watcher {
+  var radio = Watcher("w", 0, 10, 256, max_size)
   _ = radio.hear_page(0, "", (1, 9), [folder_at("w", 0, 1)])
   _ = radio.hear_page(1, "w", (1, 0), [file_at("1", 2), file_at("2", 3)])
   _ = radio.hear_file(2, "1")
@@ -226,6 +266,35 @@ test "another page of the right folder withdraws nothing, and is a miss only if 
     expect turn.has_timed_root == is_miss and radio.misses == Int(is_miss)
     expect radio.shelf.held.size == 2
   }
+}
+
+test "a file that's too large is no help on another page, but may show that it's the wanted one" {
+  cases: List<(List<Entry>, List<Text>, Bool)> = [
+    ([file_at("3", 50)], ["w/3"], false),
+    ([file_at("3", 50, size: 2)], [], true),
+    ([file_at("1", 50, size: 2), file_at("2", 51, size: 2)], [], false),
+  ]
+
+  for (entries, begun, is_miss) in cases {
+    var radio = holding_two(max_size: 1)
+    expect radio.hear_page(11, "w", (2, 0), entries).updates.map(update => update.path) == begun
+    expect radio.misses == Int(is_miss) and radio.shelf.held.size == 2
+  }
+}
+
+test "a watcher that's staying awake neither keeps nor waits for a file that's too large" {
+  var radio = wide_awake(256, max_size: 1)
+  _ = radio.hear_page(4, "", (1, 9), [folder_at("w", 0, 5)])
+  _ = radio.hear_page(5, "w", (1, 0), [
+    file_at("1", 50),
+    file_at("2", 51),
+    file_at("3", 52, size: 2),
+  ])
+
+  // The first file grows, and then a part of its old edition comes.
+  _ = radio.hear_page(6, "w", (each(1, 2), 0), [file_at("1", 50, size: 2), file_at("2", 51)])
+  expect radio.hear_file(7, "1") == Turn {}
+  expect radio.hear_file(8, "2").has_caught_up
 }
 
 test "a check that's sure of a page can withdraw a file, though another came to it unsure" {
