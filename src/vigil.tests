@@ -6,7 +6,8 @@ import ./channel { Channel, Conditions, Duty, Percent }
 import ./cycle
 import ./index { Source }
 import ./report
-import ./samples { source, truth }
+import ./samples { fits, source, truth }
+import ./shelf { MaxSize }
 import ./urgency { Urgency }
 import ./volume { Volume }
 import ./watcher { Turn }
@@ -92,12 +93,28 @@ fn Season.held_before(self, end: Size, turns: [(Size, Turn)], watched: Str) -> M
   held
 }
 
+// Expects no part of a file that's too large to be kept.
+fn Season.check_sizes(self, turns: [(Size, Turn)], max_size: MaxSize?) {
+  for (slot, turn) in turns {
+    some(:part(file, _)) = @on_air(slot).cargo_at(slot) else continue
+    expect turn.updates.is_empty() or fits(@on_air(slot).files[file].source.contents, max_size)
+  }
+}
+
 // Expects true lines, and on a clear channel each file in time, and then a watcher that sleeps.
-fn Season.check_watch(self, watched: Str, start: Size, interval: Interval, loss: Percent) {
+fn Season.check_watch(
+  self,
+  watched: Str,
+  start: Size,
+  interval: Interval,
+  loss: Percent,
+  max_size: MaxSize? = none,
+) {
   settled = max(start, @air.last_switch())
   slots = settled - start + interval + 10 * @air.longest_cycle()
-  turns = @turns(Duty { path: watched, start, interval, slots }, loss)
+  turns = @turns(Duty { path: watched, start, interval, slots, max_size }, loss)
   held = @held_before(start + slots, turns, watched)
+  @check_sizes(turns, max_size)
 
   // One change of edition is one miss at most.
   wakings = turns.count(((_, turn)) => turn.is_last_miss)
@@ -107,12 +124,16 @@ fn Season.check_watch(self, watched: Str, start: Size, interval: Interval, loss:
   last = @on_air(settled)
   for cost in report.costs(last) {
     file = last.files[cost.file].source
-    if not is_watched(file.path, watched) { continue }
+    if not is_watched(file.path, watched) or not fits(file.contents, max_size) { continue }
     deadline = settled + interval + cost.worst_wait
     expect @held_before(deadline, turns, watched).get(file.path) == file.contents
   }
 
-  expect held.all((path, contents) => truth(last, path) == :delivered(contents))
+  // A file is only out of date if it has grown too large.
+  expect held.all((path, contents) => {
+    truth(last, path) is :delivered(latest) and (latest == contents or not fits(latest, max_size))
+  })
+
   expect turns.count(((_, turn)) => turn.has_caught_up) == wakings
 }
 
@@ -126,6 +147,20 @@ test "through any run of editions, each line is true, and each file is held in t
   season = random_season(seed, gap, changes)
   for path in watched_paths {
     for loss in [0, 30] { season.check_watch(path, start, interval, loss) }
+  }
+}
+
+test "as files grow and shrink past a size limit, each line is true, and those that fit are in time" (
+  seed: u32,
+  gap: Gap,
+  changes: Changes,
+  start: u8,
+  interval: Interval,
+) {
+  season = random_season(seed, gap, changes)
+  max_size = [0, 90, 179, 180][seed % 4]
+  for path in watched_paths {
+    for loss in [0, 30] { season.check_watch(path, start, interval, loss, max_size) }
   }
 }
 
@@ -264,4 +299,16 @@ test "a folder with the same mark and the same file name doesn't hold up a watch
 
   (path, interval) = (each(".", "t25182", "t81869/f"), each(9, 400))
   for gap in 1..=60 by 2 { Season(editions, gap, 12).check_watch(path, 0, interval, 0) }
+}
+
+test "a large file in a folder with the same mark doesn't keep out its namesake that fits" {
+  twins = [source("t25182/f", :normal, 300), source("t81869/f", :normal, 301)]
+  editions = List.filled_by(2, extra => {
+    Volume(twins + [source("news", :critical, 40 + 100 * extra)], 64)
+  })
+
+  (path, interval) = (each(".", "t25182"), each(9, 400))
+  for gap in 1..=60 by 2 {
+    Season(editions, gap, 12).check_watch(path, 0, interval, 0, 300)
+  }
 }
