@@ -146,6 +146,7 @@ pub fn Assembly.add(edit self, heard: Block) -> Bool {
 // Returns the file, or none if a part is missing.
 pub fn Assembly.join(self) -> List<u8>? {
   claim if every number in 0..@count { @has(number) } { result is not none }
+  claim if result is some(joined) { joined.size == @size }
   claim every file: List<u8> {
     if @holds_only(file) and result is some(joined) { joined == file }
   }

@@ -37,6 +37,8 @@ pub spec fn Downloads.edition_of(self, path: Str) -> Edition? {
   (try @files.get(path)).parts.edition
 }
 
+pub spec fn Downloads.size_of(self, path: Str) -> u32? { (try @files.get(path)).parts.size }
+
 // Whether the block is a part of the edition that has just these contents at this path.
 pub spec fn is_edition_of(heard: Block, path: Str, contents: [u8]) -> Bool {
   heard.kind is :part and heard.edition == edition.of_file(path, contents)
@@ -95,6 +97,9 @@ pub fn Downloads.lacking(self, heard: Block) -> List<Text> {
 
 pub fn Downloads.keep(edit self, path: Str, heard: Block, now: Slot) -> Progress {
   claim if result is :whole(contents) { is_edition_of(heard, path, contents) }
+  claim if result is :whole(contents) {
+    (old self).size_of(path) is some(size) and contents.size == size
+  }
 
   edit parts = @files[path].parts
   if not parts.add(heard) { panic("the block is one of this file's") }

@@ -170,6 +170,13 @@ fn fetch(first: Path, path: Str, options: Fetch) {
 }
 
 fn watch(first: Path, path: Str, options: Watch) {
+  // No line is for a file of more than --max-size bytes.
+  claim before diary.announcement(_, update, _) {
+    if update.what is :new(contents) | :changed(contents) and options.max_size is some(limit) {
+      contents.size <= limit
+    }
+  }
+
   air = read_channel(first, options.then)
   var noise = random.new(options.seed), listening = 0
   duty = Duty {

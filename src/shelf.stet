@@ -32,6 +32,11 @@ pub type Shelf {
   // It never collects an edition that it holds.
   claim every path, marked in @held { @unfinished.edition_of(path) != marked }
 
+  // Nor does it have any part of one that's too large.
+  claim every path: Text {
+    if @max_size is some(limit) and @unfinished.size_of(path) is some(size) { size <= limit }
+  }
+
 pub fn Shelf.new(block_size: BlockSize, max_size: MaxSize? = none) -> Shelf {
   Shelf { max_size, unfinished: Downloads(block_size) }
 }
@@ -155,6 +160,10 @@ pub fn Shelf.keep_part(edit self, path: Str, heard: Block, now: Slot) -> Happeni
       and before != heard.edition
     :progress(_) => identical(@held, old @held)
     :dropped | :withdrawn => false
+  }
+
+  claim if result is :new(contents) | :changed(contents) and @max_size is some(limit) {
+    contents.size <= limit
   }
 
   claim if result is not :progress(_) { @held.get(path) == heard.edition }

@@ -22,11 +22,12 @@ pub data Turn {
   has_caught_up: Bool = false,  // it was staying awake, and is now up to date
 }
 
-// Whether any file that it announces is of this edition.
-spec fn Turn.brings_only(self, marked: Edition) -> Bool {
+// Whether any file that it announces is of this edition, and within this limit.
+spec fn Turn.brings_only(self, marked: Edition, max_size: MaxSize?) -> Bool {
   every update in @updates {
     if update.what is :new(contents) | :changed(contents) {
       marked == edition.of_file(update.path, contents)
+        and if max_size is some(limit) { contents.size <= limit }
     }
   }
 }
@@ -78,6 +79,14 @@ pub fn Watcher.hear(edit self, now: Slot, bytes: [u8]) -> Turn {
     }
   }
 
+  // It never announces one that's over its limit.
+  claim @shelf.max_size == old @shelf.max_size
+  claim every update in result.updates {
+    if update.what is :new(contents) | :changed(contents) and @shelf.max_size is some(limit) {
+      contents.size <= limit
+    }
+  }
+
   // It never sleeps through the start of a check, or at all from its last miss until it's up to
   // date.
   claim @start == old @start and @interval == old @interval
@@ -123,7 +132,9 @@ fn entries_of(heard: Block, now: Slot) -> List<Entry>? {
 
 // Uses the block for whatever woke for it, as a watcher does while it sleeps between blocks.
 fn Watcher.follow_plans(edit self, now: Slot, heard: Block, entries: [Entry], edit turn: Turn) {
-  claim if (old turn).brings_only(heard.edition) { turn.brings_only(heard.edition) }
+  claim if (old turn).brings_only(heard.edition, @shelf.max_size) {
+    turn.brings_only(heard.edition, @shelf.max_size)
+  }
 
   gainers = @shelf.unfinished.awaiting(heard, now)
   for path in gainers { @keep_part(now, path, heard, edit turn) }
@@ -139,7 +150,10 @@ fn Watcher.follow_plans(edit self, now: Slot, heard: Block, entries: [Entry], ed
 // Uses any block that helps, as a watcher does while it's staying awake. It still keeps its plans,
 // for when it sleeps again.
 fn Watcher.overhear(edit self, now: Slot, heard: Block, entries: [Entry], edit turn: Turn) {
-  claim if (old turn).brings_only(heard.edition) { turn.brings_only(heard.edition) }
+  claim if (old turn).brings_only(heard.edition, @shelf.max_size) {
+    turn.brings_only(heard.edition, @shelf.max_size)
+  }
+
   claim @is_awake() == (old self).is_awake()
 
   for path in @shelf.unfinished.lacking(heard) { @keep_part(now, path, heard, edit turn) }
@@ -193,7 +207,9 @@ fn Watcher.catch_up(edit self, edit turn: Turn) {
 }
 
 fn Watcher.keep_part(edit self, now: Slot, path: Str, heard: Block, edit turn: Turn) {
-  claim if (old turn).brings_only(heard.edition) { turn.brings_only(heard.edition) }
+  claim if (old turn).brings_only(heard.edition, @shelf.max_size) {
+    turn.brings_only(heard.edition, @shelf.max_size)
+  }
 
   what = @shelf.keep_part(path, heard, now)
   if what is :progress(:spoiled) { @checks.tune_in() }
@@ -201,7 +217,9 @@ fn Watcher.keep_part(edit self, now: Slot, path: Str, heard: Block, edit turn: T
 }
 
 fn Watcher.tune_in(edit self, now: Slot, heard: Block, entries: [Entry], edit turn: Turn) {
-  claim if (old turn).brings_only(heard.edition) { turn.brings_only(heard.edition) }
+  claim if (old turn).brings_only(heard.edition, @shelf.max_size) {
+    turn.brings_only(heard.edition, @shelf.max_size)
+  }
 
   if heard.kind is not :root {
     @checks.await_root(heard, now)
@@ -222,7 +240,9 @@ fn Watcher.visit_pages(
   entries: [Entry],
   edit turn: Turn,
 ) -> List<Slot> {
-  claim if (old turn).brings_only(heard.edition) { turn.brings_only(heard.edition) }
+  claim if (old turn).brings_only(heard.edition, @shelf.max_size) {
+    turn.brings_only(heard.edition, @shelf.max_size)
+  }
 
   var failed = List<Slot>()
   for visit in @checks.take_visits(now) {
@@ -271,7 +291,7 @@ fn is_shortcut(wanted: Lead, heard: Block, entries: [Entry]) -> Bool {
 
 fn Watcher.note_page(edit self, now: Slot, reading: Reading, edit turn: Turn) {
   claim every marked: Edition {
-    if (old turn).brings_only(marked) { turn.brings_only(marked) }
+    if (old turn).brings_only(marked, @shelf.max_size) { turn.brings_only(marked, @shelf.max_size) }
   }
 
   turn.has_read_page = true
