@@ -26,3 +26,8 @@ test "$(awk 'NR > 1 { delivered += $2 } END { print delivered }' crowd)" -eq 200
 
 # A week's watch of everything, with a check each minute.
 test "$("$PROGRAM" watch tree.air . --every 281 --for 2835000 | wc -l)" -eq 42002
+
+# With a limit, each other file arrives in the same slot as without it.
+week="watch tree.air . --every 281 --for 2835000"
+"$PROGRAM" $week | grep -v ' new map$' > others
+"$PROGRAM" $week --max-size $(($(wc -c < tree/map) - 1)) | cmp - others
