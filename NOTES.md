@@ -58,7 +58,8 @@
   starts in the next slot.
 - A page names its folder by 32 bits. Where two folders share those and a file's name, a receiver
   that's staying awake can lose time and parts, until the root's links have led it to the right
-  page.
+  page. If the other folder's file is over `--max-size`, a watcher can also take itself to be up to
+  date, and leave its own file until the next check.
 - `fetch` prints only the file on standard output, and `build -o /dev/stdout` only the cycle. Their
   summaries always go to standard error.
 - Asking for a folder gets "no such file".

@@ -135,6 +135,28 @@ can't end while editions keep moving its pages. With a check each minute and a b
 15, a watcher of those towns listened for 17 hours of the 24. One that watched just the bulletins
 listened for 1. Each of those days takes under a second to simulate.
 
+### Passing over large files
+A receiver with a text display has no use for a map. With `--max-size BYTES`, a watcher passes over
+each file whose contents have more bytes than that, whatever its level, and even if the path names
+it. Its checks read the same pages, but it doesn't wake for that file's parts, keep them, or need
+them to be up to date. Here is the watch above, without the 3,167-byte tide table.
+
+    $ ./onair watch morning.air . --every 280 --for 900 --then 400 noon.air --max-size 1000
+    slot 4: new warnings/typhoon.txt
+    slot 21: new shelters/albay.txt
+    slot 22: new guides/water.txt
+    slot 564: changed warnings/typhoon.txt
+    watched 900 slots, and listened for 28
+
+A file that shrinks to fit is collected like any other. **One that grows too large gets no line,**
+and the watcher goes on holding its old edition, so leave room for the longest warning.
+
+On a clear channel with one edition, the files that fit arrive in the same slots as without a limit,
+and the watcher never listens for longer. **While editions keep coming, a limit can cost battery,**
+since there are fewer parts to clear the count of misses. With a bulletin every 15 minutes for 8
+hours, a day's watch of a whole volume of 1,770 towns listened for 3.5 hours. A limit that left out
+just the maps saved 4 minutes, but one that left out every file made it 7.5 hours.
+
 ## How it works
 A cycle is a run of equal frames. Each frame starts with the root of the index, and gives each
 urgency level a few slots, so a receiver can work out when any block of its file comes. It collects
@@ -205,6 +227,10 @@ to wake in a slot that has passed. Nor can any bytes crash the code that reads a
 - Its record of what it holds calls a file `new` only if it has no edition of it, and `changed` only
   if it has a different one. A file leaves that record only as `withdrawn`, and only by a page that
   the watcher is sure of. That each of these is then printed is only tested.
+- Whatever bytes it hears, no `new` or `changed` line is for more than `--max-size` bytes, and it
+  keeps no part of an edition that was listed as larger. That the files that fit still arrive is
+  only tested. So is that, on a clear channel with one edition, a limit moves none of them and adds
+  no listening.
 - It never sleeps through the start of a check, or at all between saying that it's staying awake and
   that it's up to date.
 - That it's never wrong to say `withdrawn` is only tested, though three steps toward it are proved.
