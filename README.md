@@ -174,7 +174,7 @@ cycle are held in memory.
 ## What's proved
 Unless it says that nothing crashes, a proof is about the runs that finish. That building a volume
 and reporting on it do finish is tested. A "receiver" here is the one that `fetch` and `simulate`
-run, and a watcher has its own paragraph.
+run. A "watcher" is the one that `watch` runs, and the proofs about receivers don't cover it.
 
 **Every file is in every cycle.**
 - The volume has each file that the walk of the folder lists, except the top `URGENCY`, with the
@@ -202,8 +202,8 @@ every delivery. That check also keeps out damage that gets past a block's checks
 different contents having different 64-bit digests, and anyone who can transmit can forge a file.
 
 **The reported worst wait covers every starting slot.**
-- `report`'s table has a row for each file of the volume, at the block size that was asked for, and
-  the slots in that row's "worst wait" are the number that the next two points are about.
+- `report`'s table has a row for each file of the volume, with its worst wait in slots, at the block
+  size that was asked for.
 - On a clear channel with one edition, the real receiver gets exactly that file within that many
   slots, wherever it starts, unless `--patience` has it give up sooner.
 - The number is no larger than it has to be, for a model receiver that hears the path's pages in
@@ -221,29 +221,37 @@ slot against a model. So is that it never stays awake with one edition and noise
 **No bytes can crash a receiver.** It always finishes with the block that it hears, and never asks
 to wake in a slot that has passed. Nor can any bytes crash the code that reads a cycle's header.
 
-**A watcher announces only true files, and repeats none.**
-- Whatever bytes it hears, a new or changed file has the edition of the block in that very slot.
-  That rests on the digest, which is checked on every delivery, as it is for `fetch`.
-- Its record of what it holds calls a file `new` only if it has no edition of it, and `changed` only
-  if it has a different one. A file leaves that record only as `withdrawn`, and only by a page that
-  the watcher is sure of. That each of these is then printed is only tested.
-- Whatever bytes it hears, no `new` or `changed` line is for more than `--max-size` bytes, and it
-  keeps no part of an edition that was listed as larger. That the files that fit still arrive is
-  only tested. So is that, on a clear channel with one edition, a limit moves none of them and adds
-  no listening.
-- It never sleeps through the start of a check, or at all between saying that it's staying awake and
-  that it's up to date.
-- That it's never wrong to say `withdrawn` is only tested, though three steps toward it are proved.
-  A page that decodes has every entry that was written, the gaps between ordered entries have none
-  of their names, and it's only sure of the very page that a link named.
-- The limit on its delay, counting its misses and being up to date are only tested, through
-  generated runs of editions and against `fetch`. With one edition and any loss, each slot that it
-  listens in is tested against a model. That bad pages can't crash it is only tested too.
+**A watcher announces only true files.** Whatever bytes it hears, a `new` or `changed` file has the
+edition of the block that it has just heard. As for `fetch`, the digest is checked on every
+delivery. That the file is one of those being watched is only tested.
 
-Reading the command line, what `fetch` does around its receiver, the `schedule` and `simulate`
-commands, listening times, and that a receiver does get its file after noise or a new edition are
-only tested. So is that it's never wrongly told "no such file" then. The limits of 4 GiB for a file
-and 2^32 slots for a cycle are checked on every build, and no test is large enough to reach the
-second.
+**A watcher repeats no file.** This is proved only of its record of what it holds. That record calls
+a file `new` only if it has no edition of it, and `changed` only if it has a different one, and
+never lets one go without calling it `withdrawn`. That the watcher keeps one record for the whole
+watch, and prints each of those once, is only tested.
+
+**A watcher keeps to `--max-size`.** Whatever bytes it hears, no `new` or `changed` line is for a
+larger file, and it keeps no part of an edition that was listed as larger. That the files that fit
+still arrive is only tested. So is that, on a clear channel with one edition, a limit moves none of
+them and adds no listening.
+
+**A watcher never asks to sleep through the start of a check,** or at all between saying that it's
+staying awake and that it's up to date. That it's then woken on time and makes the check is only
+tested. So are the limit on its delay, counting its misses, being up to date, and that bad pages
+can't crash it.
+
+**That "no such file" and `withdrawn` are true is only tested, and there's one known failure.** Both
+should be said only of a file that isn't on the air. But editions of the index are told apart by a
+32-bit digest of their paths. If a new edition has other paths and the same digest, either can be
+said of a file that's still there. About one change of paths in four billion has the same digest,
+and REVIEWS.md has an example.
+
+These are only tested too:
+- reading the command line, working out a digest, and what `fetch` does around its receiver
+- the `schedule` and `simulate` commands, and listening times
+- that a receiver does get its file after noise or a new edition
+
+The limits of 4 GiB for a file and 2^32 slots for a cycle are checked on every build, and no test is
+large enough to reach the second.
 
 The proof of the worst wait ends in src/proofs/report.stet, which is a good place to start reading.
