@@ -66,3 +66,63 @@ Each of these was seen. They're documented or could be deliberate, but could hur
    second edition has `news` of 140 and an empty `extra`. They take turns every 11 slots, 12 times.
    A watcher of `t25182` with `--every 5000 --max-size 300` drops its file and says "up to date" at
    slot 124, and gets the file only at 5059.
+
+## 2027-01-08, at ea7f799
+A second review of the same code, which looked where the first didn't. It found one small bug, of
+speed. The first three points for the owner are likelier to hurt a user than that is.
+
+### What was tried
+- 8,700 generated volumes, with blocks of 64 to 4,096 bytes, the longest names, and sizes around a
+  block's edge. A separate script decoded each cycle, and worked out the counts and slots in every
+  row of `report`, and the parts' lines in `schedule`. All agreed.
+- `simulate` on each of those. No wait passed `report`'s on a clear channel, and with noise and up
+  to 20 changes of edition, every receiver was counted once.
+- 105,000 traces of `fetch`, of which 13,500 stayed awake and were held to rule 7. None failed.
+- Files saved, overwritten and renamed into place during a build, builds killed partway, two builds
+  to one `--out`, and an `--out` that's a hard link or an appended standard output.
+- A file of 4 GiB less a byte, which was built and fetched whole in blocks of 65,535, in 18 seconds.
+- `simulate` on 42,000 files with noise or new editions, and a month's watch of them.
+
+### Bug: `simulate --loss 100` runs for over 15 minutes on the national volume
+With the folder that test/large.sh makes:
+
+    ./onair simulate tree --loss 100
+
+**The right answer:** a table in which all 1,000 receivers gave up, in seconds. `--help` allows 100,
+it's where a sweep of losses would end, and no block can get through. `--loss 99` takes 0.6 seconds.
+
+**What it did:** it had printed nothing when it was stopped after 15 minutes. With `--receivers 20`
+it gave the right table in 44 seconds, so the whole run would take about 36 minutes.
+
+### For the owner to decide
+Each of these was seen. They're documented or could be deliberate, but could hurt a user.
+
+1. **Making many files urgent holds up the critical warning.** Add `urgent barangays` to the
+   `URGENCY` of test/large.sh. The warning, which is still the only critical file, goes from a worst
+   wait of 9 seconds to 1 hour 42 minutes, and a `fetch` from slot 0 waited 28,450 slots. In the
+   demo with the towns of test/typhoon.sh, `urgent towns` takes it from 9 seconds to 5 minutes.
+   `report` shows this, but `build` says nothing. NOTES.md allows it by the words "and the
+   directories sent with them", and README.md doesn't warn of it.
+2. **Lifting the last warning leaves it in the cycle.** Build a copy of demo/noon, delete
+   warnings/typhoon.txt, and build to the same `--out`. That exits with 2 and "URGENCY:2: that path
+   has no file to broadcast", though the folder is still there. The cycle goes on saying "Evacuate
+   now" until someone removes that line, and then the next warning is only normal.
+3. **A half-saved file is broadcast as a whole edition,** and `build` exits with 0. With noon's
+   warning two lines into being written, a watcher got `changed` and those two lines, without
+   "Evacuate now". A `cp` over a 20 MB file, begun within 10 ms of a build, sent it empty in 21 of
+   100 tries. One long write in place sent a mix of both editions in 5 of 230. A file that was
+   written again and again during its read was refused, and renaming a finished file into place was
+   always safe. Should README.md tell operators to do that?
+4. **A watcher that hears nothing never sleeps, and says nothing.** With the README's cycles,
+   `watch morning.air warnings --every 281 --for 405000 --loss 100` listened for all 24 hours, where
+   a clear day takes 15 minutes. So a transmitter that's down drains every battery.
+5. **`simulate` often leaves out the critical level.** Each file is as likely to be asked for, and a
+   level that nobody asked for has no row. The demo with those towns had no critical row for 12 of
+   20 seeds, and the national volume had only a normal row.
+6. **The two ways to write ñ don't match.** A file named `Parañaque` with a combining tilde, as a
+   Mac may save it, looks right in `report`. With the name as it's usually typed, `fetch` says "no
+   such file", and `watch` says nothing.
+7. **A stray or missing file changes the broadcast without a word.** An editor's
+   `warnings/.typhoon.txt.swp` is sent as critical. Rules saved as `URGENCY.txt` are sent as a file,
+   and everything is normal. An empty folder, as when a disk isn't mounted, builds with exit code 0,
+   and its cycle withdraws every file.
