@@ -585,3 +585,18 @@ test "--max-size is a whole number, which may be more than any file has" with sc
     }
   })
 }
+
+test "a warning isn't held up by many urgent files" with scenarios {
+  with_tool(() => {
+    write_file("a/URGENCY", "critical warn\nurgent towns\n")
+    write_file("a/warn/b1", "DRILL. Evacuate now.\n")
+    for town in 10..60 { write_file("a/towns/t{town}", "Go to school {town}.\n") }
+    write_file("b/URGENCY", "")
+    expect run_command("build a -o a.air --block-size 64").stderr.starts_with("51 files in a cycle")
+    expect run_command("build b -o b.air --block-size 64").exit_code == 0
+
+    fetched = run_command("fetch a.air warn/b1 --then 61 b.air")
+    expect fetched.stdout == "DRILL. Evacuate now.\n"
+    expect fetched.exit_code == 0 and fetched.stderr.ends_with("listened for 3\n")
+  })
+}

@@ -31,3 +31,9 @@ test "$("$PROGRAM" watch tree.air . --every 281 --for 2835000 | wc -l)" -eq 4200
 week="watch tree.air . --every 281 --for 2835000"
 "$PROGRAM" $week | grep -v ' new map$' > others
 "$PROGRAM" $week --max-size $(($(wc -c < tree/map) - 1)) | cmp - others
+
+# The warning still takes seconds if every barangay is urgent.
+echo 'urgent barangays' >> tree/URGENCY
+"$PROGRAM" report tree > report
+test "$(grep -c '^urgent' report)" -eq 42000
+test "$(awk '$1 == "critical" { print $4 }' report)" -le 50
