@@ -157,6 +157,9 @@ pub proof fn earlier_lanes_repeat_as_often(schedule: Schedule, earlier: Size, la
   claim schedule.period(later) % schedule.period(earlier) == 0
 }
 
+// This is `period`, with no limit on its size.
+pub spec fn Schedule.exact_period(self, lane: Int) -> Int { @lanes[lane].frames * @frame_slots }
+
 // This is `cycle_slots`, with no limit on its size.
 pub spec fn Schedule.exact_cycle(self) -> Int { @lanes[@lanes.size - 1].frames * @frame_slots }
 

@@ -53,6 +53,23 @@ pub type Volume {
   claim every number, file in @files {
     index.file_from(@pages, @pages.size - 1, file.source.path, 0) == number
   }
+  // Each file comes around within its level's allowance, and so does each page that's as urgent.
+  claim every file in @files {
+    limit = allowance(@files, @pages, file.source.urgency)
+    @schedule.exact_period(file.head.lane) <= limit and every number, each in @pages {
+      if Int(each.urgency) <= Int(file.source.urgency) {
+        @schedule.exact_period(@page_seats[number].lane) <= limit
+      }
+    }
+  }
+
+// Ten slots for the root, and for each block and each other page of this level or a more urgent
+// one.
+spec fn allowance(files: [File], pages: [Page], level: Urgency) -> Int {
+  blocks = files.sum(file => if Int(file.source.urgency) <= Int(level) { file.blocks } else { 0 })
+  below_root = pages.first_items(max(0, pages.size - 1))
+  10 * (1 + blocks + below_root.count(each => Int(each.urgency) <= Int(level)))
+}
 
 spec fn has_enough_blocks(file: File, block_size: BlockSize) -> Bool {
   room = block.payload_size(block_size)

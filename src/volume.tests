@@ -88,3 +88,40 @@ test "names of the longest size arrive, and a longer one is refused" {
     ..,
   }
 }
+
+// Works out each allowance from the files' routes, and not from the pages' levels or lanes.
+fn expect_allowances_kept(built: Volume) {
+  var blocks = 0, pages = Set<Size>()
+  for level in Urgency.all {
+    var periods = List<Int>()
+    for number, file in built.files {
+      if file.source.urgency != level { continue }
+      route = index.find(built.pages, file.source.path) else panic("the index leads to each file")
+      trip = built.itinerary(number)
+      blocks += trip.parts.size
+      pages.extend(route.pages)
+      periods.extend((trip.route + trip.parts).map(timing => timing.period))
+    }
+
+    expect periods.all(period => period <= 10 * (blocks + pages.size))
+  }
+}
+
+// From 1 to 256 files of one level, each of which has from 1 to 256 bytes. They're in their own
+// folder, or else mixed with others at the top.
+data Batch { level: Urgency, count_bits: Bits, size_bits: Bits, has_folder: Bool }
+type Bits = Int where 0 <= it <= 8
+type Batches = List<Batch> where it.size <= 5
+
+test "each file and its pages come around within its level's allowance" (batches: Batches) {
+  var sources = List<Source>()
+  for at, batch in batches {
+    for number in 0..1 << batch.count_bits {
+      path = if batch.has_folder { "{at}/{number}" } else { "{number}-{at}" }
+      sources.push(source(path, batch.level, 1 << batch.size_bits))
+    }
+  }
+
+  expect_allowances_kept(Volume(sources, 64))
+  expect_allowances_kept(Volume(sources, 256))
+}
