@@ -26,6 +26,8 @@
 12. No `new` or `changed` line is ever for an edition of more than `--max-size` bytes.
 13. On a clear channel with one edition, each file that fits arrives in the same slot as it does
     without `--max-size`, and the watcher never listens for longer.
+14. However many less urgent files there are, each critical file, and each page that leads to it,
+    comes around within the critical allowance, which README.md defines.
 
 ## Other rules
 - Every file in the folder is broadcast, hidden ones too, except the `URGENCY` at its top. Without
@@ -36,8 +38,9 @@
 - Names are matched exactly. One can have 103 bytes in the default block, and 255 in a block of 559
   or more. A file must be under 4 GiB, and a cycle under 2^32 slots.
 - A byte of a name that isn't UTF-8 is sent as a private-use character, and counts as four.
-- The planner first tries to bring each level around within ten times what it, the more urgent
-  levels and the directories sent with them would take alone. Only then does it weigh the waits.
+- Each level's pages are first planned with the files of the level above, and that plan stands if it
+  keeps every allowance. Until it does, pages that are sent with late files move to their own level,
+  starting with the level that has the most.
 - A wait runs from the start of the slot that a receiver tunes in at to the end of its last one.
   Times and means are rounded up, and waking the radio is taken to cost nothing.
 - A wait at one level counts four times as much as at the next. Urgency orders only how often files

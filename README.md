@@ -165,6 +165,13 @@ one-block pages, and a receiver hears just one at each depth. Every block of a f
 file's edition, which is a 64-bit digest of its path and contents. Every page says which folder it's
 for, so a receiver can go on down its path when a new edition takes over.
 
+**Less urgent files can't hold up a warning.** A level's *allowance* is ten slots for each block of
+its own and the more urgent files, and ten for each page that leads to any of those, the root
+included. Each file and its pages come around within that, and only then are the waits weighed. A
+directory is usually sent as often as the level above its files. If that would break an allowance,
+it's sent with its own files, whose readers may then wait for them to come around twice. Beside
+42,000 urgent files, a warning of three blocks has an allowance of 40 slots, and a worst wait of 43.
+
 The layout is drawn at the top of src/schedule.stet, and the formats at the top of src/block.stet,
 src/page.stet and src/cycle.stet.
 
@@ -187,8 +194,12 @@ run. A "watcher" is the one that `watch` runs, and the proofs about receivers do
 
 **A more urgent file never repeats less often.** Each part is sent exactly once in each of its
 periods, and a more urgent file's period is never longer. Each file has the level that was worked
-out for its path. Working that out from `URGENCY` is only tested, against a plain version. The
-choice of periods is only tested too, and is good but not always the best.
+out for its path. Working that out from `URGENCY` is only tested, against a plain version.
+
+**Each file comes around within its level's allowance,** and so does each page that's marked as at
+least that urgent. That a page is marked with the level of the most urgent file that it leads to is
+only tested. So is the choice among the periods that keep the allowances, which is good but not
+always the best.
 
 **A directory entry tells the truth.** This is about the recorded bytes, in any slot of any cycle.
 Looking up a name on a page gives just the slots in which its file's parts, or its next page, are

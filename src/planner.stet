@@ -1,17 +1,26 @@
-// Chooses how often each lane repeats. Any Schedule keeps the rules, so this only affects waits.
+// Chooses how often each lane repeats.
+part proofs/planner
+
 import ./beat { Positive }
 import ./schedule { Schedule }
 
 // A lane should come around within this many times what it and the lanes before it take to send.
-const max_stretch = 10
+pub const max_stretch = 10
 
 // What a lane has to send, and how much a wait for it counts.
-pub data Demand { blocks: Size, weight: Size }
+pub data Demand {
+  blocks: Size,
+  weight: Size,
+  has_own_pages: Bool = false,  // otherwise its readers' directories are in the lane before it
+}
 
 // Returns a schedule whose first lane has `lead_blocks`, and whose others meet `demands` in order.
 pub fn plan(lead_blocks: Positive, demands: [Demand]) -> Schedule {
   claim result.lanes.size == 1 + demands.size and result.lanes[0].blocks == lead_blocks
   claim every at, demand in demands { result.lanes[1 + at].blocks == demand.blocks }
+
+  // With up to four demands, no lane that counts goes past `max_stretch`.
+  claim if demands.size <= 4 { is_in_time(result, demands) }
 
   best_completion(Schedule(lead_blocks), demands)
 }
@@ -25,12 +34,29 @@ fn best_completion(partial: Schedule, demands: [Demand]) -> Schedule {
       == if at < partial.lanes.size { partial.lanes[at].blocks } else { demands[at - 1].blocks }
   }
 
+  claim if is_balanced(partial, demands) { is_in_time(result, demands) }
+
   demand = demands.get(partial.lanes.size - 1) else return partial
-  candidates = slowdowns(demand.blocks, partial.cycle_frames()).map(slowdown => {
+  choices = slowdowns(demand.blocks, partial.cycle_frames())
+  candidates = choices.map(slowdown => {
     var longer = copy partial
     longer.add_lane(demand.blocks, slowdown)
+    prove if can_go_on(partial, demands, slowdown) { is_balanced(longer, demands) }
+
     best_completion(longer, demands)
   })
+
+  prove every at, slowdown in choices {
+    if can_go_on(partial, demands, slowdown) { is_in_time(candidates[at], demands) }
+  }
+
+  prove if is_balanced(partial, demands) {
+    any slowdown in choices { can_go_on(partial, demands, slowdown) }
+  }
+
+  prove if is_balanced(partial, demands) {
+    any each in candidates { is_in_time(each, demands) }
+  }
 
   candidates.min_by(each => (overrun(each, demands), weighted_wait(each, demands)))
     else panic("1 is always a slowdown")
@@ -39,11 +65,31 @@ fn best_completion(partial: Schedule, demands: [Demand]) -> Schedule {
 // Returns the slowdowns worth trying for a lane that follows one of `frames` frames. They grow by
 // about half until the lane is one slot wide, and each is the least that gives the lane its width.
 fn slowdowns(blocks: Size, frames: Positive) -> List<Positive> {
+  claim every lead: Positive {
+    any slowdown in result { suits(slowdown, blocks, frames, lead) }
+  }
+
   var found: List<Positive> = [1], slowdown = 1, width = blocks.ceil_div(frames)
   while width > 1 {
+    invariant slowdown >= 1 and width == blocks.ceil_div(frames * slowdown)
+    invariant every lead: Positive {
+      if lead >= width {
+        any each in found { suits(each, blocks, frames, lead) }
+      }
+    }
+
+    spec before = slowdown
+    prove blocks >= 1
     slowdown += max(1, slowdown / 2)
     width = blocks.ceil_div(frames * slowdown)
-    found.push_unique(blocks.ceil_div(frames * width))
+    least = blocks.ceil_div(frames * width)
+    prove every lead in width..blocks.ceil_div(frames * before) {
+      suits(least, blocks, frames, lead)
+    } by {
+      first_step_suits(blocks, frames, before, slowdown, width, least, lead)
+    }
+
+    found.push_unique(least)
   }
 
   found
@@ -52,8 +98,13 @@ fn slowdowns(blocks: Size, frames: Positive) -> List<Positive> {
 // Returns how far the lanes go past `max_stretch`. By weights alone, a huge archive would hold up a
 // warning for minutes to take a few percent off its own wait.
 fn overrun(schedule: Schedule, demands: [Demand]) -> Int {
+  claim result >= 0 and (result == 0) == is_in_time(schedule, demands)
+
   var total = 0, blocks = schedule.lanes[0].blocks
   for before, demand in demands {
+    invariant blocks == blocks_through(before, schedule, demands)
+    invariant total >= 0 and (total == 0) == is_in_time(schedule, demands[..before])
+
     blocks += demand.blocks
     total += demand.weight * max(0, schedule.period(before + 1) - max_stretch * blocks)
   }
@@ -61,12 +112,13 @@ fn overrun(schedule: Schedule, demands: [Demand]) -> Int {
   total
 }
 
-// Estimates the waits. A reader waits for the head of a frame, then for a directory in the lane
-// before its own, and then for its own lane to come around.
+// Estimates the waits. A reader waits for the head of a frame, then for a directory, and then for
+// its own lane to come around.
 fn weighted_wait(schedule: Schedule, demands: [Demand]) -> Int {
   var total = 0
   for before, demand in demands {
-    wait = schedule.frame_slots + schedule.period(before) + schedule.period(before + 1)
+    page_lane = if demand.has_own_pages { before + 1 } else { before }
+    wait = schedule.frame_slots + schedule.period(page_lane) + schedule.period(before + 1)
     total += demand.weight * wait
   }
 

@@ -1,17 +1,16 @@
 // One edition of the file system, with a seat in the schedule for each of its blocks.
 //
 // Lane 0 is sent whole in every frame, and starts with the root page. Each urgency level has one of
-// the lanes after it. A page goes one lane ahead of the most urgent file that it leads to, so a
-// directory comes around at least as often as its files, and a large archive's directories don't
-// crowd out a warning.
+// the lanes after it. A page goes in the lane of the most urgent file that it leads to, or the one
+// ahead, as layout.stet chooses. So a directory comes around at least as often as its files.
 part proofs/volume
 
 import ./beat { Beat }
 import ./block { Block, BlockSize, Edition }
 import ./edition { IndexEdition }
 import ./index { Child, Page, Source }
+import ./layout { Layout, Load }
 import ./page { Link, Listing, Target }
-import ./planner { Demand }
 import ./schedule { Schedule, Seat }
 import ./track { Track }
 import ./urgency { Urgency }
@@ -63,12 +62,18 @@ pub type Volume {
     }
   }
 
-// Ten slots for the root, and for each block and each other page of this level or a more urgent
-// one.
+// Ten slots for each block and each page of this level or a more urgent one, and for the root.
 spec fn allowance(files: [File], pages: [Page], level: Urgency) -> Int {
-  blocks = files.sum(file => if Int(file.source.urgency) <= Int(level) { file.blocks } else { 0 })
-  below_root = pages.first_items(max(0, pages.size - 1))
-  10 * (1 + blocks + below_root.count(each => Int(each.urgency) <= Int(level)))
+  below_root = pages[..max(0, pages.size - 1)]
+  10 * (1 + blocks_through(Int(level), files) + pages_through(Int(level), below_root))
+}
+
+spec fn blocks_through(level: Int, files: [File]) -> Int {
+  files.sum(file => if Int(file.source.urgency) <= level { file.blocks } else { 0 })
+}
+
+spec fn pages_through(level: Int, pages: [Page]) -> Int {
+  pages.count(each => Int(each.urgency) <= level)
 }
 
 spec fn has_enough_blocks(file: File, block_size: BlockSize) -> Bool {
@@ -125,8 +130,10 @@ pub fn Volume.new(take sources: List<Source>, block_size: BlockSize) -> Volume {
 
   sources.sort_by(source => source.path[..])
   pages = index.build(sources, block_size)
+  loads = loads_of(sources, pages, block_size)
+  planned = layout.plan(loads)
   var lanes = List.filled(1 + Urgency.all.size, List<Cargo>())
-  page_seats = seat_pages(pages, edit lanes)
+  page_seats = seat_pages(pages, planned, edit lanes)
   files = seat_files(sources, block_size, edit lanes, proof_only(page_seats))
 
   // A file that the index didn't lead to would be on the air, and yet out of everyone's reach.
@@ -134,33 +141,75 @@ pub fn Volume.new(take sources: List<Source>, block_size: BlockSize) -> Volume {
     if index.find(pages, file.source.path)?.file != number { panic("the index has lost a file") }
   }
 
-  planned = planner.plan(lanes[0].size, Urgency.all.map(level => {
-    has_readers = files.any(file => file.source.urgency == level)
-    Demand {
-      blocks: lanes[lane_of(level)].size,
-      weight: if has_readers { level.weight } else { 0 },
-    }
-  }))
+  if u32.of(planned.schedule.cycle_slots()) is none { fail TooLarge.cycle }
 
-  if u32.of(planned.cycle_slots()) is none { fail TooLarge.cycle }
+  prove every lane in 0..5 {
+    pages[..pages.size - 1].count(each => planned.page_lane(each.urgency) == lane)
+      == layout.pages_in(lane, loads, planned.is_ahead)
+  } by {
+    pages_add_up(pages[..pages.size - 1], planned, lane)
+  }
+
+  prove every level: Urgency {
+    allowance(files, pages, level)
+      == 10 * (1 + loads[..Int(level) + 1].sum(load => load.pages + load.parts))
+  } by {
+    loads_add_up(files, pages, loads, block_size, level)
+  }
 
   Volume {
     block_size,
     index_edition: edition.of_index(files.map(file => file.source.path[..])),
     files,
     pages,
-    schedule: planned,
+    schedule: planned.schedule,
     page_seats,
     lanes,
   }
 }
 
+fn loads_of(sources: [Source], pages: [Page], block_size: BlockSize) -> [Load; 4] {
+  require pages.size > 0
+  claim if succeeds {
+    are_loads_of(result, sources, pages[..pages.size - 1], block_size)
+  }
+
+  var loads = [Load {}; 4]
+  for at, each in pages[..pages.size - 1] {
+    invariant are_loads_of(loads, [], pages[..at], block_size)
+
+    loads[Int(each.urgency)].pages += 1
+  }
+
+  for at, source in sources {
+    invariant are_loads_of(loads, sources[..at], pages[..pages.size - 1], block_size)
+
+    loads[Int(source.urgency)].parts += blocks_of(source, block_size)
+  }
+
+  loads
+}
+
+fn blocks_of(source: Source, block_size: BlockSize) -> Size {
+  size = u32.of(source.contents.size) else fail TooLarge.file(source.path)
+  block.part_count(size, block_size)
+}
+
 // Seats each page before those that it leads to, so that a receiver can often descend in one pass.
-fn seat_pages(pages: [Page], edit lanes: [List<Cargo>]) -> List<Seat> {
+fn seat_pages(pages: [Page], planned: Layout, edit lanes: [List<Cargo>]) -> List<Seat> {
   require lanes.all(lane => lane.is_empty())
   claim result.size == pages.size and are_pages_seated(result, lanes)
   claim has_no_strays(lanes, result, [])
   claim if result.last() is some(root) { root == Seat { lane: 0, position: 0 } }
+  claim every number, lane in lanes {
+    if pages.size > 0 {
+      lane.size
+        == Int(number == 0)
+          + pages[..pages.size - 1].count(each => planned.page_lane(each.urgency) == number)
+    }
+  }
+
+  claim every number, seat in result { seat.lane <= lane_of(pages[number].urgency) }
 
   var seats = List.filled(pages.size, Seat { lane: 0, position: 0 })
   for number, each in reverse pages {
@@ -168,7 +217,17 @@ fn seat_pages(pages: [Page], edit lanes: [List<Cargo>]) -> List<Seat> {
       every cargo in lane { cargo is :page(done) and done >= number }
     }
 
-    lane = if number == pages.size - 1 { 0 } else { lane_of(each.urgency) - 1 }
+    invariant every at, lane in lanes {
+      lane.size
+        == if number == pages.size {
+          0
+        } else {
+          Int(at == 0)
+            + pages[number..pages.size - 1].count(done => planned.page_lane(done.urgency) == at)
+        }
+    }
+
+    lane = if number == pages.size - 1 { 0 } else { planned.page_lane(each.urgency) }
     seats[number] = Seat { lane, position: lanes[lane].size }
     lanes[lane].push(:page(number))
   }
@@ -202,10 +261,19 @@ fn seat_files(
     every number, file in result { is_seated(file, number, lanes) }
   }
 
+  claim if succeeds {
+    every number, lane in lanes {
+      lane.size == (old lanes)[number].size + parts_at(number - 1, old sources, block_size)
+    }
+  }
+
   var files = List<File>()
-  for source in take sources {
-    size = u32.of(source.contents.size) else fail TooLarge.file(source.path)
-    blocks = block.part_count(size, block_size)
+  for at, source in take sources {
+    invariant every number, lane in lanes {
+      lane.size == (old lanes)[number].size + parts_at(number - 1, (old sources)[..at], block_size)
+    }
+
+    blocks = blocks_of(source, block_size)
     lane = lane_of(source.urgency)
     head = Seat { lane, position: lanes[lane].size }
     lanes[lane].append(List.filled_by(blocks, number => Cargo.part(files.size, number)))
