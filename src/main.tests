@@ -1,6 +1,7 @@
 // These tests run the real main on a simulated machine.
 import server/scenarios {
-  CommandResult, check_all_or_nothing, check_concurrent, read_file_bytes, run_command, write_file,
+  CommandResult, check_all_or_nothing, check_concurrent, read_file_bytes, remove_file, run_command,
+  write_file,
 }
 import ./edition
 import ./samples
@@ -591,12 +592,25 @@ test "a warning isn't held up by many urgent files" with scenarios {
     write_file("a/URGENCY", "critical warn\nurgent towns\n")
     write_file("a/warn/b1", "DRILL. Evacuate now.\n")
     for town in 10..60 { write_file("a/towns/t{town}", "Go to school {town}.\n") }
-    write_file("b/URGENCY", "")
+    write_file("b/URGENCY", "critical .\n")
     expect run_command("build a -o a.air --block-size 64").stderr.starts_with("51 files in a cycle")
-    expect run_command("build b -o b.air --block-size 64").exit_code == 0
+    expect run_command("build b -o b.air --block-size 64")
+      == CommandResult { stderr: "0 files in a cycle of 1 slot\n" }
 
     fetched = run_command("fetch a.air warn/b1 --then 61 b.air")
     expect fetched.stdout == "DRILL. Evacuate now.\n"
     expect fetched.exit_code == 0 and fetched.stderr.ends_with("listened for 3\n")
+  })
+}
+
+test "the last warning can be lifted, and its folder keeps its line in URGENCY" with scenarios {
+  with_cycles(() => {
+    remove_file("am/warn/storm")
+    for command in ["build am -o am.air", "schedule am", "report am", "simulate pm --then 5 am"] {
+      expect run_command(command).exit_code == 0
+    }
+
+    expect run_command("fetch am.air warn/storm")
+      == refusal("warn/storm: no such file on the air (waited 1 slot, and listened for 1)", 1)
   })
 }
