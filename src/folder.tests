@@ -76,3 +76,50 @@ test "a long URGENCY is read to its end" {
   Fs.files["tree/a"] = []
   expect read_volume("tree", 128).files[0].source.urgency == :critical
 }
+
+// Expects a line for `scope` to be refused unless it exists, and to matter only if it has a file.
+fn check_line(scope: Str, files: [Text], folders: [Text]) {
+  has_file = files.any(path => scope == "." or "{path}/".starts_with("{scope}/"))
+  is_folder = scope == "." or folders.any(path => "{path}/".starts_with("{scope}/"))
+  Fs.files["tree/URGENCY"] = "critical ./{scope}".bytes
+  if not has_file and not is_folder {
+    expect read_volume("tree", 128) fails Unfit {
+      message: "tree/URGENCY:1: that path has no file to broadcast",
+    }
+
+    return
+  }
+
+  built = read_volume("tree", 128)
+  expect built.files.any(file => file.source.urgency is :critical) == has_file
+  if has_file { return }
+
+  Fs.files["tree/URGENCY"] = []
+  expect cycle.record(built) == cycle.record(read_volume("tree", 128))
+}
+
+test "URGENCY may name any folder or broadcast file of a tree, and nothing else" (
+  drawn: [(Names, Bool); 3],
+) {
+  io.make_folders("tree")
+  var files = List<Text>(), folders = List<Text>(), scopes = Set<Text>()
+  for (names, is_file) in drawn {
+    texts = names.map(name => name.text)
+    for depth in 1..=texts.size { scopes.add(texts[..depth].join("/")) }
+
+    path = texts.join("/")
+    if samples.clashes(path, files + folders + ["URGENCY"]) { continue }
+    if is_file {
+      Fs.files["tree/{path}"] = []
+      files.push(path)
+    } else {
+      Fs.folders["tree/{path}"] = true
+      folders.push(path)
+    }
+  }
+
+  for scope in scopes.keys() + ["."] {
+    check_line(scope, files, folders)
+    check_line("{scope}s", files, folders)
+  }
+}
