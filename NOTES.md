@@ -34,7 +34,7 @@
   that file, everything is normal.
 - A folder with no file below it isn't broadcast. A volume with no files is just a root page.
 - A link, a pipe or a device in the folder is refused, as is an `--out` inside it.
-- An `URGENCY` line that matches no file, or repeats a path, is refused.
+- An `URGENCY` line that repeats a path, or names the `URGENCY` file itself, is refused.
 - Names are matched exactly. One can have 103 bytes in the default block, and 255 in a block of 559
   or more. A file must be under 4 GiB, and a cycle under 2^32 slots.
 - A byte of a name that isn't UTF-8 is sent as a private-use character, and counts as four.

@@ -10,6 +10,8 @@ Build it with `stet build -o onair`.
 ## Try it
 A file named `URGENCY` at the top of the folder gives the levels, which are `critical`, `urgent`,
 `normal` and `background`. A line names a file, a folder or `.`, and the closest one to a file wins.
+A path that doesn't exist is refused, but a folder may be empty. So name the warnings' folder, and
+not each file, and you can lift any of them by deleting it and building again.
 
     $ cat demo/morning/URGENCY
     # Anything that isn't listed is normal.

@@ -64,7 +64,7 @@ fn read_sources(tree: io.Folder) -> List<Source> {
 
   // Each has the level that the rules gave to its path.
   claim if succeeds {
-    any urgency.assign(_, asked) returned given {
+    any urgency.assign(_, asked, _) returned given {
       every at, source in result {
         asked.get(at) == source.path and given.get(at) == source.urgency
       }
@@ -72,11 +72,14 @@ fn read_sources(tree: io.Folder) -> List<Source> {
   }
 
   entries = tree.walk(enter: _ => true)
-  var paths = List<Text>(), rules = ""
+  var paths = List<Text>(), folders = List<Text>(), rules = ""
   for at, entry in entries {
     invariant paths == entries[..at].filter(is_broadcast).map(each => each.name)
 
-    if entry.stat.kind is :folder { continue }
+    if entry.stat.kind is :folder {
+      folders.push(entry.name)
+      continue
+    }
 
     // Skipping a link would drop an advisory, and following one could broadcast a private file.
     if entry.stat.kind is not :file {
@@ -90,7 +93,7 @@ fn read_sources(tree: io.Folder) -> List<Source> {
     }
   }
 
-  levels = urgency.assign(rules, paths) catch e {
+  levels = urgency.assign(rules, paths, folders) catch e {
     fail Unfit { message: "{tree.name_of(rules_name)}:{e.line_number}: {e.mistake.message}" }
   }
 

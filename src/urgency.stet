@@ -26,9 +26,9 @@ const blank = ascii_set(" \t")
 
 data Rule { line_number: Int, level: Urgency, has_matched: Bool = false }
 
-// Returns the level of each path. A rule that matches nothing is refused, because a misspelled one
-// would quietly leave a warning at the normal level.
-pub fn assign(rules_text: Str, paths: [Text]) -> List<Urgency> fails BadRule {
+// Returns the level of each path. A rule that matches none is refused, because a misspelled one
+// would quietly leave a warning at the normal level. But the top and `folders` may be empty.
+pub fn assign(rules_text: Str, paths: [Text], folders: [Text] = []) -> List<Urgency> fails BadRule {
   var rules = parse(rules_text), levels = List<Urgency>()
   for path in paths {
     var closest: Urgency? = none
@@ -39,6 +39,10 @@ pub fn assign(rules_text: Str, paths: [Text]) -> List<Urgency> fails BadRule {
     }
 
     levels.push(closest else :normal)
+  }
+
+  for folder in folders + ["."] {
+    if edit rules.get(folder) is some(rule) { rule.has_matched = true }
   }
 
   for _, rule in rules {
