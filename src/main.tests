@@ -614,3 +614,31 @@ test "the last warning can be lifted, and its folder keeps its line in URGENCY" 
       == refusal("warn/storm: no such file on the air (waited 1 slot, and listened for 1)", 1)
   })
 }
+
+// These two lists of paths have the same 32-bit digest, and the warnings' page has another number.
+fn with_twin_indexes(scene: fn()) {
+  scenarios.run(main, autostart: false, () => {
+    write_file("c/warnings/typhoon.txt", "Prepare.\n")
+    write_file("c/bulletins/6903.txt", "")
+    write_file("d/warnings/typhoon.txt", "Evacuate now.\n")
+    write_file("d/weather/25894.txt", "")
+    for tree in ["c", "d"] {
+      expect run_command("build {tree} -o {tree}.air").stderr == "2 files in a cycle of 5 slots\n"
+    }
+
+    scene()
+  })
+}
+
+test "watch says when a held warning grows too large, and it's new once it fits" with scenarios {
+  with_twin_indexes(() => {
+    command = "watch c.air warnings --every 100 --for 400 --max-size 13 --show"
+    expect run_command("{command} --then 50 d.air --then 250 c.air") == watched(400, 10, [
+      "slot 4: new warnings/typhoon.txt",
+      "Prepare.",
+      "slot 102: oversize warnings/typhoon.txt",
+      "slot 304: new warnings/typhoon.txt",
+      "Prepare.",
+    ])
+  })
+}
