@@ -82,6 +82,11 @@ pub fn Shelf.note_page(edit self, reading: Reading, now: Slot) -> List<Update> {
   claim are_withdrawals(result, old @held, @held)
   claim reading.is_sure or identical(@held, old @held)
 
+  // No file is still held once a sure page has listed it as too large.
+  claim every (path, listing) in reading.files {
+    if reading.is_sure and @max_size is some(limit) and listing.size > limit { not @held.has(path) }
+  }
+
   gone = if reading.is_sure { @forget_all(@left_out(reading)) } else { List<Update>() }
   gone + @note_listings(reading, now)
 }

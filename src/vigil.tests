@@ -124,16 +124,13 @@ fn Season.check_watch(
   last = @on_air(settled)
   for cost in report.costs(last) {
     file = last.files[cost.file].source
-    if not is_watched(file.path, watched) or not fits(file.contents, max_size) { continue }
+    if not is_watched(file.path, watched) { continue }
     deadline = settled + interval + cost.worst_wait
-    expect @held_before(deadline, turns, watched).get(file.path) == file.contents
+    expect @held_before(deadline, turns, watched).get(file.path)
+      == if fits(file.contents, max_size) { file.contents } else { none }
   }
 
-  // A file is only out of date if it has grown too large.
-  expect held.all((path, contents) => {
-    truth(last, path) is :delivered(latest) and (latest == contents or not fits(latest, max_size))
-  })
-
+  expect held.all((path, contents) => truth(last, path) == :delivered(contents))
   expect turns.count(((_, turn)) => turn.has_caught_up) == wakings
 }
 
