@@ -1,11 +1,5 @@
 # Notes
 
-## Open questions
-- **Should a watcher say so when a file that it holds grows past `--max-size`?** Here it prints
-  nothing, since the file isn't withdrawn, and goes on holding the old edition. So a display may go
-  on showing an advisory that has been replaced. Later the file is `withdrawn` if it leaves the air,
-  or `changed` if another edition fits. If the held one comes back, there's no line.
-
 ## Rules that must always hold
 1. Every file appears, whole, in every cycle.
 2. A more urgent file never repeats less often than a less urgent one.
@@ -28,6 +22,8 @@
     without `--max-size`, and the watcher never listens for longer.
 14. However many less urgent files there are, each critical file, and each page that leads to it,
     comes around within the critical allowance, which README.md defines.
+15. A misspelled path in `URGENCY` is refused.
+16. Rule 9 covers `oversize` lines too, and growing too large never makes a file `withdrawn`.
 
 ## Other rules
 - Every file in the folder is broadcast, hidden ones too, except the `URGENCY` at its top. Without
@@ -86,4 +82,6 @@
   any page of a folder whose name it has learned.
 - A watcher drops an unfinished edition, with no line, if a page lists the one that it holds, or one
   that's too large.
+- Like `withdrawn`, `oversize` comes only from the root or the very page that a link named. A page
+  that's known only by its mark could be another folder's, so the line then waits for a later check.
 - `--show` prints a file's bytes as they are. Only paths have their control characters replaced.

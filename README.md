@@ -150,8 +150,16 @@ them to be up to date. Here is the watch above, without the 3,167-byte tide tabl
     slot 564: changed warnings/typhoon.txt
     watched 900 slots, and listened for 28
 
-A file that shrinks to fit is collected like any other. **One that grows too large gets no line,**
-and the watcher goes on holding its old edition, so leave room for the longest warning.
+A file that shrinks to fit is collected like any other. **A held file that grows too large is
+`oversize`,** so a display should stop showing it. Here noon's warning is a byte too long.
+
+    $ ./onair watch morning.air warnings --every 100 --for 900 --then 400 noon.air --max-size 250
+    slot 4: new warnings/typhoon.txt
+    slot 401: oversize warnings/typhoon.txt
+    watched 900 slots, and listened for 24
+
+The watcher then forgets the file. There's no other line while it stays too large or if it leaves,
+and any edition that fits is `new`. Nobody gets to read it, so leave room for the longest warning.
 
 On a clear channel with one edition, the files that fit arrive in the same slots as without a limit,
 and the watcher never listens for longer. **While editions keep coming, a limit can cost battery,**
@@ -240,13 +248,18 @@ delivery. That the file is one of those being watched is only tested.
 
 **A watcher repeats no file.** This is proved only of its record of what it holds. That record calls
 a file `new` only if it has no edition of it, and `changed` only if it has a different one, and
-never lets one go without calling it `withdrawn`. That the watcher keeps one record for the whole
-watch, and prints each of those once, is only tested.
+never lets one go without calling it `withdrawn` or `oversize`. That the watcher keeps one record
+for the whole watch, and prints each of those once, is only tested.
 
 **A watcher keeps to `--max-size`.** Whatever bytes it hears, no `new` or `changed` line is for a
 larger file, and it keeps no part of an edition that was listed as larger. That the files that fit
 still arrive is only tested. So is that, on a clear channel with one edition, a limit moves none of
 them and adds no listening.
+
+**A watcher lets go of a file that has grown too large.** This too is proved only of its record.
+That calls a file `oversize` only if it was held and the page lists it as too large, and never keeps
+one that's listed so on a page that the watcher is sure of. That the line is true of the edition on
+the air, that it comes in time, and that such a file is never `withdrawn`, are only tested.
 
 **A watcher never asks to sleep through the start of a check,** or at all between saying that it's
 staying awake and that it's up to date. That it's then woken on time and makes the check is only

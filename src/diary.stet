@@ -56,6 +56,7 @@ fn describe_update(update: Update) -> Text {
     :dropped => "dropped an edition that has left the air"
     :new(_) | :changed(_) => "got the last part"
     :withdrawn => "forgot a file that's withdrawn"
+    :oversize => "forgot a file that's now too large"
   }
 
   "{what} ({printf.replace_control_chars(update.path)})"
@@ -67,6 +68,7 @@ pub fn announcement(slot: Size, update: Update, shows_contents: Bool) -> List<u8
     :new(bytes) => ("new", bytes[..])
     :changed(bytes) => ("changed", bytes[..])
     :withdrawn => ("withdrawn", "".bytes)
+    :oversize => ("oversize", "".bytes)
     :progress(_) | :dropped => return []
   }
 

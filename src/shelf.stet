@@ -1,4 +1,4 @@
-// What a watcher holds. This decides what's new, changed or withdrawn.
+// What a watcher holds. This decides what's new, changed, withdrawn or oversize.
 import sorted { SortedMap }
 import ./block { Block, BlockSize, Edition }
 import ./downloads { Downloads }
@@ -14,6 +14,7 @@ pub type Happening =
   | new(List<u8>)
   | changed(List<u8>)
   | withdrawn
+  | oversize  // a held file has been replaced by one that's too large
 
 pub data Update { path: Text, what: Happening }
 
@@ -60,26 +61,30 @@ fn Shelf.is_too_large(self, listing: Listing) -> Bool {
   @max_size is some(limit) and listing.size > limit
 }
 
-// Whether the updates announce just the files that were held before and aren't now, as withdrawn.
-spec fn are_withdrawals(
+// Whether the updates announce just the files that were held before and aren't now, as withdrawn or
+// oversize.
+spec fn are_losses(
   updates: [Update],
   before: Map<Text, Edition>,
   after: Map<Text, Edition>,
 ) -> Bool {
   are_true = every update in updates {
     update.what is not :new(_) | :changed(_)
-      and if update.what is :withdrawn { before.has(update.path) and not after.has(update.path) }
+      and if update.what is :withdrawn | :oversize {
+        before.has(update.path) and not after.has(update.path)
+      }
   }
 
   are_true and every path: Text {
-    after.get(path) == before.get(path)
-      or any update in updates { update.path == path and update.what is :withdrawn }
+    after.get(path) == before.get(path) or any update in updates {
+      update.path == path and update.what is :withdrawn | :oversize
+    }
   }
 }
 
 pub fn Shelf.note_page(edit self, reading: Reading, now: Slot) -> List<Update> {
   // A page brings no file. Only a sure one can take one away, and never in silence.
-  claim are_withdrawals(result, old @held, @held)
+  claim are_losses(result, old @held, @held)
   claim reading.is_sure or identical(@held, old @held)
 
   // No file is still held once a sure page has listed it as too large.
@@ -87,15 +92,36 @@ pub fn Shelf.note_page(edit self, reading: Reading, now: Slot) -> List<Update> {
     if reading.is_sure and @max_size is some(limit) and listing.size > limit { not @held.has(path) }
   }
 
-  gone = if reading.is_sure { @forget_all(@left_out(reading)) } else { List<Update>() }
+  // No other is called oversize.
+  claim every update in result {
+    if update.what is :oversize {
+      @max_size is some(limit)
+        and any (path, listing) in reading.files { path == update.path and listing.size > limit }
+    }
+  }
+
+  // A page that isn't sure may be for another folder, which happens to have the same mark.
+  if not reading.is_sure { return @note_listings(reading, now) }
+
+  outgrown = reading.files.filter(((path, listing)) => @is_too_large(listing) and @held.has(path))
+  var gone = @forget_all(outgrown.map(((path, _)) => path), :oversize)
+  gone.append(@forget_all(@left_out(reading), :withdrawn))
+  gone.sort_by(update => update.path[..])
   gone + @note_listings(reading, now)
 }
 
-fn Shelf.forget_all(edit self, paths: [Text]) -> List<Update> {
-  claim are_withdrawals(result, old @held, @held)
+// Gives this reason for each file that was held. Any other is just dropped.
+fn Shelf.forget_all(edit self, paths: [Text], reason: Happening) -> List<Update> {
+  require reason is :withdrawn | :oversize
+  claim are_losses(result, old @held, @held) and every path in paths { not @held.has(path) }
+  claim every update in result {
+    paths.has(update.path) and (update.what == reason or update.what is :dropped)
+  }
 
   var updates = List<Update>()
-  for path in paths { updates.push(Update { what: @forget(path), path }) }
+  for path in paths {
+    updates.push(Update { what: if @forget(path) { reason } else { :dropped }, path })
+  }
 
   updates
 }
@@ -114,10 +140,11 @@ fn Shelf.note_listings(edit self, reading: Reading, now: Slot) -> List<Update> {
   updates
 }
 
-fn Shelf.forget(edit self, path: Str) -> Happening {
+// Returns whether the file was held.
+fn Shelf.forget(edit self, path: Str) -> Bool {
   _ = @known.remove(span.key_of(path))
   _ = @drop(path)
-  if @held.swap_remove(path) is none { :dropped } else { :withdrawn }
+  @held.swap_remove(path) is not none
 }
 
 // Returns whether the file was unfinished.
@@ -150,7 +177,7 @@ fn Shelf.note_listing(
   :progress(try @unfinished.open(path, listing, now))
 }
 
-// The file isn't withdrawn, so an edition that's held stays. An unfinished one has left the air.
+// An unfinished edition has left the air. One that's held stays until a sure page says the same.
 fn Shelf.pass_over(edit self, path: Str) -> Happening? {
   if not @drop(path) { return none }
   if not @held.has(path) { _ = @known.remove(span.key_of(path)) }
@@ -164,7 +191,7 @@ pub fn Shelf.keep_part(edit self, path: Str, heard: Block, now: Slot) -> Happeni
       and (old @held).get(path) is some(before)
       and before != heard.edition
     :progress(_) => identical(@held, old @held)
-    :dropped | :withdrawn => false
+    :dropped | :withdrawn | :oversize => false
   }
 
   claim if result is :new(contents) | :changed(contents) and @max_size is some(limit) {

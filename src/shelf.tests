@@ -53,16 +53,18 @@ test "files are withdrawn in order of path, and only if they were held" {
   expect files.unfinished.next_slot() is none
 }
 
-test "a file that grows too large is still held, until it's changed or withdrawn" {
+test "a held file that grows too large is oversize once, and is then forgotten" {
   var files = Shelf(64, max_size: 1)
   expect files.see_listed("a", 1, size: 2).is_empty()
   expect files.collect("a", 1) == :new([1])
-  expect files.see_listed("a", 1, size: 2).is_empty() and files.see_listed("a", 1).is_empty()
-  expect files.see_listed("a", 1, size: 2).is_empty() and files.collect("a", 2) == :changed([2])
+  for byte in [u8(1), 2] {
+    expect files.see_listed("a", 1, size: 2) == [:oversize]
+    expect files.see_listed("a", 1, size: 3).is_empty() and files.collect("a", byte) == :new([byte])
+  }
 
   _ = files.see_listed("a", 3)
-  expect files.see_listed("a", 1, size: 2) == [:dropped]
-  expect files.note_page(empty_page(true), 0) == [Update { path: "a", what: :withdrawn }]
+  expect files.see_listed("a", 1, size: 2) == [:oversize] and files.unfinished.next_slot() is none
+  expect files.note_page(empty_page(true), 0).is_empty()
 }
 
 test "an unfinished file that grows too large is forgotten" {

@@ -76,7 +76,8 @@ fn Season.held_before(self, end: Size, turns: [(Size, Turn)], watched: Str) -> M
   var held = Map<Text, List<u8>>()
   for (slot, turn) in turns {
     if slot >= end { break }
-    lines = turn.updates.filter(update => update.what is :new(_) | :changed(_) | :withdrawn)
+    lines =
+      turn.updates.filter(update => update.what is :new(_) | :changed(_) | :withdrawn | :oversize)
     expect lines.map(line => line.path).is_sorted()
     for line in lines {
       expect is_watched(line.path, watched) and held.has(line.path) == (line.what is not :new(_))
@@ -84,7 +85,7 @@ fn Season.held_before(self, end: Size, turns: [(Size, Turn)], watched: Str) -> M
         expect truth(@on_air(slot), line.path) == :delivered(contents)
         expect held.put(line.path, contents) != contents
       } else {
-        expect truth(@on_air(slot), line.path) is :no_such_file
+        expect (truth(@on_air(slot), line.path) is :no_such_file) == (line.what is :withdrawn)
         held.swap_remove(line.path)
       }
     }
@@ -93,9 +94,14 @@ fn Season.held_before(self, end: Size, turns: [(Size, Turn)], watched: Str) -> M
   held
 }
 
-// Expects no part of a file that's too large to be kept.
+// Expects no part of a file that's too large to be kept, and no other file to be called oversize.
 fn Season.check_sizes(self, turns: [(Size, Turn)], max_size: MaxSize?) {
   for (slot, turn) in turns {
+    for update in turn.updates {
+      if update.what is not :oversize { continue }
+      expect truth(@on_air(slot), update.path) is :delivered(latest) and not fits(latest, max_size)
+    }
+
     some(:part(file, _)) = @on_air(slot).cargo_at(slot) else continue
     expect turn.updates.is_empty() or fits(@on_air(slot).files[file].source.contents, max_size)
   }
@@ -308,4 +314,10 @@ test "a large file in a folder with the same mark doesn't keep out its namesake 
   for gap in 1..=60 by 2 {
     Season(editions, gap, 12).check_watch(path, 0, interval, 0, 300)
   }
+}
+
+test "nor does it make a namesake that's held seem oversize, by taking its page's slot" {
+  wanted = source("t25182/f", :normal, 1)
+  editions = [Volume([wanted], 256), Volume([wanted, source("t81869/f", :normal, 2)], 256)]
+  for gap in 1..=30 { Season(editions, gap, 1).check_watch("t25182", 0, 15, 0, 1) }
 }

@@ -282,6 +282,16 @@ test "a file that's too large is no help on another page, but may show that it's
   }
 }
 
+test "a page's oversize and withdrawn files are in one order of path" {
+  (name, reasons) = each(
+    ("1", [shelf.Happening.oversize, :withdrawn]),
+    ("2", [shelf.Happening.withdrawn, :oversize]),
+  )
+  var radio = holding_two(max_size: 1)
+  expect radio.hear_page(11, "w", (1, 0), [file_at(name, 50, size: 2)]).updates
+    == [Update { path: "w/1", what: reasons[0] }, Update { path: "w/2", what: reasons[1] }]
+}
+
 test "a watcher that's staying awake neither keeps nor waits for a file that's too large" {
   var radio = wide_awake(256, max_size: 1)
   _ = radio.hear_page(4, "", (1, 9), [folder_at("w", 0, 5)])
