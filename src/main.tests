@@ -642,3 +642,16 @@ test "watch says when a held warning grows too large, and it's new once it fits"
     ])
   })
 }
+
+test "a path may start with a dot, and have empty names" with scenarios {
+  with_twin_indexes(() => {
+    command = "watch c.air ./warnings//./typhoon.txt --every 100 --for 200 --then 50 d.air"
+    expect run_command(command) == watched(200, 6, [
+      "slot 4: new warnings/typhoon.txt",
+      "slot 103: changed warnings/typhoon.txt",
+    ])
+    expect run_command("watch c.air ./warnings --every 100 --for 500").stdout
+      == "slot 4: new warnings/typhoon.txt\n"
+    expect run_command("fetch c.air ./warnings/typhoon.txt").stdout == "Prepare.\n"
+  })
+}
