@@ -655,3 +655,42 @@ test "a path may start with a dot, and have empty names" with scenarios {
     expect run_command("fetch c.air ./warnings/typhoon.txt").stdout == "Prepare.\n"
   })
 }
+
+// Names that can be put between a path's own.
+table Filler | text: Str {
+  empty      | ""
+  dot        | "."
+}
+
+type Fillers = List<Filler> where it.size <= 2
+
+// Returns the path with some fillers before each of its names, and after the last.
+fn respelled(path: Str, fillers: [Fillers]) -> Text {
+  var names = List<Text>()
+  for at, name in path.split('/').list() {
+    names.append(fillers[at + 1].map(each => copy each.text) + [copy name])
+  }
+
+  (names + fillers[0].map(each => copy each.text)).join("/")
+}
+
+test "every spelling of a path gets the same answer, and any with .. is refused" (
+  fillers: [Fillers; 4],
+) with scenarios {
+  with_cycles(() => {
+    for command in ["fetch am.air", "watch am.air --every 40 --for 80"] {
+      for path in [".", "warn", "warn/storm", "warn/...", "warn/.storm", "..warn"] {
+        spelling = respelled(path, fillers)
+        plain = run_command("{command} {path}")
+        expect plain.exit_code != 2
+        expect run_command("{command} {spelling}")
+          == CommandResult { ..plain, stderr: plain.stderr.replace(" {path}: ", " {spelling}: ") }
+      }
+
+      for path in ["..", "../warn", "warn/..", "warn/../map"] {
+        refused = run_command("{command} {respelled(path, fillers)}")
+        expect refused.exit_code == 2 and refused.stdout == "" and refused.stderr.contains("PATH")
+      }
+    }
+  })
+}
