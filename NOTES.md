@@ -61,7 +61,7 @@
   date, and leave its own file until the next check.
 - `fetch` prints only the file on standard output, and `build -o /dev/stdout` only the cycle. Their
   summaries always go to standard error.
-- Asking for a folder gets "no such file".
+- Asking for a folder gets "no such file". That message has the PATH as it was typed.
 - In `simulate`, receivers tune in from slot 0 until a cycle after the last change. One that falls
   on a volume with no files isn't counted, and the times cover only those that got their file.
 - A watcher's PATH of `/`, or an empty one, is the whole volume. `--for` can be up to 10^15, as

@@ -102,6 +102,7 @@ isn't sent, as when each new edition moves it past the slots that are on the air
 `watch` runs a receiver that sits on a shelf, and speaks up when a file is `new`, `changed` or
 `withdrawn`. Its path is a folder, one file or `.`, and needn't be on the air yet. `--show` adds
 each file's contents, and `--start`, `--then`, `--loss`, `--seed` and `--trace` are as for `fetch`.
+Both commands ignore each name in their path that's `.` or empty, and refuse one that's `..`.
 
     $ ./onair watch morning.air . --every 280 --for 900 --then 400 noon.air
     slot 4: new warnings/typhoon.txt

@@ -22,14 +22,18 @@ const default_bit_rate = 9600
 type Slot = Int where 0 <= it <= 1_000_000_000_000_000
 type Slots = Int where 1 <= it <= 1_000_000_000_000_000
 
+// A path in the volume, as it was typed.
+type AirPath = Text where not it.split('/').has(".."), "can't have the name .."
+
 // Broadcasts a folder as a repeating cycle of blocks, and simulates its receivers.
 type Command =
-  | build(folder: cli.File, Build)             // write a folder's cycle of blocks to a file
-  | schedule(folder: cli.File, Listing)        // list what each slot of the cycle carries
-  | report(folder: cli.File, Report)           // list each file's worst wait and listening time
-  | fetch(cycle: cli.File, path: Text, Fetch)  // run one receiver, and print the file that it gets
-  | watch(cycle: cli.File, path: Text, Watch)  // keep watch on a folder, and print what changes
-  | simulate(folder: cli.File, Simulate)       // run many receivers, and sum up how they did
+  | build(folder: cli.File, Build)       // write a folder's cycle of blocks to a file
+  | schedule(folder: cli.File, Listing)  // list what each slot of the cycle carries
+  | report(folder: cli.File, Report)     // list each file's worst wait and listening time
+  // run one receiver, and print the file that it gets
+  | fetch(cycle: cli.File, path: AirPath, Fetch)
+  | watch(cycle: cli.File, path: AirPath, Watch)  // keep watch on a folder, and print what changes
+  | simulate(folder: cli.File, Simulate)          // run many receivers, and sum up how they did
 
 data Build {
   out: cli.File,                               // where to write the cycle
@@ -151,7 +155,7 @@ fn fetch(first: Path, path: Str, options: Fetch) {
   air = read_channel(first, options.then)
   var noise = random.new(options.seed)
   conditions = Conditions { loss: options.loss, patience: options.patience }
-  reception = air.fetch(path, options.start, conditions, edit noise, (slot, step) => {
+  reception = air.fetch(plain_path(path), options.start, conditions, edit noise, (slot, step) => {
     if options.trace { io.print_error(diary.line(slot, step)) }
   })
 
@@ -180,7 +184,7 @@ fn watch(first: Path, path: Str, options: Watch) {
   air = read_channel(first, options.then)
   var noise = random.new(options.seed), listening = 0
   duty = Duty {
-    path,
+    path: plain_path(path),
     start: options.start,
     interval: options.interval,
     slots: options.slots,
@@ -195,6 +199,11 @@ fn watch(first: Path, path: Str, options: Watch) {
   })
 
   io.print_error(diary.watch_summary(options.slots, listening))
+}
+
+// Spells a path as the index does. The top is the empty one.
+fn plain_path(path: Str) -> Text {
+  path.split('/').filter(name => name != "" and name != ".").join("/")
 }
 
 fn read_channel(first: Path, later: [(Slot, cli.File)]) -> Channel {

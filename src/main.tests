@@ -653,6 +653,10 @@ test "a path may start with a dot, and have empty names" with scenarios {
     expect run_command("watch c.air ./warnings --every 100 --for 500").stdout
       == "slot 4: new warnings/typhoon.txt\n"
     expect run_command("fetch c.air ./warnings/typhoon.txt").stdout == "Prepare.\n"
+    for path in [".", "/", "./warnings/.", "warnings/.../typhoon.txt"] {
+      missing = run_command("fetch c.air {path}")
+      expect missing.exit_code == 1 and missing.stderr.starts_with("onair: {path}: no such file")
+    }
   })
 }
 

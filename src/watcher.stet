@@ -54,8 +54,7 @@ pub fn Watcher.new(
   block_size: BlockSize,
   max_size: MaxSize? = none,
 ) -> Watcher {
-  trimmed = path.trim_chars("/")
-  tree = if trimmed == "." { "" } else { trimmed }
+  tree = if path == "." { "" } else { path }
   var radio = Watcher {
     watched: span.of_tree(tree),
     start,
