@@ -698,3 +698,12 @@ test "every spelling of a path gets the same answer, and any with .. is refused"
     }
   })
 }
+
+test "a warning isn't called missing when a new index has the same digest" with scenarios {
+  with_twin_indexes(() => {
+    fetched = run_command("fetch c.air warnings/typhoon.txt --then 1 d.air")
+    expect fetched.stdout == "Evacuate now.\n" and fetched.exit_code == 0
+    expect run_command("watch c.air warnings --every 600 --for 1500 --then 601 d.air").stdout
+      == "slot 4: new warnings/typhoon.txt\nslot 608: changed warnings/typhoon.txt\n"
+  })
+}
