@@ -3,7 +3,8 @@
 import random { Rng }
 import ./block { BlockSize }
 import ./channel { Channel, Conditions, Duty, Percent }
-import ./cycle
+import ./cycle { Cycle }
+import ./edition
 import ./index { Source }
 import ./report
 import ./samples { fits, source, truth }
@@ -32,10 +33,13 @@ fn is_watched(path: Str, watched: Str) -> Bool {
 type Season { volumes: List<Volume>, air: Channel }
 
 fn Season.new(take volumes: List<Volume>, gap: Size, changes: Size) -> Season {
-  cycles = volumes.map(built => cycle.record(built))
+  Season { air: taking_turns(volumes.map(built => cycle.record(built)), gap, changes), volumes }
+}
+
+fn taking_turns(cycles: [Cycle], gap: Size, changes: Size) -> Channel {
   var air = Channel(cycles[0])
   for change in 1..=changes { air.switch_at(change * gap, cycles[change % cycles.size]) }
-  Season { volumes, air }
+  air
 }
 
 fn Season.on_air(self, slot: Size) -> read Volume {
@@ -320,4 +324,48 @@ test "nor does it make a namesake that's held seem oversize, by taking its page'
   wanted = source("t25182/f", :normal, 1)
   editions = [Volume([wanted], 256), Volume([wanted, source("t81869/f", :normal, 2)], 256)]
   for gap in 1..=30 { Season(editions, gap, 1).check_watch("t25182", 0, 15, 0, 1) }
+}
+
+// Records a cycle as if its index's digest were 0. If it's from before pages had a folder's mark,
+// they all have `old_edition`.
+fn with_zero_digest(built: Volume, old_edition: u32?) -> Cycle {
+  recorded = cycle.record(built)
+  var bytes = copy recorded.bytes[..cycle.header_size]
+  for slot in 0..recorded.slots {
+    var sent = block.decode(recorded.block_at(slot)) else panic("it's undamaged")
+    if sent.kind is :root | :page {
+      sent.edition = old_edition else edition.mark_of(sent.edition)
+    }
+
+    bytes.extend(sent.encode(built.block_size))
+  }
+
+  cycle.parse(bytes) else panic("it has the same header and size")
+}
+
+// At this block size, each folder has just one page.
+test "editions whose indexes share a digest don't mislead a watcher or a receiver, awake or asleep" (
+  seed: u32,
+  gap: Gap,
+  interval: Interval,
+  has_old_cycle: Bool,
+) {
+  volumes = random_season(seed, 1, 0).volumes
+    .map(built => Volume(built.files.map(file => file.source), 320))
+  cycles = List.filled_by(
+    3,
+    at => with_zero_digest(volumes[at], if has_old_cycle and at == 0 { 7 } else { none }),
+  )
+  for pace in [gap, 1 + gap % 4] {
+    season = Season { volumes, air: taking_turns(cycles, pace, 20) }
+    for loss in [0, 30] {
+      for path in watched_paths { season.check_watch(path, 0, interval, loss) }
+      for path in paths {
+        for start in 0..3 * pace by 1 + pace / 8 {
+          reception = samples.fetch(season.air, path, start, Conditions { loss })
+          expect reception.outcome == truth(season.on_air(start + reception.wait - 1), path)
+        }
+      }
+    }
+  }
 }
