@@ -59,6 +59,8 @@
   that's staying awake can lose time and parts, until the root's links have led it to the right
   page. If the other folder's file is over `--max-size`, a watcher can also take itself to be up to
   date, and leave its own file until the next check.
+- A cycle from before pages had marks still plays. It's known by a root without the top's mark, and
+  the pages that it links to must then have all 64 bits of the root's edition.
 - `fetch` prints only the file on standard output, and `build -o /dev/stdout` only the cycle. Their
   summaries always go to standard error.
 - Asking for a folder gets "no such file". That message has the PATH as it was typed.

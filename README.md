@@ -200,8 +200,8 @@ run. A "watcher" is the one that `watch` runs, and the proofs about receivers do
   trees and on a real disk.
 - Every part of every file is sent in any stretch of slots as long as a cycle, and its block decodes
   to that part's bytes. What `build` saves is that cycle, at the block size that was asked for.
-- That each file's path leads to it through the index is checked on every build, which would stop if
-  one didn't. How the index is split into pages is only tested.
+- That each file's path leads to it, through pages of the right folders, is checked on every build,
+  which would stop if one didn't. How the index is split into pages is only tested.
 
 **A more urgent file never repeats less often.** Each part is sent exactly once in each of its
 periods, and a more urgent file's period is never longer. Each file has the level that was worked
@@ -267,11 +267,14 @@ staying awake and that it's up to date. That it's then woken on time and makes t
 tested. So are the limit on its delay, counting its misses, being up to date, and that bad pages
 can't crash it.
 
-**That "no such file" and `withdrawn` are true is only tested, and there's one known failure.** Both
-should be said only of a file that isn't on the air. But editions of the index are told apart by a
-32-bit digest of their paths. If a new edition has other paths and the same digest, either can be
-said of a file that's still there. About one change of paths in four billion has the same digest,
-and REVIEWS.md has an example.
+**That "no such file" and `withdrawn` are true is only tested, and there's one known limit.** Both
+should be said only of a file that isn't on the air. A linked page is known by its number, its
+folder's 32-bit mark, and a 32-bit digest of the volume's paths. So a page with another folder's
+mark is never taken for it. But about one change of paths in four billion has the same digest:
+- If the folder has more than one page, another of them can then be taken for the linked one, and
+  either can be said of a file that's still there.
+- So can a page of another folder that has the same mark too, and `oversize` could then be wrong.
+- A watcher that's staying awake may do so until its next check has ended.
 
 These are only tested too:
 - reading the command line, working out a digest, and what `fetch` does around its receiver

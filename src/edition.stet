@@ -29,9 +29,15 @@ pub fn of_index(paths: [Str]) -> IndexEdition {
 
 // Returns the index's edition, followed by 32 bits that say which folder the page is for.
 pub fn of_page(index: IndexEdition, folder: Str) -> Edition {
-  claim index_of(result) == index
+  claim index_of(result) == index and is_for_folder(result, folder)
 
   (u64(index) << 32) + folder_mark(folder)
+}
+
+// Returns the edition that a subfolder's pages have, if a page of `folder` has this one. In a cycle
+// from before pages had marks, they all have the same.
+pub fn of_subfolder(page: Edition, folder: Str, subfolder: Str) -> Edition {
+  if is_for_folder(page, folder) { of_page(index_of(page), subfolder) } else { page }
 }
 
 pub fn index_of(page: Edition) -> IndexEdition { u32(page >> 32) }

@@ -105,13 +105,14 @@ pub fn find(pages: [Page], path: Str) -> Route? {
   claim if result is some(route) { route.pages == route_from(pages, pages.size - 1, path, 0) }
 
   names = path.split('/').list()
-  var heard = List<Size>(), number: Size = pages.size - 1, depth: Size = 0
+  var heard = List<Size>(), number: Size = pages.size - 1, depth: Size = 0, folder = ""
   loop {
-    invariant number < pages.size and depth < names.size
+    invariant number < pages.size and depth < names.size and is_folder_at(folder, path, depth)
     invariant file_from(pages, number, path, depth) == file_from(pages, pages.size - 1, path, 0)
     invariant heard + route_from(pages, number, path, depth)
       == route_from(pages, pages.size - 1, path, 0)
 
+    if pages[number].folder != folder { return none }
     heard.push(number)
     name = names[depth]
     is_last = depth == names.size - 1
@@ -121,14 +122,35 @@ pub fn find(pages: [Page], path: Str) -> Route? {
 
     match entry.child {
       :range(below) if below < number => number = below
-      :folder(below) if below < number and not is_last => (number, depth) = (below, depth + 1)
+      :folder(below) if below < number and not is_last => {
+        (number, depth) = (below, depth + 1)
+        folder.add("{name}/")
+      }
       :file(file) if is_last => return Route { pages: heard, file }
       else => return none
     }
   }
 }
 
+// Returns the folder that has the path's name at this depth, as a Page spells it.
+pub fn folder_at(path: Str, depth: Size) -> Text {
+  claim is_folder_at(result, path, depth)
+
+  var folder = ""
+  for at, name in path.split('/').list().first_items(depth) {
+    invariant is_folder_at(folder, path, at)
+
+    folder.add("{name}/")
+  }
+
+  folder
+}
+
 // ## Following a path, for the claims
+
+pub spec fn is_folder_at(folder: [u8], path: Str, depth: Int) -> Bool {
+  folder == path.parts('/').first_items(max(0, depth)).flat_map(name => name + ['/'])
+}
 
 pub spec fn Entry.covers(self, name: [u8]) -> Bool {
   if @child is :range(_) { @name.bytes <= name } else { @name.bytes == name }
@@ -137,7 +159,9 @@ pub spec fn Entry.covers(self, name: [u8]) -> Bool {
 // Where page `number` sends a reader who's looking for the path's name at this depth.
 pub spec fn child_for(pages: [Page], number: Int, path: Str, depth: Int) -> Child? {
   name = try path.parts('/').get(depth)
-  (try pages.get(number)).entries.last_where(entry => entry.covers(name))?.child
+  listed = try pages.get(number)
+  if not is_folder_at(listed.folder, path, depth) { return none }
+  listed.entries.last_where(entry => entry.covers(name))?.child
 }
 
 // The file that the reader comes to in the end.

@@ -1,19 +1,20 @@
 // Reads a page for a watcher, which wants every name in a span of paths.
 import ./beat { Beat }
-import ./block { Block }
+import ./block { Block, Edition }
 import ./edition { IndexEdition }
 import ./page { Entry, Listing }
 import ./span { Span }
 
-// Pages that share this have the same names.
-pub data PageId { index: IndexEdition, number: u32 }
+// Pages that share this have the same names. Two indexes can share a digest, so it has the
+// folder's mark too.
+pub data PageId { index: IndexEdition, number: u32, mark: u32 }
 
 pub PageId is Ordered
 
 // How much a watcher knows of a page's place in the index, from most to least.
 pub type Trust =
   | traced  // the root's own links led to it
-  | marked  // so did those of a page that was known only by its mark, so its own must match too
+  | marked  // so did those of a page that was known only by its mark
   | adrift  // it's somewhere in the folder, and so can't show that a name is missing
 
 // A page to read, and the watched paths that it should account for.
@@ -28,9 +29,11 @@ pub data Reading {
   gaps: List<Span>,  // the lead's paths that no entry stands for
 }
 
-pub fn id_of(heard: Block) -> PageId {
-  PageId { index: edition.index_of(heard.edition), number: heard.number }
+pub fn PageId.new(marked: Edition, number: u32) -> PageId {
+  PageId { index: edition.index_of(marked), number, mark: edition.mark_of(marked) }
 }
+
+pub fn id_of(heard: Block) -> PageId { PageId(heard.edition, heard.number) }
 
 pub fn to_root(heard: Block, watched: Span) -> Lead {
   Lead { page: id_of(heard), folder: "", paths: watched, trust: :traced }
@@ -43,10 +46,8 @@ pub fn by_mark(heard: Block, folder: Str) -> Lead {
 
 // Returns none if the page is of no use in place of this one.
 fn Lead.trust_in(self, heard: Block) -> Trust? {
-  is_same = id_of(heard) == @page
-  if is_same and @trust is :traced { return :traced }
-  if not edition.is_for_folder(heard.edition, @folder) { return none }
-  if is_same { @trust } else { :adrift }
+  if id_of(heard) == @page { return @trust }
+  if edition.is_for_folder(heard.edition, @folder) { :adrift } else { none }
 }
 
 // Reads the page that came for this lead. Returns none if it's another folder's.
@@ -68,9 +69,10 @@ pub fn Lead.read(self, heard: Block, entries: [Entry], watched: Span) -> Reading
         links.push((Lead { page: below, folder: @folder, paths, trust }, link.beat))
       }
       :folder(link) => {
+        folder = "{@folder}{entry.name}/"
         inner = Lead {
-          page: PageId { ..id, number: link.number },
-          folder: "{@folder}{entry.name}/",
+          page: PageId(edition.of_subfolder(heard.edition, @folder, folder), link.number),
+          folder,
           paths,
           trust: if trust is :traced { :traced } else { :marked },
         }

@@ -12,7 +12,7 @@ fn Lead.read_from(self, built: Volume, number: Size, watched: Span) -> Reading? 
 
 fn lead_to(built: Volume, folder: Str, watched: Span) -> Lead {
   number = built.pages.find_last_where(each => each.folder == folder) else panic("it has a page")
-  id = PageId { index: built.index_edition, number: u32(number) }
+  id = PageId(edition.of_page(built.index_edition, folder), u32(number))
   Lead { page: id, folder, paths: watched, trust: :traced }
 }
 

@@ -1,5 +1,5 @@
 // Reads the index for a receiver that's staying awake, and so hears its pages in any order.
-import ./block { Block }
+import ./block { Block, Edition }
 import ./edition { IndexEdition }
 import ./page { Listing, Malformed }
 
@@ -13,9 +13,9 @@ pub type Finding =
 pub type Lookout {
   pub readonly names: List<Text>,  // the path's
 
-  // The pages that are sure to be on the path, by their index's edition and their number, and which
-  // of the path's names each is for. The root comes in every frame, and mustn't undo any of this.
-  leads: Map<(IndexEdition, u32), Size> = Map(),
+  // The pages that are sure to be on the path, by their edition and number, and which of the path's
+  // names each is for. The root comes in every frame, and mustn't undo any of this.
+  leads: Map<(Edition, u32), Size> = Map(),
 
   // The indexes in which those have led to the file's own page. Another page that seems to list it
   // there is for a folder that happens to have the same mark.
@@ -29,7 +29,7 @@ pub fn Lookout.new(path: Str) -> Lookout {
   Lookout { names: path.split('/').list().map(name => copy name) }
 }
 
-pub fn Lookout.add_lead(edit self, sure_in: IndexEdition, number: u32, depth: Size) {
+pub fn Lookout.add_lead(edit self, sure_in: Edition, number: u32, depth: Size) {
   proved require depth < @names.size
 
   @leads[(sure_in, number)] = depth
@@ -39,13 +39,16 @@ pub fn Lookout.add_lead(edit self, sure_in: IndexEdition, number: u32, depth: Si
 // show that there's no such file.
 pub fn Lookout.read(edit self, heard: Block, now: Size) -> Finding fails Malformed {
   on_air = edition.index_of(heard.edition)
-  sure_depth = if heard.kind is :root { 0 } else { @leads.get((on_air, heard.number)) }
+  sure_depth = if heard.kind is :root { 0 } else { @leads.get((heard.edition, heard.number)) }
   depth = sure_depth else return if @traced.has(on_air) { :nothing } else { @glance(heard, now) }
 
   is_last = depth == @names.size - 1
   match page.look_up(heard.payload, @names[depth], now) {
-    some(:range(link)) => @add_lead(on_air, link.number, depth)
-    some(:folder(link)) if not is_last => @add_lead(on_air, link.number, depth + 1)
+    some(:range(link)) => @add_lead(heard.edition, link.number, depth)
+    some(:folder(link)) if not is_last => {
+      marked = edition.of_subfolder(heard.edition, @folder_at(depth), @folder_at(depth + 1))
+      @add_lead(marked, link.number, depth + 1)
+    }
     some(:file(listing)) if is_last => {
       @traced.add(on_air)
       return :listed(listing)
@@ -62,7 +65,9 @@ fn Lookout.glance(self, heard: Block, now: Size) -> Finding fails Malformed {
   if @names.any(name => name.is_empty()) { return :nothing }
 
   last = @names.size - 1
-  if not edition.is_for_folder(heard.edition, @names[..last].join("/")) { return :nothing }
+  if not edition.is_for_folder(heard.edition, @folder_at(last)) { return :nothing }
   some(:file(listing)) = page.look_up(heard.payload, @names[last], now) else return :nothing
   :listed(listing)
 }
+
+fn Lookout.folder_at(self, depth: Size) -> Text { @names[..depth].join("/") }

@@ -6,7 +6,7 @@ part proofs/awake, proofs/receiver
 import ./assembly { Assembly, History }
 import ./beat { Beat }
 import ./block { Block, BlockSize, Edition }
-import ./edition { IndexEdition }
+import ./edition
 import ./goal { Goal }
 import ./index
 import ./lookout { Lookout }
@@ -41,12 +41,12 @@ pub data Step {
   is_last_miss: Bool = false,  // the receiver stays awake from here on
 }
 
-// `depth` is which of the path's names to look for on the page. `sure_in` is the edition of the
-// index in which the linked page is sure to be the one for that name, if any is known.
+// `depth` is which of the path's names to look for on the page. `sure_in` is the edition, mark and
+// all, with which the linked page is sure to be the one for that name, if any is known.
 type State =
   | tuning_in  // it doesn't know when the root page comes
   | awaiting_root
-  | awaiting_page(sure_in: IndexEdition?, link: Link, depth: Size)
+  | awaiting_page(sure_in: Edition?, link: Link, depth: Size)
   | awaiting_part(track: Track, number: Size)
   | staying_awake(Lookout)
 
@@ -55,10 +55,6 @@ pub type Receiver {
   pub readonly block_size: BlockSize,
   state: State = :tuning_in,
   misses: Misses = 0,  // since it last gained a part
-
-  // Whether it has taken a page's word for its folder since the root. Two folders can share a mark,
-  // so each page after that must have the right one too.
-  goes_by_mark: Bool = false,
 
   // This outlives a return to the root, since a new volume may have the same edition of the file.
   file: Assembly? = none,
@@ -232,16 +228,13 @@ fn Receiver.follow(edit self, now: Slot, heard: Block) -> Step {
   proved require heard.to_root > 0 and @was_heard(heard)
   claim if result.next is :wake_at(slot) { now < slot <= now + (1 << 32) }
 
-  if heard.kind is :root {
-    @goes_by_mark = false
-    return @read_page(now, heard, 0, is_sure: true)
-  }
+  if heard.kind is :root { return @read_page(now, heard, 0, is_sure: true) }
 
   match @state {
     :tuning_in | :awaiting_root | :staying_awake(_) => {}
     :awaiting_page(sure_in, link, depth) => {
       if heard.kind is :page {
-        is_sure = sure_in == edition.index_of(heard.edition) and heard.number == link.number
+        is_sure = sure_in == heard.edition and heard.number == link.number
         return @read_page(now, heard, depth, is_sure)
       }
     }
@@ -294,8 +287,8 @@ fn Receiver.read_page(edit self, now: Slot, heard: Block, depth: Size, is_sure: 
   }
 
   names = @path.split('/').list()
-  if not is_sure { @goes_by_mark = true }
-  if @goes_by_mark and not edition.is_for_folder(heard.edition, names[..depth].join("/")) {
+  folder = index.folder_at(@path, depth)
+  if not is_sure and not edition.is_for_folder(heard.edition, folder) {
     return @start_over(now, heard)
   }
 
@@ -310,17 +303,19 @@ fn Receiver.read_page(edit self, now: Slot, heard: Block, depth: Size, is_sure: 
   }
 
   target = page.look_up(heard.payload, name, now) catch _ { return @carry_on(now) }
-  on_air = edition.index_of(heard.edition)
   match target {
-    some(:range(link)) => @descend(if is_sure { on_air } else { none }, link, depth)
-    some(:folder(link)) if not is_last => @descend(on_air, link, depth + 1)
+    some(:range(link)) => @descend(if is_sure { heard.edition } else { none }, link, depth)
+    some(:folder(link)) if not is_last => {
+      subfolder = index.folder_at(@path, depth + 1)
+      @descend(edition.of_subfolder(heard.edition, folder, subfolder), link, depth + 1)
+    }
     some(:file(listing)) if is_last => @open(now, listing)
     _ if not is_sure => @start_over(now, heard)
     else => Step { event: :absent, next: :no_such_file }
   }
 }
 
-fn Receiver.descend(edit self, sure_in: IndexEdition?, link: Link, depth: Size) -> Step {
+fn Receiver.descend(edit self, sure_in: Edition?, link: Link, depth: Size) -> Step {
   proved require is_in_range(link.beat) and depth < @path.parts('/').size
 
   @state = :awaiting_page(sure_in, link, depth)

@@ -19,7 +19,7 @@ fn Shelf.collect(edit self, path: Str, byte: u8) -> Happening {
 }
 
 fn empty_page(is_sure: Bool) -> Reading {
-  id = PageId { index: 0, number: 0 }
+  id = PageId(0, 0)
   Reading { page: id, is_sure, files: [], links: [], gaps: [span.of_tree("")] }
 }
 

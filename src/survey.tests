@@ -24,7 +24,7 @@ test "a survey ends when it has heard each page of one index after the page that
 
 test "a page that a check was waiting for can be read at once, but isn't the whole index" {
   built = volume_with(["a/b"])
-  id = PageId { index: built.index_edition, number: 0 }
+  id = PageId(edition.of_page(built.index_edition, "a/"), 0)
   var pages = Survey([Lead { page: id, folder: "a/", paths: span.of_folder("a/"), trust: :traced }])
   expect pages.hear(built, 0) and not pages.has_read_all
   expect pages.hear(built, 1) and pages.has_read_all
@@ -32,7 +32,7 @@ test "a page that a check was waiting for can be read at once, but isn't the who
 
 test "a page that a check wasn't sure of isn't taken over" {
   built = volume_with(["a/b"])
-  id = PageId { index: built.index_edition, number: 0 }
+  id = PageId(edition.of_page(built.index_edition, "a/"), 0)
   trust = each(lead.Trust.marked, :adrift)
   var pages = Survey([Lead { page: id, folder: "a/", paths: span.of_folder("a/"), trust }])
   expect not pages.hear(built, 0)

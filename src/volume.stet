@@ -489,7 +489,7 @@ pub spec fn Volume.is_true_block(self, bytes: [u8], now: Size) -> Bool {
     some(:page(number)) => heard.kind
         == (if number == @pages.size - 1 { block.Kind.root } else { :page })
       and heard.number == number
-      and edition.index_of(heard.edition) == @index_edition
+      and @is_page_edition(heard.edition, number)
       and @is_true_page(heard.payload, number, now)
     some(:part(owner, number)) => heard.kind is :part
       and heard.number == number
@@ -497,6 +497,10 @@ pub spec fn Volume.is_true_block(self, bytes: [u8], now: Size) -> Bool {
       and heard.edition == file.edition
       and block.has_part_of(heard.payload, file.source.contents, number)
   }
+}
+
+pub spec fn Volume.is_page_edition(self, marked: Edition, number: Size) -> Bool {
+  @pages.get(number) is some(listed) and marked == edition.of_page(@index_edition, listed.folder)
 }
 
 // Whether `slot` is the first after `now` that has the root page.

@@ -10,9 +10,9 @@ pub spec fn Receiver.is_on_course(self, aim: Goal, now: Size) -> Bool {
     :awaiting_root =>
       @file is none and aim.can_be_met(now) and built.cargo_at(now) == :page(built.pages.size - 1)
     :awaiting_page(sure_in, link, depth) => @file is none
-      and not @goes_by_mark
-      and sure_in == built.index_edition
       and link.number < built.pages.size - 1
+      and sure_in is some(marked)
+      and built.is_page_edition(marked, link.number)
       and is_at_page(aim, link.number, depth, now)
     :awaiting_part(timing, number) => @file is some(file)
       and is_collecting(aim, file, timing, now)
@@ -31,9 +31,8 @@ spec fn Receiver.is_after(self, aim: Goal) -> Bool {
 spec fn Receiver.is_reading(self, aim: Goal, heard: Block, depth: Size, now: Size) -> Bool {
   @is_after(aim)
     and @file is none
-    and not @goes_by_mark
     and is_at_page(aim, heard.number, depth, now)
-    and edition.index_of(heard.edition) == aim.built.index_edition
+    and aim.built.is_page_edition(heard.edition, heard.number)
     and aim.built.is_true_page(heard.payload, heard.number, now)
 }
 
