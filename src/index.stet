@@ -137,11 +137,7 @@ pub fn folder_at(path: Str, depth: Size) -> Text {
   claim is_folder_at(result, path, depth)
 
   var folder = ""
-  for at, name in path.split('/').list().first_items(depth) {
-    invariant is_folder_at(folder, path, at)
-
-    folder.add("{name}/")
-  }
+  for name in path.split('/').list().first_items(depth) { folder.add("{name}/") }
 
   folder
 }

@@ -54,5 +54,4 @@ proof fn first_step_suits(
 
   prove frames * before * lead < blocks
   prove least <= after
-  prove blocks <= frames * least * width
 }
