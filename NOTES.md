@@ -23,7 +23,8 @@
 14. However many less urgent files there are, each critical file, and each page that leads to it,
     comes around within the critical allowance, which README.md defines.
 15. A misspelled path in `URGENCY` is refused.
-16. Rule 9 covers `oversize` lines too, and growing too large never makes a file `withdrawn`.
+16. Each `oversize` line is true of the edition on the air in its slot, and growing too large never
+    makes a file `withdrawn`.
 
 ## Other rules
 - Every file in the folder is broadcast, hidden ones too, except the `URGENCY` at its top. Without

@@ -15,10 +15,13 @@ pub data Layout { is_ahead: [Bool; 4], schedule: Schedule }
 
 pub fn plan(loads: [Load; 4]) -> Layout {
   claim result.is_ahead[0] and result.schedule.lanes.size == 5
+
+  // Beside its pages, lane 0 has the root, and each other lane has a level's parts.
   claim every number, lane in result.schedule.lanes {
     lane.blocks == pages_in(number, loads, result.is_ahead) + (loads.get(number - 1)?.parts else 1)
   }
 
+  // Each level that has files comes around within its allowance.
   claim every level, load in loads {
     if load.parts > 0 {
       result.schedule.exact_period(level + 1)
