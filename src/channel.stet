@@ -9,6 +9,7 @@ import ./cycle { Cycle }
 import ./goal { Goal }
 import ./receiver { Receiver, Step }
 import ./shelf { MaxSize }
+import ./spelling { PlainPath }
 import ./volume { Volume }
 import ./watcher { Turn, Watcher }
 
@@ -74,7 +75,7 @@ fn Channel.block_at(self, slot: Size) -> [u8] { @airings[@edition_at(slot)].cycl
 // Runs a receiver that tunes in at slot `start`, and tells `watch` of each slot that it's awake in.
 pub fn Channel.fetch(
   self,
-  path: Str,
+  path: PlainPath,
   start: Size,
   conditions: Conditions,
   edit noise: Rng,
@@ -134,14 +135,14 @@ pub spec fn Channel.allows(
 ) -> Bool {
   @plays(aim.built)
     and conditions.loss == 0
-    and path.trim_prefix("/") == aim.file().source.path
+    and path == aim.file().source.path
     and aim.can_be_met(start)
     and aim.deadline <= start + conditions.patience * aim.built.schedule.exact_cycle()
 }
 
 // What to watch, from when, and for how long. A check starts every `interval` slots.
 pub data Duty {
-  path: Text,
+  path: PlainPath,
   start: Size = 0,
   interval: Positive,
   slots: Size,

@@ -15,8 +15,8 @@ test "every file arrives, from every starting slot" (sketches: List<Sketch>) {
 
 test "a path that isn't a file's is reported" {
   air = Channel(cycle.record(Volume([source("a/b", :normal, 1), source("c", :normal, 1)], 64)))
-  expect fetch(air, each("", "A", "a", "a/", "a/c", "b", "c/b"), 0).outcome == :no_such_file
-  expect fetch(air, "/a/b", 0).outcome == :delivered([0])
+  expect fetch(air, each("", "A", "a", "a/c", "b", "c/b"), 0).outcome == :no_such_file
+  expect fetch(air, spelling.plain_path("/a/b"), 0).outcome == :delivered([0])
 }
 
 test "finding one name among a thousand takes a few pages" {

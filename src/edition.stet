@@ -1,6 +1,7 @@
 // Editions are digests, so nobody has to remember to number them.
 import sha256
 import ./block { Edition }
+import ./spelling { Folder }
 
 // Returns the first 64 bits of the SHA-256 of the path, a zero byte and the contents.
 pub fn of_file(path: Str, contents: [u8]) -> Edition {
@@ -28,7 +29,7 @@ pub fn of_index(paths: [Str]) -> IndexEdition {
 }
 
 // Returns the index's edition, followed by 32 bits that say which folder the page is for.
-pub fn of_page(index: IndexEdition, folder: Str) -> Edition {
+pub fn of_page(index: IndexEdition, folder: Folder) -> Edition {
   claim index_of(result) == index and is_for_folder(result, folder)
 
   (u64(index) << 32) + folder_mark(folder)
@@ -36,7 +37,7 @@ pub fn of_page(index: IndexEdition, folder: Str) -> Edition {
 
 // Returns the edition that a subfolder's pages have, if a page of `folder` has this one. In a cycle
 // from before pages had marks, they all have the same.
-pub fn of_subfolder(page: Edition, folder: Str, subfolder: Str) -> Edition {
+pub fn of_subfolder(page: Edition, folder: Folder, subfolder: Folder) -> Edition {
   if is_for_folder(page, folder) { of_page(index_of(page), subfolder) } else { page }
 }
 
@@ -44,7 +45,7 @@ pub fn index_of(page: Edition) -> IndexEdition { u32(page >> 32) }
 
 pub fn mark_of(page: Edition) -> u32 { u32.wrap(page) }
 
-pub fn is_for_folder(page: Edition, folder: Str) -> Bool { mark_of(page) == folder_mark(folder) }
+pub fn is_for_folder(page: Edition, folder: Folder) -> Bool { mark_of(page) == folder_mark(folder) }
 
-// The folder's path may end in a slash.
-pub fn folder_mark(folder: Str) -> u32 { u32.wrap(of_file(folder.trim_suffix("/"), [])) }
+// A mark is a digest of the folder's own path, which has no slash at its end.
+pub fn folder_mark(folder: Folder) -> u32 { u32.wrap(of_file(folder.trim_suffix("/"), [])) }

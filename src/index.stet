@@ -1,17 +1,18 @@
 // Splits a tree's directories into pages of one block each. It doesn't know when any is sent.
 import ./block { BlockSize }
 import ./page
+import ./spelling { Folder, PlainPath, is_folder_at }
 import ./urgency { Urgency }
 
-// A file to broadcast. Its path is relative to the volume, as in warnings/typhoon.txt.
-pub data Source { path: Text, urgency: Urgency, contents: List<u8> }
+// A file to broadcast.
+pub data Source { path: PlainPath, urgency: Urgency, contents: List<u8> }
 
 // Each case holds a position, in the list of files or in the list of pages.
 pub type Child = file(Size) | folder(Size) | range(Size)
 pub data Entry { name: Text, child: Child }
 
 pub data Page {
-  folder: Text,      // empty for the top, and otherwise ending in a slash
+  folder: Folder,
   urgency: Urgency,  // that of the most urgent file that it leads to
   entries: List<Entry>,
 }
@@ -32,7 +33,7 @@ pub fn build(files: [Source], block_size: BlockSize) -> List<Page> fails NameToo
 
 // Adds the pages of a folder that holds `files`, which are numbered from `first`. Returns the
 // number of its top page.
-fn Builder.add_folder(edit self, folder: Str, files: [Source], first: Size) -> Size {
+fn Builder.add_folder(edit self, folder: Folder, files: [Source], first: Size) -> Size {
   claim if succeeds { result < @pages.size }
 
   max_size = page.max_name_size(@block_size)
@@ -58,7 +59,7 @@ fn Builder.add_folder(edit self, folder: Str, files: [Source], first: Size) -> S
 }
 
 // Adds pages for the entries, then pages of ranges over those, and so on until one page is enough.
-fn Builder.add_tree(edit self, folder: Str, take entries: List<(Entry, Urgency)>) -> Size {
+fn Builder.add_tree(edit self, folder: Folder, take entries: List<(Entry, Urgency)>) -> Size {
   claim result < @pages.size
 
   first = @pages.size
@@ -74,7 +75,7 @@ fn Builder.add_tree(edit self, folder: Str, take entries: List<(Entry, Urgency)>
   @add_tree(folder, ranges)
 }
 
-fn Builder.add_row(edit self, folder: Str, take entries: List<(Entry, Urgency)>) {
+fn Builder.add_row(edit self, folder: Folder, take entries: List<(Entry, Urgency)>) {
   empty = Page { folder, urgency: :background, entries: [] }
   var filling = copy empty, used = 0
   for (entry, level) in take entries {
@@ -132,21 +133,7 @@ pub fn find(pages: [Page], path: Str) -> Route? {
   }
 }
 
-// Returns the folder that has the path's name at this depth, as a Page spells it.
-pub fn folder_at(path: Str, depth: Size) -> Text {
-  claim is_folder_at(result, path, depth)
-
-  var folder = ""
-  for name in path.split('/').list().first_items(depth) { folder.add("{name}/") }
-
-  folder
-}
-
 // ## Following a path, for the claims
-
-pub spec fn is_folder_at(folder: [u8], path: Str, depth: Int) -> Bool {
-  folder == path.parts('/').first_items(max(0, depth)).flat_map(name => name + ['/'])
-}
 
 pub spec fn Entry.covers(self, name: [u8]) -> Bool {
   if @child is :range(_) { @name.bytes <= name } else { @name.bytes == name }

@@ -4,6 +4,7 @@ import ./block { Block, Edition }
 import ./edition { IndexEdition }
 import ./page { Entry, Listing }
 import ./span { Span }
+import ./spelling { Folder }
 
 // Pages that share this have the same names. Two indexes can share a digest, so it has the
 // folder's mark too.
@@ -18,7 +19,7 @@ pub type Trust =
   | adrift  // it's somewhere in the folder, and so can't show that a name is missing
 
 // A page to read, and the watched paths that it should account for.
-pub data Lead { page: PageId, folder: Text, paths: Span, trust: Trust }
+pub data Lead { page: PageId, folder: Folder, paths: Span, trust: Trust }
 
 // What a page says of the watched paths.
 pub data Reading {
@@ -40,7 +41,7 @@ pub fn to_root(heard: Block, watched: Span) -> Lead {
 }
 
 // For a page that nothing has led to, but which has this folder's mark.
-pub fn by_mark(heard: Block, folder: Str) -> Lead {
+pub fn by_mark(heard: Block, folder: Folder) -> Lead {
   Lead { page: id_of(heard), folder, paths: span.of_folder(folder), trust: :adrift }
 }
 

@@ -2,6 +2,7 @@
 import ./block { Block, Edition }
 import ./edition { IndexEdition }
 import ./page { Listing, Malformed }
+import ./spelling { folder_at }
 
 // What a page says of the path.
 pub type Finding =
@@ -11,7 +12,8 @@ pub type Finding =
   | absent           // it shows that there's no such file
 
 pub type Lookout {
-  pub readonly names: List<Text>,  // the path's
+  pub readonly path: Text,
+  parent_mark: u32,  // of the folder that would list the file
 
   // The pages that are sure to be on the path, by their edition and number, and which of the path's
   // names each is for. The root comes in every frame, and mustn't undo any of this.
@@ -21,16 +23,16 @@ pub type Lookout {
   // there is for a folder that happens to have the same mark.
   traced: Set<IndexEdition> = Set(),
 }
-  claim @names.size > 0 and every _, depth in @leads { depth < @names.size }
+  claim every _, depth in @leads { depth < @path.parts('/').size }
 
 pub fn Lookout.new(path: Str) -> Lookout {
-  claim result.names.size == path.parts('/').size
+  claim result.path == path
 
-  Lookout { names: path.split('/').list().map(name => copy name) }
+  Lookout { path, parent_mark: edition.folder_mark(spelling.parent_of(path)) }
 }
 
 pub fn Lookout.add_lead(edit self, sure_in: Edition, number: u32, depth: Size) {
-  proved require depth < @names.size
+  proved require depth < @path.parts('/').size
 
   @leads[(sure_in, number)] = depth
 }
@@ -42,11 +44,13 @@ pub fn Lookout.read(edit self, heard: Block, now: Size) -> Finding fails Malform
   sure_depth = if heard.kind is :root { 0 } else { @leads.get((heard.edition, heard.number)) }
   depth = sure_depth else return if @traced.has(on_air) { :nothing } else { @glance(heard, now) }
 
-  is_last = depth == @names.size - 1
-  match page.look_up(heard.payload, @names[depth], now) {
+  names = @path.split('/').list()
+  is_last = depth == names.size - 1
+  match page.look_up(heard.payload, names[depth], now) {
     some(:range(link)) => @add_lead(heard.edition, link.number, depth)
     some(:folder(link)) if not is_last => {
-      marked = edition.of_subfolder(heard.edition, @folder_at(depth), @folder_at(depth + 1))
+      marked =
+        edition.of_subfolder(heard.edition, folder_at(@path, depth), folder_at(@path, depth + 1))
       @add_lead(marked, link.number, depth + 1)
     }
     some(:file(listing)) if is_last => {
@@ -61,13 +65,11 @@ pub fn Lookout.read(edit self, heard: Block, now: Size) -> Finding fails Malform
 
 // Reads a page that nothing has led to, going by its word for which folder it's for.
 fn Lookout.glance(self, heard: Block, now: Size) -> Finding fails Malformed {
-  // No folder has an empty name, though a page of "a" would pass for one of "a/".
-  if @names.any(name => name.is_empty()) { return :nothing }
+  // The top has no name to look up.
+  if @path.is_empty() or edition.mark_of(heard.edition) != @parent_mark { return :nothing }
 
-  last = @names.size - 1
-  if not edition.is_for_folder(heard.edition, @folder_at(last)) { return :nothing }
-  some(:file(listing)) = page.look_up(heard.payload, @names[last], now) else return :nothing
+  names = @path.split('/').list()
+  some(:file(listing)) =
+    page.look_up(heard.payload, names[names.size - 1], now) else return :nothing
   :listed(listing)
 }
-
-fn Lookout.folder_at(self, depth: Size) -> Text { @names[..depth].join("/") }

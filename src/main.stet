@@ -13,6 +13,7 @@ import ./diary
 import ./folder
 import ./report { Pace }
 import ./shelf { MaxSize }
+import ./spelling { plain_path }
 import ./volume { Volume }
 
 const default_block_size = 256
@@ -23,7 +24,7 @@ type Slot = Int where 0 <= it <= 1_000_000_000_000_000
 type Slots = Int where 1 <= it <= 1_000_000_000_000_000
 
 // A path in the volume, as it was typed.
-type AirPath = Text where not it.split('/').has(".."), "can't have the name .."
+type TypedPath = Text where not it.split('/').has(".."), "can't have the name .."
 
 // Broadcasts a folder as a repeating cycle of blocks, and simulates its receivers.
 type Command =
@@ -31,9 +32,10 @@ type Command =
   | schedule(folder: cli.File, Listing)  // list what each slot of the cycle carries
   | report(folder: cli.File, Report)     // list each file's worst wait and listening time
   // run one receiver, and print the file that it gets
-  | fetch(cycle: cli.File, path: AirPath, Fetch)
-  | watch(cycle: cli.File, path: AirPath, Watch)  // keep watch on a folder, and print what changes
-  | simulate(folder: cli.File, Simulate)          // run many receivers, and sum up how they did
+  | fetch(cycle: cli.File, path: TypedPath, Fetch)
+  // keep watch on a folder, and print what changes
+  | watch(cycle: cli.File, path: TypedPath, Watch)
+  | simulate(folder: cli.File, Simulate)  // run many receivers, and sum up how they did
 
 data Build {
   out: cli.File,                               // where to write the cycle
@@ -199,11 +201,6 @@ fn watch(first: Path, path: Str, options: Watch) {
   })
 
   io.print_error(diary.watch_summary(options.slots, listening))
-}
-
-// Spells a path as the index does. The top is the empty one.
-fn plain_path(path: Str) -> Text {
-  path.split('/').filter(name => name != "" and name != ".").join("/")
 }
 
 fn read_channel(first: Path, later: [(Slot, cli.File)]) -> Channel {

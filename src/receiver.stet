@@ -11,6 +11,7 @@ import ./goal { Goal }
 import ./index
 import ./lookout { Lookout }
 import ./page { Link, Listing }
+import ./spelling { PlainPath }
 import ./track { Track }
 
 // This is over a million years at a thousand slots a second. It leaves room to add a wait.
@@ -93,17 +94,16 @@ spec fn Receiver.was_heard(self, heard: Block) -> Bool {
   }
 }
 
-pub fn Receiver.new(path: Str, block_size: BlockSize) -> Receiver {
-  claim result.path == path.trim_prefix("/") and result.history.blocks.is_empty()
+pub fn Receiver.new(path: PlainPath, block_size: BlockSize) -> Receiver {
+  claim result.path == path and result.history.blocks.is_empty()
   claim every aim: Goal {
     every now: Size {
-      is_wanted =
-        aim.file().source.path == path.trim_prefix("/") and aim.built.block_size == block_size
+      is_wanted = aim.file().source.path == path and aim.built.block_size == block_size
       if is_wanted and aim.can_be_met(now) { result.is_on_course(aim, now) }
     }
   }
 
-  Receiver { path: path.trim_prefix("/"), block_size }
+  Receiver { path, block_size }
 }
 
 pub fn Receiver.hear(edit self, now: Slot, bytes: [u8]) -> Step {
@@ -287,7 +287,7 @@ fn Receiver.read_page(edit self, now: Slot, heard: Block, depth: Size, is_sure: 
   }
 
   names = @path.split('/').list()
-  folder = index.folder_at(@path, depth)
+  folder = spelling.folder_at(@path, depth)
   if not is_sure and not edition.is_for_folder(heard.edition, folder) {
     return @start_over(now, heard)
   }
@@ -306,7 +306,7 @@ fn Receiver.read_page(edit self, now: Slot, heard: Block, depth: Size, is_sure: 
   match target {
     some(:range(link)) => @descend(if is_sure { heard.edition } else { none }, link, depth)
     some(:folder(link)) if not is_last => {
-      subfolder = index.folder_at(@path, depth + 1)
+      subfolder = spelling.folder_at(@path, depth + 1)
       @descend(edition.of_subfolder(heard.edition, folder, subfolder), link, depth + 1)
     }
     some(:file(listing)) if is_last => @open(now, listing)

@@ -89,9 +89,9 @@ fn answer(edit radio: Receiver, built: Volume, alter: fn(Block) -> Block) -> Nex
   panic("the receiver never finished")
 }
 
-test "a receiver that's staying awake doesn't take a path with an empty name for another" {
+test "a receiver that's staying awake doesn't take the top or a folder for a file" {
   built = Volume([source("a/b", :normal, 1), source("c", :normal, 1), source("d", :normal, 1)], 64)
-  path = each("a//b", "//c", "a/")
+  path = each("", "a")
   for slot in 0..built.schedule.cycle_slots() {
     var radio = wide_awake(path)
     expect radio.hear(slot, built.block_at(slot)).event is not :found(_, _)

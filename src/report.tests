@@ -35,9 +35,7 @@ test "so it does where lanes are wide, and each has its own period" {
 // Its claim says nothing of a run that panics.
 test "the proved run comes to an end" (sketches: List<Sketch>, start: u32) {
   built = volume_of(sketches)
-  for row, cost in costs(built) {
-    expect is_wait_kept(built, row, built.files[cost.file].source.path, start, 100, 0)
-  }
+  for row in 0..built.files.size { expect is_wait_kept(built, row, start, 100, 0) }
 }
 
 test "times are rounded up" {

@@ -1,5 +1,6 @@
 // A stretch of paths, in the order of the index. What a watcher watches is one, and so is what a
 // page or any of its entries stands for.
+import ./spelling { Folder, PlainPath }
 
 // A path with a zero for each slash, so that all that's below "a" sorts before "a.txt".
 pub type PathKey = List<u8>
@@ -19,16 +20,14 @@ pub fn of_file(path: Str) -> Span {
   Span { high: low + [0], low }
 }
 
-// `folder` is empty for the top, and otherwise ends in a slash.
-pub fn of_folder(folder: Str) -> Span {
+pub fn of_folder(folder: Folder) -> Span {
   low = key_of(folder)
   Span { high: low + [past_names], low }
 }
 
-// Returns the span of a path that may be a file or a folder. The empty one is the top.
-pub fn of_tree(path: Str) -> Span {
-  if path.is_empty() { return of_folder(path) }
-  Span { low: key_of(path), high: of_folder("{path}/").high }
+// Returns the span of a path that may be a file or a folder.
+pub fn of_tree(path: PlainPath) -> Span {
+  Span { low: key_of(path), high: of_folder(spelling.as_folder(path)).high }
 }
 
 pub fn Span.has(self, path: Str) -> Bool { @low <= key_of(path) < @high }

@@ -23,10 +23,10 @@ const paths: List<Text> = [
   "z",
 ]
 
-const watched_paths: List<Text> = [".", "a", "a/3", "a/d", "m/d/1", "z"]
+const watched_paths: List<Text> = ["", "a", "a/3", "a/d", "m/d/1", "z"]
 
 fn is_watched(path: Str, watched: Str) -> Bool {
-  watched == "." or "{path}/".starts_with("{watched}/")
+  watched == "" or "{path}/".starts_with("{watched}/")
 }
 
 // Editions that take turns, `gap` slots each, until the last one stays.
@@ -236,7 +236,7 @@ test "a watcher that's staying awake never sleeps, and wastes no chance" (
   is_noisy: Bool,
 ) {
   season = random_season(seed, gap, 20)
-  for (path, folder) in [(".", ""), ("a", "a/")] {
+  for (path, folder) in [("", ""), ("a", "a/")] {
     turns = season.turns(Duty { path, interval, slots: 25 * gap }, if is_noisy { 30 } else { 0 })
     var model: Overheard? = none
     for (slot, turn) in turns {
@@ -304,7 +304,7 @@ test "a folder with the same mark and the same file name doesn't hold up a watch
     Volume(twins + [source("news", :critical, 40 + 100 * extra)], 64)
   })
 
-  (path, interval) = (each(".", "t25182", "t81869/f"), each(9, 400))
+  (path, interval) = (each("", "t25182", "t81869/f"), each(9, 400))
   for gap in 1..=60 by 2 { Season(editions, gap, 12).check_watch(path, 0, interval, 0) }
 }
 
@@ -314,7 +314,7 @@ test "a large file in a folder with the same mark doesn't keep out its namesake 
     Volume(twins + [source("news", :critical, 40 + 100 * extra)], 64)
   })
 
-  (path, interval) = (each(".", "t25182"), each(9, 400))
+  (path, interval) = (each("", "t25182"), each(9, 400))
   for gap in 1..=60 by 2 {
     Season(editions, gap, 12).check_watch(path, 0, interval, 0, 300)
   }

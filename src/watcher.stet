@@ -9,6 +9,7 @@ import ./page { Entry }
 import ./receiver { Slot }
 import ./shelf { MaxSize, Shelf, Update }
 import ./span { Span }
+import ./spelling { Folder, PlainPath }
 import ./survey { Survey }
 
 // What a watcher made of one slot.
@@ -38,8 +39,8 @@ pub type Watcher {
   interval: Positive,  // from one check to the next
   checks: Checks = Checks(),
   shelf: Shelf,
-  folders: Map<u32, Set<Text>> = Map(),  // those that it has heard of, by their marks
-  misses: Size = 0,                      // since it last gained a part or was up to date
+  folders: Map<u32, Set<Folder>> = Map(),  // those that it has heard of, by their marks
+  misses: Size = 0,                        // since it last gained a part or was up to date
   last_miss: Slot = 0,
   survey: Survey? = none,  // there's one just while it's staying awake
 
@@ -48,22 +49,21 @@ pub type Watcher {
 }
 
 pub fn Watcher.new(
-  path: Str,
+  path: PlainPath,
   start: Slot,
   interval: Positive,
   block_size: BlockSize,
   max_size: MaxSize? = none,
 ) -> Watcher {
-  tree = if path == "." { "" } else { path }
   var radio = Watcher {
-    watched: span.of_tree(tree),
+    watched: span.of_tree(path),
     start,
     interval,
     shelf: Shelf(block_size, max_size),
   }
 
-  radio.note_folder(if tree.find_last('/') is some(at) { tree[..at + 1] } else { "" })
-  if not tree.is_empty() { radio.note_folder("{tree}/") }
+  radio.note_folder(spelling.parent_of(path))
+  radio.note_folder(spelling.as_folder(path))
   radio
 }
 
@@ -298,6 +298,6 @@ fn Watcher.note_page(edit self, now: Slot, reading: Reading, edit turn: Turn) {
   for (next, _) in reading.links { @note_folder(next.folder) }
 }
 
-fn Watcher.note_folder(edit self, folder: Str) {
+fn Watcher.note_folder(edit self, folder: Folder) {
   @folders.get_or_insert(edition.folder_mark(folder), Set()).add(folder)
 }

@@ -9,10 +9,10 @@ import ./volume { Volume }
 
 type Interval = Int where 1 <= it <= 150
 
-const watched_paths: List<Text> = [".", "a", "a/b", "a/d", "a.txt", "m", "m/b/c", "q"]
+const watched_paths: List<Text> = ["", "a", "a/b", "a/d", "a.txt", "m", "m/b/c", "q"]
 
 fn is_watched(path: Str, watched: Str) -> Bool {
-  watched == "." or "{path}/".starts_with("{watched}/")
+  watched == "" or "{path}/".starts_with("{watched}/")
 }
 
 // A model of a watcher with one edition on the air. It goes by what the station says that each slot
@@ -59,7 +59,7 @@ fn Steady.hear(edit self, on_air: Volume, slot: Size, is_lost: Bool) -> Update? 
 fn Steady.read(edit self, on_air: Volume, number: Size) {
   listed = on_air.pages[number]
   var children = listed.entries.map(entry => entry.child)
-  if @watched != "." and @watched.strip_prefix(listed.folder) is some(rest) {
+  if @watched != "" and @watched.strip_prefix(listed.folder) is some(rest) {
     (name, below) = rest.cut('/')
     entry = listed.entries.last_where(each => {
       if each.child is :range(_) { each.name <= name } else { each.name == name }
@@ -129,7 +129,7 @@ test "with one edition and no loss, a size limit delays no file that fits, and a
   built = volume_of(sketches)
   air = Channel(cycle.record(built))
   sizes = built.files.map(file => file.source.contents.size)
-  for path in [".", "a", "a/b"] {
+  for path in ["", "a", "a/b"] {
     duty = Duty { path, start, interval, slots: 500 }
     unlimited = arrivals(air, duty)
     for limit in sizes + sizes.filter(size => size > 0).map(size => size - 1) {
@@ -165,7 +165,7 @@ fn play(
 
 test "a watcher reads a file again if damage got past a checksum, and doesn't wait for a check" {
   built = Volume([source("a", :normal, 3)], 64)
-  var radio = Watcher(".", 0, 1000, 64)
+  var radio = Watcher("", 0, 1000, 64)
   expect play(edit radio, built, 0, (slot, heard) => {
     Block { ..heard, payload: if slot == 1 { "wrong".bytes } else { heard.payload } }.encode(64)
   }) == [Update { path: "a", what: :new([0, 1, 2]) }]
@@ -174,7 +174,7 @@ test "a watcher reads a file again if damage got past a checksum, and doesn't wa
 test "a bad page with a good checksum can't crash a watcher, or make it announce a wrong file" {
   file = source("a/b", :normal, 100)
   (bad_slot, at, byte) = (each(0, 1), each(0..35), each(0, 1, 2, 47, 255))
-  var radio = Watcher(".", 0, 40, 64)
+  var radio = Watcher("", 0, 40, 64)
   lines = play(edit radio, Volume([file], 64), 0, (slot, heard) => {
     var payload = copy heard.payload
     if slot == bad_slot { payload[at] = u8(byte) }
@@ -188,14 +188,14 @@ test "a bad page with a good checksum can't crash a watcher, or make it announce
 // Returns a watcher that has woken three times for a root page that didn't come.
 fn wide_awake(block_size: BlockSize, max_size: MaxSize? = none) -> Watcher {
   idle = Block { kind: :idle, edition: 0, number: 0, to_root: 1, payload: [] }.encode(block_size)
-  var radio = Watcher(".", 0, 1000, block_size, max_size)
+  var radio = Watcher("", 0, 1000, block_size, max_size)
   for slot in 0..4 { expect radio.hear(slot, idle).is_last_miss == (slot == 3) }
   radio
 }
 
 // Cycles from before pages had a folder's mark are like this.
 test "awake or asleep, a watcher can follow pages that don't name their folder" {
-  var radio = each(wide_awake(64), Watcher(".", 4, 1000, 64))
+  var radio = each(wide_awake(64), Watcher("", 4, 1000, 64))
   expect play(edit radio, Volume([source("a/b", :normal, 3)], 64), 4, (_, heard) => {
     Block { ..heard, edition: if heard.kind is :part { heard.edition } else { 7 } }.encode(64)
   }) == [Update { path: "a/b", what: :new([0, 1, 2]) }]
@@ -230,7 +230,13 @@ fn file_at(name: Str, slot: Int, size: u32 = 1) -> Entry {
 }
 
 // The top folder's page is the root. `id` has the index's edition and the page's number.
-fn Watcher.hear_page(edit self, now: Slot, folder: Str, id: (u32, u32), entries: [Entry]) -> Turn {
+fn Watcher.hear_page(
+  edit self,
+  now: Slot,
+  folder: Folder,
+  id: (u32, u32),
+  entries: [Entry],
+) -> Turn {
   kind: block.Kind = if folder.is_empty() { :root } else { :page }
   (marked, payload) = (edition.of_page(id.0, folder), page.encode(entries, now))
   @hear(now, Block { kind, edition: marked, number: id.1, to_root: 5, payload }.encode(256))
@@ -245,7 +251,7 @@ fn Watcher.hear_file(edit self, now: Slot, name: Str) -> Turn {
 fn holding_two(max_size: MaxSize? = none) -> Watcher {
   var radio = Watcher("w", 0, 10, 256, max_size)
   _ = radio.hear_page(0, "", (1, 9), [folder_at("w", 0, 1)])
-  _ = radio.hear_page(1, "w", (1, 0), [file_at("1", 2), file_at("2", 3)])
+  _ = radio.hear_page(1, "w/", (1, 0), [file_at("1", 2), file_at("2", 3)])
   _ = radio.hear_file(2, "1")
   _ = radio.hear_file(3, "2")
   _ = radio.hear_page(10, "", (1, 9), [folder_at("w", 0, 11)])
@@ -262,7 +268,7 @@ test "another page of the right folder withdraws nothing, and is a miss only if 
 
   for (entries, is_miss) in cases {
     var radio = holding_two()
-    turn = radio.hear_page(11, "w", (2, 0), entries)
+    turn = radio.hear_page(11, "w/", (2, 0), entries)
     expect turn.has_timed_root == is_miss and radio.misses == Int(is_miss)
     expect radio.shelf.held.size == 2
   }
@@ -277,7 +283,7 @@ test "a file that's too large is no help on another page, but may show that it's
 
   for (entries, begun, is_miss) in cases {
     var radio = holding_two(max_size: 1)
-    expect radio.hear_page(11, "w", (2, 0), entries).updates.map(update => update.path) == begun
+    expect radio.hear_page(11, "w/", (2, 0), entries).updates.map(update => update.path) == begun
     expect radio.misses == Int(is_miss) and radio.shelf.held.size == 2
   }
 }
@@ -288,21 +294,21 @@ test "a page's oversize and withdrawn files are in one order of path" {
     ("2", [shelf.Happening.withdrawn, :oversize]),
   )
   var radio = holding_two(max_size: 1)
-  expect radio.hear_page(11, "w", (1, 0), [file_at(name, 50, size: 2)]).updates
+  expect radio.hear_page(11, "w/", (1, 0), [file_at(name, 50, size: 2)]).updates
     == [Update { path: "w/1", what: reasons[0] }, Update { path: "w/2", what: reasons[1] }]
 }
 
 test "a watcher that's staying awake neither keeps nor waits for a file that's too large" {
   var radio = wide_awake(256, max_size: 1)
   _ = radio.hear_page(4, "", (1, 9), [folder_at("w", 0, 5)])
-  _ = radio.hear_page(5, "w", (1, 0), [
+  _ = radio.hear_page(5, "w/", (1, 0), [
     file_at("1", 50),
     file_at("2", 51),
     file_at("3", 52, size: 2),
   ])
 
   // The first file grows, and then a part of its old edition comes.
-  _ = radio.hear_page(6, "w", (each(1, 2), 0), [file_at("1", 50, size: 2), file_at("2", 51)])
+  _ = radio.hear_page(6, "w/", (each(1, 2), 0), [file_at("1", 50, size: 2), file_at("2", 51)])
   expect radio.hear_file(7, "1") == Turn {}
   expect radio.hear_file(8, "2").has_caught_up
 }
@@ -310,10 +316,10 @@ test "a watcher that's staying awake neither keeps nor waits for a file that's t
 test "a check that's sure of a page can withdraw a file, though another came to it unsure" {
   var radio = holding_two()
   ranges = [Entry { name: "1", target: :range(link_at(4, 25)) }]
-  _ = radio.hear_page(11, "w", (2, 5), ranges)
+  _ = radio.hear_page(11, "w/", (2, 5), ranges)
   _ = radio.hear_page(20, "", (2, 9), [folder_at("w", 5, 21)])
-  _ = radio.hear_page(21, "w", (2, 5), ranges)
-  expect radio.hear_page(25, "w", (2, 4), [file_at("1", 50)]).updates
+  _ = radio.hear_page(21, "w/", (2, 5), ranges)
+  expect radio.hear_page(25, "w/", (2, 4), [file_at("1", 50)]).updates
     == [Update { path: "w/2", what: :withdrawn }]
 }
 
@@ -323,7 +329,7 @@ test "a check that missed a page, or isn't sure of one, doesn't bring a watcher 
   folders = [folder_at("v", 1, 5), folder_at("w", 0, 6)]
   _ = radio.hear_page(4, "", (1, 9), folders.last_items(1 + Int(has_missed)))
   _ = radio.hear_file(5, "other")
-  _ = radio.hear_page(6, "w", (if is_sure { 1 } else { 2 }, 0), [file_at("1", 7)])
+  _ = radio.hear_page(6, "w/", (if is_sure { 1 } else { 2 }, 0), [file_at("1", 7)])
   expect radio.hear_file(7, "1").has_caught_up == (is_sure and not has_missed)
 }
 
@@ -334,8 +340,8 @@ test "a root page that's the third miss still counts as read, and no plan is los
     expect turn.is_last_miss == (slot == 3)
   }
 
-  _ = radio.hear_page(4, "w", (1, 0), [file_at("1", 50)])
-  _ = radio.hear_page(5, "w", (2, 0), [file_at("2", 6)])
+  _ = radio.hear_page(4, "w/", (1, 0), [file_at("1", 50)])
+  _ = radio.hear_page(5, "w/", (2, 0), [file_at("2", 6)])
   turn = radio.hear_file(6, "1")
   expect turn.has_caught_up and turn.sleep == 999
 }

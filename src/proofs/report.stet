@@ -4,20 +4,12 @@ part of report
 // Take any volume, any row of its report and any starting slot. On a clear channel, the real
 // receiver gets just that file from the recorded bytes, within the row's worst wait, unless it's
 // told to give up before then.
-pub fn is_wait_kept(
-  built: Volume,
-  row: Size,
-  path: Str,
-  start: Size,
-  patience: Patience,
-  seed: Int,
-) -> Bool {
+pub fn is_wait_kept(built: Volume, row: Size, start: Size, patience: Patience, seed: Int) -> Bool {
   claim result
 
   cost = costs(built)[row]
   file = built.files[cost.file].source
-  is_asked_for = path.trim_prefix("/") == file.path
-  if not is_asked_for or patience * built.schedule.cycle_slots() < cost.worst_wait { return true }
+  if patience * built.schedule.cycle_slots() < cost.worst_wait { return true }
 
   aim = Goal { built, number: cost.file, deadline: start + cost.worst_wait }
   prove every trip: Itinerary {
@@ -33,9 +25,9 @@ pub fn is_wait_kept(
   conditions = Conditions { loss: 0, patience }
 
   // So the goal can be met on this channel, and `fetch` claims to meet any such goal.
-  prove air.allows(aim, path, start, conditions)
+  prove air.allows(aim, file.path, start, conditions)
 
   var noise = random.new(seed)
-  reception = air.fetch(path, start, conditions, edit noise, (_, _) => {})
+  reception = air.fetch(file.path, start, conditions, edit noise, (_, _) => {})
   reception.outcome == :delivered(file.contents) and reception.wait <= cost.worst_wait
 }
