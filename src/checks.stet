@@ -3,7 +3,8 @@
 import sorted { SortedMap }
 import ./beat { Beat }
 import ./block { Block }
-import ./lead { Lead, PageId, Reading }
+import ./lead { Lead, Reading }
+import ./page_id { PageId }
 import ./receiver { Slot }
 
 // A check goes by the slot of its root page.

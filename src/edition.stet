@@ -30,22 +30,14 @@ pub fn of_index(paths: [Str]) -> IndexEdition {
 
 // Returns the index's edition, followed by 32 bits that say which folder the page is for.
 pub fn of_page(index: IndexEdition, folder: Folder) -> Edition {
-  claim index_of(result) == index and is_for_folder(result, folder)
+  claim index_of(result) == index and mark_of(result) == folder_mark(folder)
 
   (u64(index) << 32) + folder_mark(folder)
-}
-
-// Returns the edition that a subfolder's pages have, if a page of `folder` has this one. In a cycle
-// from before pages had marks, they all have the same.
-pub fn of_subfolder(page: Edition, folder: Folder, subfolder: Folder) -> Edition {
-  if is_for_folder(page, folder) { of_page(index_of(page), subfolder) } else { page }
 }
 
 pub fn index_of(page: Edition) -> IndexEdition { u32(page >> 32) }
 
 pub fn mark_of(page: Edition) -> u32 { u32.wrap(page) }
-
-pub fn is_for_folder(page: Edition, folder: Folder) -> Bool { mark_of(page) == folder_mark(folder) }
 
 // A mark is a digest of the folder's own path, which has no slash at its end.
 pub fn folder_mark(folder: Folder) -> u32 { u32.wrap(of_file(folder.trim_suffix("/"), [])) }

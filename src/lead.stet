@@ -1,16 +1,10 @@
 // Reads a page for a watcher, which wants every name in a span of paths.
 import ./beat { Beat }
-import ./block { Block, Edition }
-import ./edition { IndexEdition }
+import ./block { Block }
 import ./page { Entry, Listing }
+import ./page_id { PageId, id_of }
 import ./span { Span }
 import ./spelling { Folder }
-
-// Pages that share this have the same names. Two indexes can share a digest, so it has the
-// folder's mark too.
-pub data PageId { index: IndexEdition, number: u32, mark: u32 }
-
-pub PageId is Ordered
 
 // How much a watcher knows of a page's place in the index, from most to least.
 pub type Trust =
@@ -30,12 +24,6 @@ pub data Reading {
   gaps: List<Span>,  // the lead's paths that no entry stands for
 }
 
-pub fn PageId.new(marked: Edition, number: u32) -> PageId {
-  PageId { index: edition.index_of(marked), number, mark: edition.mark_of(marked) }
-}
-
-pub fn id_of(heard: Block) -> PageId { PageId(heard.edition, heard.number) }
-
 pub fn to_root(heard: Block, watched: Span) -> Lead {
   Lead { page: id_of(heard), folder: "", paths: watched, trust: :traced }
 }
@@ -46,9 +34,9 @@ pub fn by_mark(heard: Block, folder: Folder) -> Lead {
 }
 
 // Returns none if the page is of no use in place of this one.
-fn Lead.trust_in(self, heard: Block) -> Trust? {
-  if id_of(heard) == @page { return @trust }
-  if edition.is_for_folder(heard.edition, @folder) { :adrift } else { none }
+fn Lead.trust_in(self, heard: PageId) -> Trust? {
+  if heard == @page { return @trust }
+  if heard.is_for(@folder) { :adrift } else { none }
 }
 
 // Reads the page that came for this lead. Returns none if it's another folder's.
@@ -58,21 +46,21 @@ pub fn Lead.read(self, heard: Block, entries: [Entry], watched: Span) -> Reading
     id_of(heard) == @page and @trust is not :adrift
   }
 
-  trust = try @trust_in(heard)
   id = id_of(heard)
+  trust = try @trust_in(id)
   var files = List<(Text, Listing)>(), links = List<(Lead, Beat)>(), covered = List<Span>()
   for at, entry in entries {
     paths = @span_of(entries, at).clipped(watched) else continue
     match entry.target {
       :file(listing) => files.push(("{@folder}{entry.name}", listing))
       :range(link) => {
-        below = PageId { ..id, number: link.number }
+        below = id.through_range(link)
         links.push((Lead { page: below, folder: @folder, paths, trust }, link.beat))
       }
       :folder(link) => {
         folder = "{@folder}{entry.name}/"
         inner = Lead {
-          page: PageId(edition.of_subfolder(heard.edition, @folder, folder), link.number),
+          page: id.through_folder(link, @folder, folder),
           folder,
           paths,
           trust: if trust is :traced { :traced } else { :marked },

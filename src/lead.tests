@@ -1,5 +1,6 @@
 import ./samples { Place, Sketch, source, volume_of }
 import ./volume { Volume }
+import ./edition
 
 // Reads the page of this number, in place of the one that the lead is for.
 fn Lead.read_from(self, built: Volume, number: Size, watched: Span) -> Reading? {

@@ -11,6 +11,7 @@ import ./goal { Goal }
 import ./index
 import ./lookout { Lookout }
 import ./page { Link, Listing }
+import ./page_id { PageId, id_of }
 import ./spelling { PlainPath }
 import ./track { Track }
 
@@ -42,12 +43,12 @@ pub data Step {
   is_last_miss: Bool = false,  // the receiver stays awake from here on
 }
 
-// `depth` is which of the path's names to look for on the page. `sure_in` is the edition, mark and
-// all, with which the linked page is sure to be the one for that name, if any is known.
+// `depth` is which of the path's names to look for on the page. `sure` is the page that's sure to
+// be the one for that name, if any is known.
 type State =
   | tuning_in  // it doesn't know when the root page comes
   | awaiting_root
-  | awaiting_page(sure_in: Edition?, link: Link, depth: Size)
+  | awaiting_page(sure: PageId?, timing: Beat, depth: Size)
   | awaiting_part(track: Track, number: Size)
   | staying_awake(Lookout)
 
@@ -70,7 +71,7 @@ pub type Receiver {
   }
   claim match @state {
     :tuning_in | :awaiting_root | :staying_awake(_) => true
-    :awaiting_page(_, link, depth) => is_in_range(link.beat) and depth < @path.parts('/').size
+    :awaiting_page(_, timing, depth) => is_in_range(timing) and depth < @path.parts('/').size
     :awaiting_part(timing, _) => is_track_in_range(timing) and @file is not none
   }
 
@@ -195,9 +196,7 @@ fn is_miss(event: Event, heard: Block, stage_before: Int?, stage_after: Int?) ->
 
 fn Receiver.stay_awake(edit self) {
   var lookout = Lookout(@path)
-  if @state is :awaiting_page(some(sure_in), link, depth) {
-    lookout.add_lead(sure_in, link.number, depth)
-  }
+  if @state is :awaiting_page(some(sure), _, depth) { lookout.add_lead(sure, depth) }
 
   @state = :staying_awake(lookout)
 }
@@ -232,10 +231,9 @@ fn Receiver.follow(edit self, now: Slot, heard: Block) -> Step {
 
   match @state {
     :tuning_in | :awaiting_root | :staying_awake(_) => {}
-    :awaiting_page(sure_in, link, depth) => {
+    :awaiting_page(sure, _, depth) => {
       if heard.kind is :page {
-        is_sure = sure_in == heard.edition and heard.number == link.number
-        return @read_page(now, heard, depth, is_sure)
+        return @read_page(now, heard, depth, is_sure: sure == id_of(heard))
       }
     }
     :awaiting_part(_, number) => {
@@ -268,7 +266,7 @@ fn Receiver.keep_waiting(edit self, now: Slot) -> Next {
       @state = :tuning_in
       :wake_at(now + 1)
     }
-    :awaiting_page(_, link, _) => :wake_at(link.beat.next(now + 1))
+    :awaiting_page(_, timing, _) => :wake_at(timing.next(now + 1))
     :awaiting_part(timing, _) => @await_part(now, timing)
     :staying_awake(_) => :wake_at(now + 1)
   }
@@ -288,9 +286,8 @@ fn Receiver.read_page(edit self, now: Slot, heard: Block, depth: Size, is_sure: 
 
   names = @path.split('/').list()
   folder = spelling.folder_at(@path, depth)
-  if not is_sure and not edition.is_for_folder(heard.edition, folder) {
-    return @start_over(now, heard)
-  }
+  id = id_of(heard)
+  if not is_sure and not id.is_for(folder) { return @start_over(now, heard) }
 
   is_last = depth == names.size - 1
   name = names[depth]
@@ -304,10 +301,11 @@ fn Receiver.read_page(edit self, now: Slot, heard: Block, depth: Size, is_sure: 
 
   target = page.look_up(heard.payload, name, now) catch _ { return @carry_on(now) }
   match target {
-    some(:range(link)) => @descend(if is_sure { heard.edition } else { none }, link, depth)
+    some(:range(link)) =>
+      @descend(if is_sure { id.through_range(link) } else { none }, link.beat, depth)
     some(:folder(link)) if not is_last => {
       subfolder = spelling.folder_at(@path, depth + 1)
-      @descend(edition.of_subfolder(heard.edition, folder, subfolder), link, depth + 1)
+      @descend(id.through_folder(link, folder, subfolder), link.beat, depth + 1)
     }
     some(:file(listing)) if is_last => @open(now, listing)
     _ if not is_sure => @start_over(now, heard)
@@ -315,11 +313,11 @@ fn Receiver.read_page(edit self, now: Slot, heard: Block, depth: Size, is_sure: 
   }
 }
 
-fn Receiver.descend(edit self, sure_in: Edition?, link: Link, depth: Size) -> Step {
-  proved require is_in_range(link.beat) and depth < @path.parts('/').size
+fn Receiver.descend(edit self, sure: PageId?, timing: Beat, depth: Size) -> Step {
+  proved require is_in_range(timing) and depth < @path.parts('/').size
 
-  @state = :awaiting_page(sure_in, link, depth)
-  Step { event: :descended, next: :wake_at(link.beat.first) }
+  @state = :awaiting_page(sure, timing, depth)
+  Step { event: :descended, next: :wake_at(timing.first) }
 }
 
 fn Receiver.open(edit self, now: Slot, listing: Listing) -> Step {

@@ -1,6 +1,6 @@
 import ./beat { Beat }
 import ./edition
-import ./lead { PageId }
+import ./page_id { PageId }
 import ./track { Track }
 
 // Each of these files is one byte long, unless it's given a size.

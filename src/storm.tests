@@ -95,7 +95,7 @@ test "every town's advisory arrives, at whatever pace bulletins come and go" {
 
 // Every page of the one folder passes for a page of the other.
 test "a folder with the same mark and the same file name doesn't keep the file from arriving" {
-  expect edition.is_for_folder(edition.of_page(0, "t25182/"), "t81869/")
+  expect edition.folder_mark("t25182/") == edition.folder_mark("t81869/")
   twins = [samples.source("t25182/f", :normal, 300), samples.source("t81869/f", :normal, 300, 1)]
   editions = List.filled_by(2, extra => {
     Volume(twins + [samples.source("news", :critical, 40 + 100 * extra)], 64)

@@ -1,8 +1,9 @@
 // Reads the index for a watcher that's staying awake, and so hears its pages in any order.
 import ./block { Block }
 import ./edition { IndexEdition }
-import ./lead { Lead, PageId, Reading }
+import ./lead { Lead, Reading }
 import ./page { Entry }
+import ./page_id { PageId, id_of }
 import ./span { Span }
 
 pub type Survey {
@@ -33,7 +34,7 @@ fn Survey.add_lead(edit self, next: Lead) {
 
 // Returns none if nothing has led to the page.
 pub fn Survey.read(edit self, heard: Block, entries: [Entry], watched: Span) -> Reading? {
-  id = lead.id_of(heard)
+  id = id_of(heard)
   if heard.kind is :root and @rooted.add(id.index) { @add_lead(lead.to_root(heard, watched)) }
 
   reading = try (try @leads.get(id)).read(heard, entries, watched)

@@ -6,6 +6,7 @@ import ./checks { Checks }
 import ./edition
 import ./lead { Lead, Reading }
 import ./page { Entry }
+import ./page_id { id_of }
 import ./receiver { Slot }
 import ./shelf { MaxSize, Shelf, Update }
 import ./span { Span }
@@ -166,7 +167,7 @@ fn Watcher.overhear(edit self, now: Slot, heard: Block, entries: [Entry], edit t
     return
   }
 
-  folders = @folders.get(edition.mark_of(heard.edition))?.keys() else return
+  folders = @folders.get(id_of(heard).mark)?.keys() else return
   for folder in folders {
     reading =
       lead.by_mark(heard, folder).read(heard, entries, @watched) else panic("it has the mark")

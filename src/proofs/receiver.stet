@@ -9,11 +9,12 @@ pub spec fn Receiver.is_on_course(self, aim: Goal, now: Size) -> Bool {
     :tuning_in => @file is none and aim.can_be_met(now)
     :awaiting_root =>
       @file is none and aim.can_be_met(now) and built.cargo_at(now) == :page(built.pages.size - 1)
-    :awaiting_page(sure_in, link, depth) => @file is none
-      and link.number < built.pages.size - 1
-      and sure_in is some(marked)
-      and built.is_page_edition(marked, link.number)
-      and is_at_page(aim, link.number, depth, now)
+    :awaiting_page(sure, _, depth) => @file is none
+      and sure is some(id)
+      and id.number < built.pages.size - 1
+      and id.index == built.index_edition
+      and id.is_for(built.pages[id.number].folder)
+      and is_at_page(aim, id.number, depth, now)
     :awaiting_part(timing, number) => @file is some(file)
       and is_collecting(aim, file, timing, now)
       and number < file.count
@@ -84,9 +85,9 @@ pub proof fn courses_end_in_time(radio: Receiver, aim: Goal, now: Size) {
   match radio.state {
     :tuning_in | :awaiting_root =>
       goal.time_runs_out(aim, aim.route_from(aim.built.pages.size - 1, 0), now, now)
-    :awaiting_page(_, link, depth) =>
-      goal.time_runs_out(aim, aim.route_from(link.number, depth)[1..], now + 1, now)
-    :awaiting_part(_, _) | :staying_awake(_) => {}
+    :awaiting_page(some(id), _, depth) =>
+      goal.time_runs_out(aim, aim.route_from(id.number, depth)[1..], now + 1, now)
+    :awaiting_page(none, _, _) | :awaiting_part(_, _) | :staying_awake(_) => {}
   }
 }
 
