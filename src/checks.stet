@@ -4,8 +4,8 @@ import sorted { SortedMap }
 import ./beat { Beat }
 import ./block { Block }
 import ./lead { Lead, Reading }
+import ./listener { Slot }
 import ./page_id { PageId }
-import ./receiver { Slot }
 
 // A check goes by the slot of its root page.
 pub data Visit { lead: Lead, beat: Beat, learned_at: Slot, checks: Set<Slot> }

@@ -1,7 +1,8 @@
 // Puts a receiver's doings into words.
 import printf
 import ./channel { Reception }
-import ./receiver { Event, Step }
+import ./listener { Event }
+import ./receiver { Step }
 import ./shelf { Update }
 import ./watcher { Turn }
 

@@ -2,8 +2,8 @@
 import sorted { SortedSet }
 import ./assembly { Assembly }
 import ./block { Block, BlockSize, Edition }
+import ./listener { Event, Slot }
 import ./page { Listing }
-import ./receiver { Event, Slot }
 import ./track { Track }
 import ./edition
 

@@ -9,31 +9,14 @@ import ./block { Block, BlockSize, Edition }
 import ./edition
 import ./goal { Goal }
 import ./index
+import ./listener { Event, Slot, last_slot, max_misses }
 import ./lookout { Lookout }
 import ./page { Link, Listing }
 import ./page_id { PageId, id_of }
 import ./spelling { PlainPath }
 import ./track { Track }
 
-// This is over a million years at a thousand slots a second. It leaves room to add a wait.
-const last_slot = 1 << 55
-pub type Slot = Int where 0 <= it <= last_slot
-
-// A receiver stays awake from this many misses on.
-pub const max_misses = 3
 type Misses = Int where 0 <= it < max_misses
-
-// What a receiver made of one slot.
-pub type Event =
-  | noise  // the block was lost or damaged
-  | stray  // it wasn't wanted, but said when the root page comes
-  | unwanted  // it was of no use to a receiver that's staying awake
-  | descended  // a page led to another page
-  | found(blocks: Size, kept: Size)  // a page listed the file
-  | replaced(blocks: Size, dropped: Size)  // a page listed another edition than the one being read
-  | part(Size)  // a part of the file was kept
-  | spoiled  // the whole file didn't match its edition, and was dropped
-  | absent  // the index has no such file
 
 pub type Next = wake_at(Size) | deliver(List<u8>) | no_such_file
 

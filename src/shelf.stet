@@ -4,8 +4,8 @@ import ./block { Block, BlockSize, Edition }
 import ./downloads { Downloads }
 import ./edition { IndexEdition }
 import ./lead { Reading }
+import ./listener { Event, Slot }
 import ./page { Listing }
-import ./receiver { Event, Slot }
 import ./span { PathKey, Span }
 
 pub type Happening =

@@ -3,7 +3,8 @@ import random
 import ./channel { Channel, Conditions, Percent }
 import ./cycle { Cycle }
 import ./edition
-import ./receiver { Event, Receiver }
+import ./listener { Event }
+import ./receiver { Receiver }
 import ./samples { Place, Sketch, volume_of }
 import ./volume { Volume }
 

@@ -5,9 +5,9 @@ import ./block { Block, BlockSize, Edition }
 import ./checks { Checks }
 import ./edition
 import ./lead { Lead, Reading }
+import ./listener { Slot }
 import ./page { Entry }
 import ./page_id { id_of }
-import ./receiver { Slot }
 import ./shelf { MaxSize, Shelf, Update }
 import ./span { Span }
 import ./spelling { Folder, PlainPath }
@@ -108,7 +108,7 @@ pub fn Watcher.hear(edit self, now: Slot, bytes: [u8]) -> Turn {
 
     if @checks.is_tuning_in { @tune_in(now, heard, entries, edit turn) }
     @catch_up(edit turn)
-    if @misses == receiver.max_misses { @stay_awake(heard, entries, edit turn) }
+    if @misses == listener.max_misses { @stay_awake(heard, entries, edit turn) }
   } else {
     turn.is_lost = true
     @checks.carry_on(now)
