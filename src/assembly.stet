@@ -1,6 +1,9 @@
 // The parts of one edition of one file that a receiver has heard so far. Nothing else joins blocks.
 import ./beat { Positive, steps }
 import ./block { Block, BlockSize, Edition }
+import ./edition { of_file }
+import ./listener { Event }
+import ./page { Listing }
 
 pub type Assembly {
   pub readonly edition: Edition,
@@ -13,6 +16,9 @@ pub type Assembly {
 }
   claim (@count - 1) * @part_size <= @size <= @count * @part_size and @count <= 1 << 27
   claim every number, payload in @parts { 0 <= number < @count and payload.size == @part_size }
+
+// What came of keeping a part.
+pub type Progress = partial | whole(List<u8>) | spoiled
 
 // Any number of blocks, as they were heard.
 pub spec data History { blocks: List<List<u8>> }
@@ -67,6 +73,19 @@ pub fn Assembly.new(edition: Edition, size: u32, block_size: BlockSize) -> Assem
   }
 }
 
+pub fn Assembly.is_of(self, listing: Listing) -> Bool {
+  @edition == listing.edition and @size == listing.size
+}
+
+// Keeps the parts that are held, unless the listing is of another edition.
+pub fn Assembly.note_listing(edit self, listing: Listing, block_size: BlockSize) -> Event {
+  held = @held()
+  if @is_of(listing) { return :found(@count, held) }
+
+  self = Assembly(listing.edition, listing.size, block_size)
+  if held == 0 { :found(@count, 0) } else { :replaced(@count, held) }
+}
+
 pub fn Assembly.has(self, number: Int) -> Bool { @parts.has(number) }
 
 pub fn Assembly.held(self) -> Size { @parts.size }
@@ -75,7 +94,7 @@ pub spec fn Assembly.lacks_a_part(self) -> Bool {
   any number in 0..@count { not @has(number) }
 }
 
-pub fn Assembly.is_whole(self) -> Bool {
+fn Assembly.is_whole(self) -> Bool {
   claim result == not @lacks_a_part()
 
   proof pigeonhole_in_range(@parts.keys(), number => number, 0, @count)
@@ -117,8 +136,23 @@ pub fn Assembly.accepts(self, heard: Block) -> Bool {
     and heard.payload.size == @part_size
 }
 
+// Keeps a part. If it's the last one, the file is joined, and the assembly starts again.
+pub fn Assembly.keep(edit self, path: Str, heard: Block) -> Progress {
+  require @accepts(heard)
+  claim if result is :whole(contents) { of_file(path, contents) == @edition }
+
+  _ = @add(heard)
+  if not @is_whole() { return :partial }
+
+  contents = @join() else panic("every part is held")
+  @parts = Map()
+
+  // The digest catches the rare damage that gets past a block's checksum.
+  if of_file(path, contents) == @edition { :whole(contents) } else { :spoiled }
+}
+
 // Keeps the block if it's a part of this edition, and returns whether it was.
-pub fn Assembly.add(edit self, heard: Block) -> Bool {
+fn Assembly.add(edit self, heard: Block) -> Bool {
   claim @edition == old @edition
   claim if heard.edition != @edition { not result and identical(self, old self) }
   claim if result { @has(heard.number) }
@@ -144,7 +178,7 @@ pub fn Assembly.add(edit self, heard: Block) -> Bool {
 }
 
 // Returns the file, or none if a part is missing.
-pub fn Assembly.join(self) -> List<u8>? {
+fn Assembly.join(self) -> List<u8>? {
   claim if every number in 0..@count { @has(number) } { result is not none }
   claim if result is some(joined) { joined.size == @size }
   claim every file: List<u8> {

@@ -1,11 +1,11 @@
 // The files that a watcher has begun and not finished, and when the next part of each comes.
 import sorted { SortedSet }
-import ./assembly { Assembly }
+import ./assembly { Assembly, Progress }
 import ./block { Block, BlockSize, Edition }
+import ./edition
 import ./listener { Event, Slot }
 import ./page { Listing }
 import ./track { Track }
-import ./edition
 
 data Plan { slot: Int, number: Size }
 
@@ -15,8 +15,6 @@ data Download {
   listed_at: Slot,
   plan: Plan? = none,  // after a miss there's none, until the file is listed again
 }
-
-pub type Progress = partial | whole(List<u8>) | spoiled
 
 pub type Downloads {
   block_size: BlockSize,
@@ -46,31 +44,21 @@ pub spec fn is_edition_of(heard: Block, path: Str, contents: [u8]) -> Bool {
 
 pub fn Downloads.next_slot(self) -> Int? { @by_slot.first().map(first => first.0) }
 
-// Starts a file or goes on with it. The parts that are held are kept, unless the listing is of
-// another edition. Returns none if the file was under way already.
+// Starts a file or goes on with it. Returns none if this edition was under way already.
 pub fn Downloads.open(edit self, path: Str, listing: Listing, now: Slot) -> Event? {
-  if edit @files.get(path) is some(file)
-      and file.parts.edition == listing.edition
-      and file.parts.size == listing.size {
-    event: Event? = if file.plan is none {
-      :found(file.parts.count, file.parts.held())
-    } else {
-      none
-    }
+  parts = Assembly(listing.edition, listing.size, @block_size)
+  edit file = @files.get_or_insert(path, Download { parts, track: listing.track, listed_at: now })
+  (file.track, file.listed_at) = (listing.track, now)
 
-    (file.track, file.listed_at) = (listing.track, now)
-    @await_part(path, now)
-    return event
+  var event: Event? = none
+  if file.plan is none or not file.parts.is_of(listing) {
+    _ = @by_edition.remove((file.parts.edition, path))
+    _ = @by_edition.add((listing.edition, path))
+    event = file.parts.note_listing(listing, @block_size)
   }
 
-  dropped = @files.get(path)?.parts.held() else 0
-  _ = @drop(path)
-  parts = Assembly(listing.edition, listing.size, @block_size)
-  blocks = parts.count
-  @files[path] = Download { parts, track: listing.track, listed_at: now }
-  _ = @by_edition.add((listing.edition, path))
   @await_part(path, now)
-  if dropped == 0 { :found(blocks, 0) } else { :replaced(blocks, dropped) }
+  event
 }
 
 // Returns whether the file had been begun.
@@ -101,23 +89,14 @@ pub fn Downloads.keep(edit self, path: Str, heard: Block, now: Slot) -> Progress
     (old self).size_of(path) is some(size) and contents.size == size
   }
 
-  edit parts = @files[path].parts
-  if not parts.add(heard) { panic("the block is one of this file's") }
-  if not parts.is_whole() {
-    @await_part(path, now)
-    return :partial
+  progress = @files[path].parts.keep(path, heard)
+  match progress {
+    :partial => @await_part(path, now)
+    :whole(_) => _ = @drop(path)
+    :spoiled => @set_plan(path, none)
   }
 
-  // The digest catches the rare damage that gets past a block's checksum.
-  contents = parts.join() else panic("every part is held")
-  parts = Assembly(parts.edition, parts.size, @block_size)
-  if edition.of_file(path, contents) == parts.edition {
-    _ = @drop(path)
-    return :whole(contents)
-  }
-
-  @set_plan(path, none)
-  :spoiled
+  progress
 }
 
 // Has each file whose part didn't come go on to the next one that it lacks.

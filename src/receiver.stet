@@ -198,7 +198,7 @@ fn Receiver.overhear(edit self, now: Slot, heard: Block) -> Step {
   event: Event = match finding {
     :nothing => :unwanted
     :lead => :descended
-    :listed(listing) => @note_edition(listing)
+    :listed(listing) => @note_listing(listing)
     :absent => return Step { event: :absent, next: :no_such_file }
   }
 
@@ -311,7 +311,7 @@ fn Receiver.open(edit self, now: Slot, listing: Listing) -> Step {
     }
   }
 
-  event = @note_edition(listing)
+  event = @note_listing(listing)
   prove every aim: Goal {
     if @is_after(aim) and old @file is none and is_listing_of(aim, listing, now) {
       @is_collecting(aim, listing.track, now + 1)
@@ -321,18 +321,13 @@ fn Receiver.open(edit self, now: Slot, listing: Listing) -> Step {
   Step { event, next: @await_part(now, listing.track) }
 }
 
-// Keeps the parts that are held, unless the listing is of another edition.
-fn Receiver.note_edition(edit self, listing: Listing) -> Event {
-  held = @file?.held() else 0
-  is_same = @file is some(file) and file.edition == listing.edition and file.size == listing.size
-  if not is_same { @file = Assembly(listing.edition, listing.size, @block_size) }
-
-  blocks = @listed_file().count
-  if is_same or held == 0 { :found(blocks, held) } else { :replaced(blocks, held) }
+fn Receiver.note_listing(edit self, listing: Listing) -> Event {
+  if @file is none { @file = Assembly(listing.edition, listing.size, @block_size) }
+  @listed_file().note_listing(listing, @block_size)
 }
 
 fn Receiver.keep_part(edit self, now: Slot, heard: Block) -> Step {
-  proved require @file is not none and @was_heard(heard)
+  proved require @file is some(file) and file.accepts(heard) and @was_heard(heard)
   claim if result.next is :deliver(contents) {
     @has_heard(contents, edition.of_file(@path, contents))
   }
@@ -342,29 +337,25 @@ fn Receiver.keep_part(edit self, now: Slot, heard: Block) -> Step {
   }
 
   @misses = 0
-  edit file = @listed_file()
-  _ = file.add(heard)
-  prove every aim: Goal {
-    if (old self).is_keeping(aim, heard, now) {
-      old @state is :awaiting_part(timing, _) and is_collecting(aim, file, timing, now + 1)
+  edit file = @file else panic("a page has listed the file")
+  match take file.keep(@path, heard) {
+    :partial => {
+      prove every aim: Goal {
+        if (old self).is_keeping(aim, heard, now) {
+          @state is :awaiting_part(timing, _) and @is_collecting(aim, timing, now + 1)
+        }
+      }
+
+      Step { event: :part(heard.number), next: @keep_waiting(now) }
     }
-  }
-
-  if not file.is_whole() {
-    return Step { event: :part(heard.number), next: @keep_waiting(now) }
-  }
-
-  // The digest catches the rare damage that gets past a block's checksum.
-  contents = file.join() else panic("every part is held")
-  if edition.of_file(@path, contents) == file.edition {
-    (@file, @state) = (none, :tuning_in)
-    return Step { event: :part(heard.number), next: :deliver(contents) }
-  }
-
-  @file = Assembly(file.edition, file.size, @block_size)
-  Step {
-    event: :spoiled,
-    next: if @state is :staying_awake(_) { :wake_at(now + 1) } else { @await_root(now, heard) },
+    :whole(contents) => {
+      (@file, @state) = (none, :tuning_in)
+      Step { event: :part(heard.number), next: :deliver(contents) }
+    }
+    :spoiled => Step {
+      event: :spoiled,
+      next: if @state is :staying_awake(_) { :wake_at(now + 1) } else { @await_root(now, heard) },
+    }
   }
 }
 
