@@ -128,18 +128,6 @@ pub fn Receiver.hear(edit self, now: Slot, bytes: [u8]) -> Step {
 
   @history = proof_only(History { blocks: @history.blocks + [bytes] })
   heard = block.decode(bytes) else return @carry_on(now)
-  prove every aim: Goal {
-    if aim.can_be_met(now) and aim.built.is_true_block(bytes, now) {
-      if heard.kind is :root {
-        is_at_page(aim, heard.number, 0, now)
-      } else {
-        aim.can_be_met(now + heard.to_root)
-      }
-    }
-  } by {
-    roots_are_awaited(aim, now, heard.to_root)
-  }
-
   if @state is :staying_awake(_) { return @overhear(now, heard) }
 
   before = @stage()
@@ -209,6 +197,28 @@ fn Receiver.overhear(edit self, now: Slot, heard: Block) -> Step {
 fn Receiver.follow(edit self, now: Slot, heard: Block) -> Step {
   proved require heard.to_root > 0 and @was_heard(heard)
   claim if result.next is :wake_at(slot) { now < slot <= now + (1 << 32) }
+
+  // On a clear channel it keeps its course, and never misses.
+  claim every aim: Goal {
+    if (old self).is_on_course(aim, now)
+        and aim.built.tells_truth(heard, now)
+        and heard.payload.size == block.payload_size(@block_size) {
+      @has_kept_course(aim, result.next)
+        and not is_miss(result.event, heard, (old self).stage(), @stage())
+    }
+  }
+
+  prove every aim: Goal {
+    if aim.can_be_met(now) and aim.built.tells_truth(heard, now) {
+      if heard.kind is :root {
+        is_at_page(aim, heard.number, 0, now)
+      } else {
+        aim.can_be_met(now + heard.to_root)
+      }
+    }
+  } by {
+    roots_are_awaited(aim, now, heard.to_root)
+  }
 
   if heard.kind is :root { return @read_page(now, heard, 0, is_sure: true) }
 

@@ -483,7 +483,10 @@ pub proof fn urgent_parts_repeat_as_often(
 
 // Whether a receiver that decodes these bytes in slot `now` learns only what's true.
 pub spec fn Volume.is_true_block(self, bytes: [u8], now: Size) -> Bool {
-  heard = block.decode(bytes) else return false
+  block.decode(bytes) is some(heard) and @tells_truth(heard, now)
+}
+
+pub spec fn Volume.tells_truth(self, heard: Block, now: Size) -> Bool {
   @is_next_root(now + heard.to_root, now) and match @cargo_at(now) {
     none => heard.kind is :idle
     some(:page(number)) => heard.kind
