@@ -24,7 +24,7 @@ pub type MaxSize = Int where it >= 0
 pub type Shelf {
   pub readonly max_size: MaxSize?,
   pub readonly held: Map<Text, Edition> = Map(),
-  pub readonly unfinished: Downloads,
+  unfinished: Downloads,
   known: SortedMap<PathKey, Text> = SortedMap(),  // the paths of both
 
   // The page that's sure to list each unfinished file, in each index where that's known.
@@ -212,6 +212,19 @@ pub fn Shelf.keep_part(edit self, path: Str, heard: Block, now: Slot) -> Happeni
     }
   }
 }
+
+// ## The unfinished files
+// Only the shelf touches its downloads. See downloads.stet for what each of these does.
+
+pub fn Shelf.unfinished_paths(self) -> List<Text> { @unfinished.paths() }
+
+pub fn Shelf.next_slot(self) -> Int? { @unfinished.next_slot() }
+
+pub fn Shelf.awaiting(self, heard: Block, now: Slot) -> List<Text> {
+  @unfinished.awaiting(heard, now)
+}
+
+pub fn Shelf.lacking(self, heard: Block) -> List<Text> { @unfinished.lacking(heard) }
 
 pub fn Shelf.carry_on(edit self, now: Slot) { @unfinished.carry_on(now) }
 

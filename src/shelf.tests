@@ -38,7 +38,7 @@ test "a change that's undone before it arrives is dropped" {
   var files = Shelf(64)
   _ = files.collect("a", 1)
   _ = files.see_listed("a", 2)
-  expect files.see_listed("a", 1) == [:dropped] and files.unfinished.next_slot() is none
+  expect files.see_listed("a", 1) == [:dropped] and files.next_slot() is none
 }
 
 test "files are withdrawn in order of path, and only if they were held" {
@@ -50,7 +50,7 @@ test "files are withdrawn in order of path, and only if they were held" {
     Update { path: "a/b", what: :withdrawn },
     Update { path: "c", what: :dropped },
   ]
-  expect files.unfinished.next_slot() is none
+  expect files.next_slot() is none
 }
 
 test "a held file that grows too large is oversize once, and is then forgotten" {
@@ -63,13 +63,13 @@ test "a held file that grows too large is oversize once, and is then forgotten" 
   }
 
   _ = files.see_listed("a", 3)
-  expect files.see_listed("a", 1, size: 2) == [:oversize] and files.unfinished.next_slot() is none
+  expect files.see_listed("a", 1, size: 2) == [:oversize] and files.next_slot() is none
   expect files.note_page(empty_page(true), 0).is_empty()
 }
 
 test "an unfinished file that grows too large is forgotten" {
   var files = Shelf(64, max_size: 1)
   _ = files.see_listed("a", 1)
-  expect files.see_listed("a", 1, size: 2) == [:dropped] and files.unfinished.next_slot() is none
+  expect files.see_listed("a", 1, size: 2) == [:dropped] and files.next_slot() is none
   expect files.left_out(empty_page(true)).is_empty()
 }

@@ -117,7 +117,7 @@ pub fn Watcher.hear(edit self, now: Slot, bytes: [u8]) -> Turn {
 
   if @is_awake() { return turn }
   turn.sleep = @interval - since_check - 1
-  if checks.earlier(@checks.next_slot(now), @shelf.unfinished.next_slot()) is some(slot) {
+  if checks.earlier(@checks.next_slot(now), @shelf.next_slot()) is some(slot) {
     turn.sleep = min(turn.sleep, slot - now - 1)
   }
 
@@ -136,7 +136,7 @@ fn Watcher.follow_plans(edit self, now: Slot, heard: Block, entries: [Entry], ed
     turn.brings_only(heard.edition, @shelf.max_size)
   }
 
-  gainers = @shelf.unfinished.awaiting(heard, now)
+  gainers = @shelf.awaiting(heard, now)
   for path in gainers { @keep_part(now, path, heard, edit turn) }
 
   // A plan from before the last miss may have been spoiled by the same change of edition, and the
@@ -156,7 +156,7 @@ fn Watcher.overhear(edit self, now: Slot, heard: Block, entries: [Entry], edit t
 
   claim @is_awake() == (old self).is_awake()
 
-  for path in @shelf.unfinished.lacking(heard) { @keep_part(now, path, heard, edit turn) }
+  for path in @shelf.lacking(heard) { @keep_part(now, path, heard, edit turn) }
   @shelf.carry_on(now)
   _ = @visit_pages(now, heard, entries, edit turn)
   if heard.kind is :part | :idle { return }
@@ -197,7 +197,7 @@ fn Watcher.catch_up(edit self, edit turn: Turn) {
       if update.what is not :progress(_) { owed.swap_remove(update.path) }
     }
   } else if @checks.has_read_all or @survey?.has_read_all == true {
-    @owed = Set.of(@shelf.unfinished.paths())
+    @owed = Set.of(@shelf.unfinished_paths())
   }
 
   if @owed?.is_empty() != true { return }

@@ -209,7 +209,7 @@ test "a file that's listed after a check has ended doesn't keep the watcher awak
   later = Volume([warning, map], 256)
   expect not radio.hear(5, later.block_at(0)).has_caught_up
   expect radio.hear(6, later.block_at(1)).has_caught_up
-  expect radio.shelf.unfinished.paths() == ["map"]
+  expect radio.shelf.unfinished_paths() == ["map"]
 }
 
 // ## Blocks that are written by hand
