@@ -17,7 +17,6 @@ pub type Checks {
 
   // The checks that count toward being up to date, and how many pages each is waiting for.
   unread: Map<Slot, Size> = Map(),
-  pub readonly has_read_all: Bool = false,  // whether one of those has ended
 }
 
 pub fn Checks.new() -> Checks { Checks {} }
@@ -29,23 +28,30 @@ pub fn Checks.await_root(edit self, heard: Block, now: Slot) {
   _ = @roots.put(now + heard.to_root, now)
 }
 
-pub fn Checks.begin(edit self, root: Reading, counts: Bool, now: Slot) {
+// Starts a check, and returns what `follow` does.
+pub fn Checks.begin(edit self, root: Reading, counts: Bool, now: Slot) -> Bool {
   @is_tuning_in = false
   if counts { @unread[now] = 0 }
   @follow(root, Set.of([now]), planned_at: now, now: now)
 }
 
-pub fn Checks.follow(edit self, reading: Reading, readers: Set<Slot>, planned_at: Slot, now: Slot) {
+// Plans for a page's links. Returns whether a check that counts has now read all of its pages.
+pub fn Checks.follow(
+  edit self,
+  reading: Reading,
+  readers: Set<Slot>,
+  planned_at: Slot,
+  now: Slot,
+) -> Bool {
   for (next, timing) in reading.links {
     // If a check has gone astray, the change that did that may yet make it miss.
     learned_at = if next.trust is :traced { now } else { planned_at }
     @plan(Visit { lead: next, beat: timing, learned_at, checks: copy readers }, now)
   }
 
-  if readers.any(check => @unread.get(check) == 0) {
-    @has_read_all = true
-    @unread.clear()
-  }
+  has_ended = readers.any(check => @unread.get(check) == 0)
+  if has_ended { @discount_all() }
+  has_ended
 }
 
 // These checks go on, but no longer count toward being up to date.
@@ -53,10 +59,7 @@ pub fn Checks.discount(edit self, readers: Set<Slot>) {
   for check in readers { @unread.swap_remove(check) }
 }
 
-pub fn Checks.discount_all(edit self) {
-  @has_read_all = false
-  @unread.clear()
-}
+pub fn Checks.discount_all(edit self) { @unread.clear() }
 
 pub fn Checks.leads(self) -> List<Lead> { @visits.iter().map((_, visit) => visit.lead) }
 

@@ -12,8 +12,6 @@ pub type Survey {
   leads: Map<PageId, Lead> = Map(),
   unread: Map<IndexEdition, Set<u32>> = Map(),
   rooted: Set<IndexEdition> = Set(),  // the indexes whose root page it has read
-
-  pub readonly has_read_all: Bool = false,  // of any one index
 }
 
 // Starts with the pages that the watcher's checks were waiting for.
@@ -40,8 +38,10 @@ pub fn Survey.read(edit self, heard: Block, entries: [Entry], watched: Span) -> 
   reading = try (try @leads.get(id)).read(heard, entries, watched)
   for (next, _) in reading.links { @add_lead(next) }
 
-  edit unread = @unread[id.index]
-  unread.swap_remove(id.number)
-  if unread.is_empty() and @rooted.has(id.index) { @has_read_all = true }
+  @unread[id.index].swap_remove(id.number)
   reading
+}
+
+pub fn Survey.has_read_all_of(self, index: IndexEdition) -> Bool {
+  @rooted.has(index) and @unread[index].is_empty()
 }

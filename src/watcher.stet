@@ -11,6 +11,7 @@ import ./page_id { id_of }
 import ./shelf { MaxSize, Shelf, Update }
 import ./span { Span }
 import ./spelling { Folder, PlainPath }
+import ./standing { Standing }
 import ./survey { Survey }
 
 // What a watcher made of one slot.
@@ -41,12 +42,8 @@ pub type Watcher {
   checks: Checks = Checks(),
   shelf: Shelf,
   folders: Map<u32, Set<Folder>> = Map(),  // those that it has heard of, by their marks
-  misses: Size = 0,                        // since it last gained a part or was up to date
-  last_miss: Slot = 0,
+  standing: Standing = Standing(),
   survey: Survey? = none,  // there's one just while it's staying awake
-
-  // Once it has read all of a check's pages, these files stand between it and being up to date.
-  owed: Set<Text>? = none,
 }
 
 pub fn Watcher.new(
@@ -108,7 +105,7 @@ pub fn Watcher.hear(edit self, now: Slot, bytes: [u8]) -> Turn {
 
     if @checks.is_tuning_in { @tune_in(now, heard, entries, edit turn) }
     @catch_up(edit turn)
-    if @misses == listener.max_misses { @stay_awake(heard, entries, edit turn) }
+    if @standing.misses == listener.max_misses { @stay_awake(heard, entries, edit turn) }
   } else {
     turn.is_lost = true
     @checks.carry_on(now)
@@ -139,12 +136,10 @@ fn Watcher.follow_plans(edit self, now: Slot, heard: Block, entries: [Entry], ed
   gainers = @shelf.awaiting(heard, now)
   for path in gainers { @keep_part(now, path, heard, edit turn) }
 
-  // A plan from before the last miss may have been spoiled by the same change of edition, and the
-  // check that followed that miss makes up for it.
   var failed = @shelf.set_aside(now)
   failed.append(@visit_pages(now, heard, entries, edit turn))
-  if failed.any(learned_at => learned_at >= @last_miss) { @count_miss(now) }
-  if not gainers.is_empty() { @misses = 0 }
+  if failed.any(planned_at => @standing.is_new_miss(planned_at)) { @count_miss(now) }
+  if not gainers.is_empty() { @standing.clear_misses() }
 }
 
 // Uses any block that helps, as a watcher does while it's staying awake. It still keeps its plans,
@@ -161,8 +156,7 @@ fn Watcher.overhear(edit self, now: Slot, heard: Block, entries: [Entry], edit t
   _ = @visit_pages(now, heard, entries, edit turn)
   if heard.kind is :part | :idle { return }
 
-  edit pages = @survey else panic("it's staying awake")
-  if pages.read(heard, entries, @watched) is some(reading) {
+  if @survey_page(heard, entries) is some(reading) {
     @note_page(now, reading, edit turn)
     return
   }
@@ -175,34 +169,34 @@ fn Watcher.overhear(edit self, now: Slot, heard: Block, entries: [Entry], edit t
   }
 }
 
+// Returns none if nothing has led the survey to this page.
+fn Watcher.survey_page(edit self, heard: Block, entries: [Entry]) -> Reading? {
+  edit pages = @survey else panic("it's staying awake")
+  reading = try pages.read(heard, entries, @watched)
+  if pages.has_read_all_of(reading.page.index) { @standing.note_pages_read() }
+  reading
+}
+
 fn Watcher.count_miss(edit self, now: Slot) {
-  @misses += 1
-  (@last_miss, @owed) = (now, none)
+  @standing.count_miss(now)
   @checks.discount_all()
   @checks.tune_in()
 }
 
 // The survey takes over the checks that are under way.
 fn Watcher.stay_awake(edit self, heard: Block, entries: [Entry], edit turn: Turn) {
-  var pages = Survey(@checks.leads())
-  if heard.kind is :root { _ = pages.read(heard, entries, @watched) }
-  (@survey, @checks, @misses) = (pages, Checks(), 0)
+  @survey = Survey(@checks.leads())
+  @checks = Checks()
+  @standing.clear_misses()
+  if heard.kind is :root { _ = @survey_page(heard, entries) }
   turn.is_last_miss = true
 }
 
-// Clears the count and lets the watcher sleep, if it's now up to date.
+// Lets the watcher sleep, if it's now up to date.
 fn Watcher.catch_up(edit self, edit turn: Turn) {
-  if edit @owed is some(owed) {
-    for update in turn.updates {
-      if update.what is not :progress(_) { owed.swap_remove(update.path) }
-    }
-  } else if @checks.has_read_all or @survey?.has_read_all == true {
-    @owed = Set.of(@shelf.unfinished_paths())
-  }
-
-  if @owed?.is_empty() != true { return }
+  if not @standing.catch_up(turn.updates, @shelf) { return }
   turn.has_caught_up = @is_awake()
-  (@survey, @owed, @misses) = (none, none, 0)
+  @survey = none
   @checks.discount_all()
 }
 
@@ -229,7 +223,8 @@ fn Watcher.tune_in(edit self, now: Slot, heard: Block, entries: [Entry], edit tu
 
   root = lead.to_root(heard, @watched).read(heard, entries, @watched) else panic("it's the root")
   @note_page(now, root, edit turn)
-  @checks.begin(root, counts: @misses > 0 or @is_awake(), now: now)
+  is_behind = @standing.misses > 0 or @is_awake()
+  if @checks.begin(root, counts: is_behind, now: now) { @standing.note_pages_read() }
 }
 
 // Reads the block for each check that woke for a page. Returns when the others made their plans.
@@ -255,7 +250,10 @@ fn Watcher.visit_pages(
         @checks.discount(visit.checks)
       }
 
-      @checks.follow(reading, visit.checks, visit.learned_at, now)
+      if @checks.follow(reading, visit.checks, visit.learned_at, now) {
+        @standing.note_pages_read()
+      }
+
       if not is_headway { failed.push(visit.learned_at) }
     } else {
       @checks.discount(visit.checks)

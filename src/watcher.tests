@@ -269,7 +269,7 @@ test "another page of the right folder withdraws nothing, and is a miss only if 
   for (entries, is_miss) in cases {
     var radio = holding_two()
     turn = radio.hear_page(11, "w/", (2, 0), entries)
-    expect turn.has_timed_root == is_miss and radio.misses == Int(is_miss)
+    expect turn.has_timed_root == is_miss and radio.standing.misses == Int(is_miss)
     expect radio.shelf.held.size == 2
   }
 }
@@ -284,7 +284,7 @@ test "a file that's too large is no help on another page, but may show that it's
   for (entries, begun, is_miss) in cases {
     var radio = holding_two(max_size: 1)
     expect radio.hear_page(11, "w/", (2, 0), entries).updates.map(update => update.path) == begun
-    expect radio.misses == Int(is_miss) and radio.shelf.held.size == 2
+    expect radio.standing.misses == Int(is_miss) and radio.shelf.held.size == 2
   }
 }
 
