@@ -7,11 +7,12 @@ import ./beat { Positive }
 import ./block { BlockSize }
 import ./cycle { Cycle }
 import ./goal { Goal }
+import ./hearing { Turn }
 import ./receiver { Receiver, Step }
 import ./shelf { MaxSize }
 import ./spelling { PlainPath }
 import ./volume { Volume }
-import ./watcher { Turn, Watcher }
+import ./watcher { Watcher }
 
 pub const default_patience = 100
 

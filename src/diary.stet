@@ -1,10 +1,10 @@
 // Puts a receiver's doings into words.
 import printf
 import ./channel { Reception }
+import ./hearing { Turn }
 import ./listener { Event }
 import ./receiver { Step }
 import ./shelf { Update }
-import ./watcher { Turn }
 
 pub fn line(slot: Size, step: Step) -> Text {
   var text = "slot {slot}: {describe(step.event)}"

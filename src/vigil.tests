@@ -5,13 +5,13 @@ import ./block { BlockSize }
 import ./channel { Channel, Conditions, Duty, Percent }
 import ./cycle { Cycle }
 import ./edition
+import ./hearing { Turn }
 import ./index { Source }
 import ./report
 import ./samples { fits, source, truth }
 import ./shelf { MaxSize }
 import ./urgency { Urgency }
 import ./volume { Volume }
-import ./watcher { Turn }
 
 type Gap = Int where 1 <= it <= 90
 type Interval = Int where 1 <= it <= 400

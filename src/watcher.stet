@@ -1,39 +1,18 @@
 // A receiver that keeps watch on a folder. Like one that wants a single file, it knows only the
 // block size and the bytes that it hears, and after each block it says how long to sleep.
 import ./beat { Positive }
-import ./block { Block, BlockSize, Edition }
+import ./block { BlockSize }
 import ./checks { Checks }
 import ./edition
+import ./hearing { Hearing, Turn, hearing_of }
 import ./lead { Lead, Reading }
 import ./listener { Slot }
-import ./page { Entry }
 import ./page_id { id_of }
 import ./shelf { MaxSize, Shelf, Update }
 import ./span { Span }
 import ./spelling { Folder, PlainPath }
 import ./standing { Standing }
 import ./survey { Survey }
-
-// What a watcher made of one slot.
-pub data Turn {
-  is_lost: Bool = false,
-  has_read_page: Bool = false,
-  has_timed_root: Bool = false,  // it learned when the root page comes
-  updates: List<Update> = [],
-  sleep: Int = 0,               // how many slots pass before it listens again
-  is_last_miss: Bool = false,   // it stays awake from here on
-  has_caught_up: Bool = false,  // it was staying awake, and is now up to date
-}
-
-// Whether any file that it announces is of this edition, and within this limit.
-spec fn Turn.brings_only(self, marked: Edition, max_size: MaxSize?) -> Bool {
-  every update in @updates {
-    if update.what is :new(contents) | :changed(contents) {
-      marked == edition.of_file(update.path, contents)
-        and if max_size is some(limit) { contents.size <= limit }
-    }
-  }
-}
 
 pub type Watcher {
   watched: Span,
@@ -95,21 +74,9 @@ pub fn Watcher.hear(edit self, now: Slot, bytes: [u8]) -> Turn {
   since_check = (now - @start).floor_mod(@interval)
   if since_check == 0 { @checks.tune_in() }
 
-  var turn = Turn {}
-  if block.decode(bytes) is some(heard) and entries_of(heard, now) is some(entries) {
-    if @is_awake() {
-      @overhear(now, heard, entries, edit turn)
-    } else {
-      @follow_plans(now, heard, entries, edit turn)
-    }
-
-    if @checks.is_tuning_in { @tune_in(now, heard, entries, edit turn) }
-    @catch_up(edit turn)
-    if @standing.misses == listener.max_misses { @stay_awake(heard, entries, edit turn) }
-  } else {
-    turn.is_lost = true
-    @checks.carry_on(now)
-    @shelf.carry_on(now)
+  var turn = match take hearing_of(now, bytes) {
+    some(hearing) => @use_block(hearing)
+    none => @carry_on(now)
   }
 
   if @is_awake() { return turn }
@@ -121,58 +88,61 @@ pub fn Watcher.hear(edit self, now: Slot, bytes: [u8]) -> Turn {
   turn
 }
 
-// Returns none for a malformed page, which is as good as lost.
-fn entries_of(heard: Block, now: Slot) -> List<Entry>? {
-  if heard.kind is :part | :idle { return List<Entry>() }
-  page.decode(heard.payload, now) catch _ { return none }
+fn Watcher.carry_on(edit self, now: Slot) -> Turn {
+  @checks.carry_on(now)
+  @shelf.carry_on(now)
+  Turn { is_lost: true }
+}
+
+fn Watcher.use_block(edit self, take hearing: Hearing) -> Turn {
+  if @is_awake() { @overhear(edit hearing) } else { @follow_plans(edit hearing) }
+  if @checks.is_tuning_in { @tune_in(edit hearing) }
+  @catch_up(edit hearing)
+  if @standing.misses == listener.max_misses { @stay_awake(edit hearing) }
+  hearing.turn
 }
 
 // Uses the block for whatever woke for it, as a watcher does while it sleeps between blocks.
-fn Watcher.follow_plans(edit self, now: Slot, heard: Block, entries: [Entry], edit turn: Turn) {
-  claim if (old turn).brings_only(heard.edition, @shelf.max_size) {
-    turn.brings_only(heard.edition, @shelf.max_size)
-  }
+fn Watcher.follow_plans(edit self, edit hearing: Hearing) {
+  claim if (old hearing).is_sound(@shelf.max_size) { hearing.is_sound(@shelf.max_size) }
 
-  gainers = @shelf.awaiting(heard, now)
-  for path in gainers { @keep_part(now, path, heard, edit turn) }
+  gainers = @shelf.awaiting(hearing.block, hearing.now)
+  for path in gainers { @keep_part(path, edit hearing) }
 
-  var failed = @shelf.set_aside(now)
-  failed.append(@visit_pages(now, heard, entries, edit turn))
-  if failed.any(planned_at => @standing.is_new_miss(planned_at)) { @count_miss(now) }
+  var failed = @shelf.set_aside(hearing.now)
+  failed.append(@visit_pages(edit hearing))
+  if failed.any(planned_at => @standing.is_new_miss(planned_at)) { @count_miss(hearing.now) }
   if not gainers.is_empty() { @standing.clear_misses() }
 }
 
 // Uses any block that helps, as a watcher does while it's staying awake. It still keeps its plans,
 // for when it sleeps again.
-fn Watcher.overhear(edit self, now: Slot, heard: Block, entries: [Entry], edit turn: Turn) {
-  claim if (old turn).brings_only(heard.edition, @shelf.max_size) {
-    turn.brings_only(heard.edition, @shelf.max_size)
-  }
-
+fn Watcher.overhear(edit self, edit hearing: Hearing) {
+  claim if (old hearing).is_sound(@shelf.max_size) { hearing.is_sound(@shelf.max_size) }
   claim @is_awake() == (old self).is_awake()
 
-  for path in @shelf.lacking(heard) { @keep_part(now, path, heard, edit turn) }
-  @shelf.carry_on(now)
-  _ = @visit_pages(now, heard, entries, edit turn)
-  if heard.kind is :part | :idle { return }
+  for path in @shelf.lacking(hearing.block) { @keep_part(path, edit hearing) }
+  @shelf.carry_on(hearing.now)
+  _ = @visit_pages(edit hearing)
+  if hearing.block.kind is :part | :idle { return }
 
-  if @survey_page(heard, entries) is some(reading) {
-    @note_page(now, reading, edit turn)
+  if @survey_page(hearing) is some(reading) {
+    @note_page(reading, edit hearing)
     return
   }
 
-  folders = @folders.get(id_of(heard).mark)?.keys() else return
+  folders = @folders.get(id_of(hearing.block).mark)?.keys() else return
   for folder in folders {
     reading =
-      lead.by_mark(heard, folder).read(heard, entries, @watched) else panic("it has the mark")
-    @note_page(now, reading, edit turn)
+      hearing.read_for(lead.by_mark(hearing.block, folder), @watched) else panic("it has the mark")
+    @note_page(reading, edit hearing)
   }
 }
 
 // Returns none if nothing has led the survey to this page.
-fn Watcher.survey_page(edit self, heard: Block, entries: [Entry]) -> Reading? {
+fn Watcher.survey_page(edit self, hearing: Hearing) -> Reading? {
   edit pages = @survey else panic("it's staying awake")
-  reading = try pages.read(heard, entries, @watched)
+  reading = try pages.read(hearing.block, hearing.entries, @watched)
   if pages.has_read_all_of(reading.page.index) { @standing.note_pages_read() }
   reading
 }
@@ -184,65 +154,54 @@ fn Watcher.count_miss(edit self, now: Slot) {
 }
 
 // The survey takes over the checks that are under way.
-fn Watcher.stay_awake(edit self, heard: Block, entries: [Entry], edit turn: Turn) {
+fn Watcher.stay_awake(edit self, edit hearing: Hearing) {
   @survey = Survey(@checks.leads())
   @checks = Checks()
   @standing.clear_misses()
-  if heard.kind is :root { _ = @survey_page(heard, entries) }
-  turn.is_last_miss = true
+  if hearing.block.kind is :root { _ = @survey_page(hearing) }
+  hearing.turn.is_last_miss = true
 }
 
 // Lets the watcher sleep, if it's now up to date.
-fn Watcher.catch_up(edit self, edit turn: Turn) {
-  if not @standing.catch_up(turn.updates, @shelf) { return }
-  turn.has_caught_up = @is_awake()
+fn Watcher.catch_up(edit self, edit hearing: Hearing) {
+  if not @standing.catch_up(hearing.turn.updates, @shelf) { return }
+  hearing.turn.has_caught_up = @is_awake()
   @survey = none
   @checks.discount_all()
 }
 
-fn Watcher.keep_part(edit self, now: Slot, path: Str, heard: Block, edit turn: Turn) {
-  claim if (old turn).brings_only(heard.edition, @shelf.max_size) {
-    turn.brings_only(heard.edition, @shelf.max_size)
-  }
+fn Watcher.keep_part(edit self, path: Str, edit hearing: Hearing) {
+  claim if (old hearing).is_sound(@shelf.max_size) { hearing.is_sound(@shelf.max_size) }
 
-  what = @shelf.keep_part(path, heard, now)
+  what = @shelf.keep_part(path, hearing.block, hearing.now)
   if what is :progress(:spoiled) { @checks.tune_in() }
-  turn.updates.push(Update { path, what })
+  hearing.turn.updates.push(Update { path, what })
 }
 
-fn Watcher.tune_in(edit self, now: Slot, heard: Block, entries: [Entry], edit turn: Turn) {
-  claim if (old turn).brings_only(heard.edition, @shelf.max_size) {
-    turn.brings_only(heard.edition, @shelf.max_size)
-  }
+fn Watcher.tune_in(edit self, edit hearing: Hearing) {
+  claim if (old hearing).is_sound(@shelf.max_size) { hearing.is_sound(@shelf.max_size) }
 
-  if heard.kind is not :root {
-    @checks.await_root(heard, now)
-    turn.has_timed_root = true
+  if hearing.block.kind is not :root {
+    @checks.await_root(hearing.block, hearing.now)
+    hearing.turn.has_timed_root = true
     return
   }
 
-  root = lead.to_root(heard, @watched).read(heard, entries, @watched) else panic("it's the root")
-  @note_page(now, root, edit turn)
+  root =
+    hearing.read_for(lead.to_root(hearing.block, @watched), @watched) else panic("it's the root")
+  @note_page(root, edit hearing)
   is_behind = @standing.misses > 0 or @is_awake()
-  if @checks.begin(root, counts: is_behind, now: now) { @standing.note_pages_read() }
+  if @checks.begin(root, counts: is_behind, now: hearing.now) { @standing.note_pages_read() }
 }
 
 // Reads the block for each check that woke for a page. Returns when the others made their plans.
-fn Watcher.visit_pages(
-  edit self,
-  now: Slot,
-  heard: Block,
-  entries: [Entry],
-  edit turn: Turn,
-) -> List<Slot> {
-  claim if (old turn).brings_only(heard.edition, @shelf.max_size) {
-    turn.brings_only(heard.edition, @shelf.max_size)
-  }
+fn Watcher.visit_pages(edit self, edit hearing: Hearing) -> List<Slot> {
+  claim if (old hearing).is_sound(@shelf.max_size) { hearing.is_sound(@shelf.max_size) }
 
   var failed = List<Slot>()
-  for visit in @checks.take_visits(now) {
-    if heard.kind is :page and visit.lead.read(heard, entries, @watched) is some(reading) {
-      @note_page(now, reading, edit turn)
+  for visit in @checks.take_visits(hearing.now) {
+    if hearing.block.kind is :page and hearing.read_for(visit.lead, @watched) is some(reading) {
+      @note_page(reading, edit hearing)
       is_headway = @is_headway(visit.lead, reading)
 
       // On the way to the path just one name matters, but below it such a page may skip some.
@@ -250,14 +209,14 @@ fn Watcher.visit_pages(
         @checks.discount(visit.checks)
       }
 
-      if @checks.follow(reading, visit.checks, visit.learned_at, now) {
+      if @checks.follow(reading, visit.checks, visit.learned_at, hearing.now) {
         @standing.note_pages_read()
       }
 
       if not is_headway { failed.push(visit.learned_at) }
     } else {
       @checks.discount(visit.checks)
-      if is_shortcut(visit.lead, heard, entries) {
+      if is_shortcut(visit.lead, hearing) {
         @checks.tune_in()
       } else {
         failed.push(visit.learned_at)
@@ -265,8 +224,8 @@ fn Watcher.visit_pages(
     }
   }
 
-  if @checks.take_root(now) is some(learned_at) {
-    if heard.kind is :root { @checks.tune_in() } else { failed.push(learned_at) }
+  if @checks.take_root(hearing.now) is some(learned_at) {
+    if hearing.block.kind is :root { @checks.tune_in() } else { failed.push(learned_at) }
   }
 
   failed
@@ -281,19 +240,17 @@ fn Watcher.is_headway(self, wanted: Lead, reading: Reading) -> Bool {
 
 // Whether the top folder has shrunk to just the root page, which came in place of another of its
 // own.
-fn is_shortcut(wanted: Lead, heard: Block, entries: [Entry]) -> Bool {
-  heard.kind is :root
+fn is_shortcut(wanted: Lead, hearing: Hearing) -> Bool {
+  hearing.block.kind is :root
     and wanted.folder.is_empty()
-    and entries.all(entry => entry.target is not :range(_))
+    and hearing.entries.all(entry => entry.target is not :range(_))
 }
 
-fn Watcher.note_page(edit self, now: Slot, reading: Reading, edit turn: Turn) {
-  claim every marked: Edition {
-    if (old turn).brings_only(marked, @shelf.max_size) { turn.brings_only(marked, @shelf.max_size) }
-  }
+fn Watcher.note_page(edit self, reading: Reading, edit hearing: Hearing) {
+  claim if (old hearing).is_sound(@shelf.max_size) { hearing.is_sound(@shelf.max_size) }
 
-  turn.has_read_page = true
-  turn.updates.append(@shelf.note_page(reading, now))
+  hearing.turn.has_read_page = true
+  hearing.turn.updates.append(@shelf.note_page(reading, hearing.now))
   for (next, _) in reading.links { @note_folder(next.folder) }
 }
 

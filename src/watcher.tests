@@ -1,8 +1,9 @@
 import random
 import ./beat { Beat }
+import ./block { Block }
 import ./channel { Channel, Duty, Percent }
 import ./cycle
-import ./page { Link, Listing }
+import ./page { Entry, Link, Listing }
 import ./samples { Sketch, SmallSize, source, volume_of }
 import ./track { Track }
 import ./volume { Volume }
