@@ -10,6 +10,13 @@ import ./page_id { PageId }
 // A check goes by the slot of its root page.
 pub data Visit { lead: Lead, beat: Beat, learned_at: Slot, checks: Set<Slot> }
 
+// What a block was worth to a visit.
+pub type Verdict =
+  | enough    // it's the page that was wanted, or does as well
+  | partial   // it helps, but may leave out watched files
+  | shortcut  // it's the root, and now has all of the top folder
+  | miss
+
 pub type Checks {
   pub readonly is_tuning_in: Bool = false,
   roots: SortedMap<Int, Slot> = SortedMap(),  // when a root page comes, and when that was learned
@@ -54,17 +61,25 @@ pub fn Checks.follow(
   has_ended
 }
 
-// These checks go on, but no longer count toward being up to date.
-pub fn Checks.discount(edit self, readers: Set<Slot>) {
-  for check in readers { @unread.swap_remove(check) }
+// Checks that didn't get enough may go on, but no longer count toward being up to date.
+pub fn Checks.note_verdict(edit self, visit: Visit, verdict: Verdict) {
+  if verdict is :enough { return }
+  for check in visit.checks { @unread.swap_remove(check) }
+  if verdict is :shortcut { @tune_in() }
 }
 
 pub fn Checks.discount_all(edit self) { @unread.clear() }
 
 pub fn Checks.leads(self) -> List<Lead> { @visits.iter().map((_, visit) => visit.lead) }
 
-// If the root page is due, stops waiting for it, and returns when its time was learned.
-pub fn Checks.take_root(edit self, now: Slot) -> Slot? { @roots.remove(now) }
+// If the root page is due, stops waiting for it. If it didn't come, returns when its time was
+// learned.
+pub fn Checks.meet_root(edit self, heard: Block, now: Slot) -> Slot? {
+  learned_at = try @roots.remove(now)
+  if heard.kind is not :root { return learned_at }
+  @tune_in()
+  none
+}
 
 // Stops waiting for the other pages that are due, and returns them.
 pub fn Checks.take_visits(edit self, now: Slot) -> List<Visit> {
@@ -83,7 +98,7 @@ pub fn Checks.take_visits(edit self, now: Slot) -> List<Visit> {
 
 // A lost block says nothing about the schedule, so each check keeps to the times that it has.
 pub fn Checks.carry_on(edit self, now: Slot) {
-  if @take_root(now) is not none { @tune_in() }
+  if @roots.remove(now) is not none { @tune_in() }
   for visit in @take_visits(now) { @plan(visit, now) }
 }
 

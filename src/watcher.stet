@@ -2,7 +2,7 @@
 // block size and the bytes that it hears, and after each block it says how long to sleep.
 import ./beat { Positive }
 import ./block { BlockSize }
-import ./checks { Checks }
+import ./checks { Checks, Verdict, Visit }
 import ./edition
 import ./hearing { Hearing, Turn, hearing_of }
 import ./lead { Lead, Reading }
@@ -109,10 +109,35 @@ fn Watcher.follow_plans(edit self, edit hearing: Hearing) {
   gainers = @shelf.awaiting(hearing.block, hearing.now)
   for path in gainers { @keep_part(path, edit hearing) }
 
-  var failed = @shelf.set_aside(hearing.now)
-  failed.append(@visit_pages(edit hearing))
-  if failed.any(planned_at => @standing.is_new_miss(planned_at)) { @count_miss(hearing.now) }
+  var missed = @shelf.set_aside(hearing.now)
+  missed.append(@visit_pages(edit hearing))
+  if missed.any(planned_at => @standing.is_new_miss(planned_at)) { @count_miss(hearing.now) }
   if not gainers.is_empty() { @standing.clear_misses() }
+}
+
+fn Watcher.count_miss(edit self, now: Slot) {
+  @standing.count_miss(now)
+  @checks.discount_all()
+  @checks.tune_in()
+}
+
+// Lets the watcher sleep, if it's now up to date.
+fn Watcher.catch_up(edit self, edit hearing: Hearing) {
+  if not @standing.catch_up(hearing.turn.updates, @shelf) { return }
+  hearing.turn.has_caught_up = @is_awake()
+  @survey = none
+  @checks.discount_all()
+}
+
+// ## Staying awake
+
+// The survey takes over the checks that are under way.
+fn Watcher.stay_awake(edit self, edit hearing: Hearing) {
+  @survey = Survey(@checks.leads())
+  @checks = Checks()
+  @standing.clear_misses()
+  if hearing.block.kind is :root { _ = @survey_page(hearing) }
+  hearing.turn.is_last_miss = true
 }
 
 // Uses any block that helps, as a watcher does while it's staying awake. It still keeps its plans,
@@ -147,37 +172,9 @@ fn Watcher.survey_page(edit self, hearing: Hearing) -> Reading? {
   reading
 }
 
-fn Watcher.count_miss(edit self, now: Slot) {
-  @standing.count_miss(now)
-  @checks.discount_all()
-  @checks.tune_in()
-}
+// ## Checks
 
-// The survey takes over the checks that are under way.
-fn Watcher.stay_awake(edit self, edit hearing: Hearing) {
-  @survey = Survey(@checks.leads())
-  @checks = Checks()
-  @standing.clear_misses()
-  if hearing.block.kind is :root { _ = @survey_page(hearing) }
-  hearing.turn.is_last_miss = true
-}
-
-// Lets the watcher sleep, if it's now up to date.
-fn Watcher.catch_up(edit self, edit hearing: Hearing) {
-  if not @standing.catch_up(hearing.turn.updates, @shelf) { return }
-  hearing.turn.has_caught_up = @is_awake()
-  @survey = none
-  @checks.discount_all()
-}
-
-fn Watcher.keep_part(edit self, path: Str, edit hearing: Hearing) {
-  claim if (old hearing).is_sound(@shelf.max_size) { hearing.is_sound(@shelf.max_size) }
-
-  what = @shelf.keep_part(path, hearing.block, hearing.now)
-  if what is :progress(:spoiled) { @checks.tune_in() }
-  hearing.turn.updates.push(Update { path, what })
-}
-
+// Starts a check if this is the root page, and otherwise plans for the next one.
 fn Watcher.tune_in(edit self, edit hearing: Hearing) {
   claim if (old hearing).is_sound(@shelf.max_size) { hearing.is_sound(@shelf.max_size) }
 
@@ -191,49 +188,53 @@ fn Watcher.tune_in(edit self, edit hearing: Hearing) {
     hearing.read_for(lead.to_root(hearing.block, @watched), @watched) else panic("it's the root")
   @note_page(root, edit hearing)
   is_behind = @standing.misses > 0 or @is_awake()
-  if @checks.begin(root, counts: is_behind, now: hearing.now) { @standing.note_pages_read() }
+  has_ended = @checks.begin(root, counts: is_behind, now: hearing.now)
+  if has_ended { @standing.note_pages_read() }
 }
 
-// Reads the block for each check that woke for a page. Returns when the others made their plans.
+// Gives the block to each check that woke for a page. Returns when those that missed were planned.
 fn Watcher.visit_pages(edit self, edit hearing: Hearing) -> List<Slot> {
   claim if (old hearing).is_sound(@shelf.max_size) { hearing.is_sound(@shelf.max_size) }
 
-  var failed = List<Slot>()
+  var missed = List<Slot>()
   for visit in @checks.take_visits(hearing.now) {
-    if hearing.block.kind is :page and hearing.read_for(visit.lead, @watched) is some(reading) {
-      @note_page(reading, edit hearing)
-      is_headway = @is_headway(visit.lead, reading)
-
-      // On the way to the path just one name matters, but below it such a page may skip some.
-      if not reading.is_sure and (@watched.has(visit.lead.folder) or not is_headway) {
-        @checks.discount(visit.checks)
-      }
-
-      if @checks.follow(reading, visit.checks, visit.learned_at, hearing.now) {
-        @standing.note_pages_read()
-      }
-
-      if not is_headway { failed.push(visit.learned_at) }
-    } else {
-      @checks.discount(visit.checks)
-      if is_shortcut(visit.lead, hearing) {
-        @checks.tune_in()
-      } else {
-        failed.push(visit.learned_at)
-      }
-    }
+    if @visit_page(visit, edit hearing) is :miss { missed.push(visit.learned_at) }
   }
 
-  if @checks.take_root(hearing.now) is some(learned_at) {
-    if hearing.block.kind is :root { @checks.tune_in() } else { failed.push(learned_at) }
-  }
-
-  failed
+  if @checks.meet_root(hearing.block, hearing.now) is some(learned_at) { missed.push(learned_at) }
+  missed
 }
 
-// Whether a page of the right folder leads onward, or could well be the one that was wanted.
+fn Watcher.visit_page(edit self, visit: Visit, edit hearing: Hearing) -> Verdict {
+  claim if (old hearing).is_sound(@shelf.max_size) { hearing.is_sound(@shelf.max_size) }
+
+  found = if hearing.block.kind is :page { hearing.read_for(visit.lead, @watched) } else { none }
+  reading = found else {
+    verdict: Verdict = if is_shortcut(visit.lead, hearing) { :shortcut } else { :miss }
+    @checks.note_verdict(visit, verdict)
+    return verdict
+  }
+
+  @note_page(reading, edit hearing)
+  verdict = @judge(visit.lead, reading)
+  @checks.note_verdict(visit, verdict)
+  has_ended = @checks.follow(reading, visit.checks, visit.learned_at, hearing.now)
+  if has_ended { @standing.note_pages_read() }
+  verdict
+}
+
+// Judges a page of the right folder, which the shelf has already seen.
+fn Watcher.judge(self, wanted: Lead, reading: Reading) -> Verdict {
+  if reading.is_sure { return :enough }
+  if not @is_headway(wanted, reading) { return :miss }
+
+  // On the way to the path just one name matters, but below it such a page may skip some.
+  if @watched.has(wanted.folder) { :partial } else { :enough }
+}
+
+// Whether a page that isn't sure leads onward, or could well be the one that was wanted.
 fn Watcher.is_headway(self, wanted: Lead, reading: Reading) -> Bool {
-  if reading.is_sure or not reading.links.is_empty() { return true }
+  if not reading.links.is_empty() { return true }
   if reading.files.any(((path, listing)) => @shelf.wants(path, listing)) { return true }
   reading.files.any(((path, _)) => wanted.paths.has(path)) and @shelf.left_out(reading).is_empty()
 }
@@ -244,6 +245,16 @@ fn is_shortcut(wanted: Lead, hearing: Hearing) -> Bool {
   hearing.block.kind is :root
     and wanted.folder.is_empty()
     and hearing.entries.all(entry => entry.target is not :range(_))
+}
+
+// ## Keeping what's heard
+
+fn Watcher.keep_part(edit self, path: Str, edit hearing: Hearing) {
+  claim if (old hearing).is_sound(@shelf.max_size) { hearing.is_sound(@shelf.max_size) }
+
+  what = @shelf.keep_part(path, hearing.block, hearing.now)
+  if what is :progress(:spoiled) { @checks.tune_in() }
+  hearing.turn.updates.push(Update { path, what })
 }
 
 fn Watcher.note_page(edit self, reading: Reading, edit hearing: Hearing) {
