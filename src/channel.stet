@@ -73,14 +73,15 @@ pub fn Channel.edition_at(self, slot: Size) -> Size {
 
 fn Channel.block_at(self, slot: Size) -> [u8] { @airings[@edition_at(slot)].cycle.block_at(slot) }
 
-// Runs a receiver that tunes in at slot `start`, and tells `watch` of each slot that it's awake in.
+// Runs a receiver that tunes in at slot `start`, and tells `on_slot` of each one that it's awake
+// in.
 pub fn Channel.fetch(
   self,
   path: PlainPath,
   start: Size,
   conditions: Conditions,
   edit noise: Rng,
-  watch: fn(Size, Step),
+  on_slot: fn(Size, Step),
 ) -> Reception {
   // On a clear channel, it gets the file as soon as any receiver that follows the path could.
   claim every aim: Goal {
@@ -107,7 +108,7 @@ pub fn Channel.fetch(
     is_lost = noise.below(100) < conditions.loss
     step = if is_lost { radio.hear(now, damaged(sent, edit noise)) } else { radio.hear(now, sent) }
     listening += 1
-    watch(now, step)
+    on_slot(now, step)
     wait = now + 1 - start
     match take step.next {
       :wake_at(slot) => now = slot
@@ -150,13 +151,13 @@ pub data Duty {
   max_size: MaxSize? = none,
 }
 
-// Runs a watcher, and tells `report` of each slot that it's awake in. Returns how many there were.
+// Runs a watcher, and tells `on_slot` of each slot that it's awake in. Returns how many there were.
 pub fn Channel.watch<E>(
   self,
   duty: Duty,
   loss: Percent,
   edit noise: Rng,
-  report: fn(Size, Turn) fails E,
+  on_slot: fn(Size, Turn) fails E,
 ) -> Size {
   end = duty.start + duty.slots
   var radio = Watcher(duty.path, duty.start, duty.interval, @block_size, duty.max_size)
@@ -166,7 +167,7 @@ pub fn Channel.watch<E>(
     is_lost = noise.below(100) < loss
     turn = if is_lost { radio.hear(now, damaged(sent, edit noise)) } else { radio.hear(now, sent) }
     listening += 1
-    report(now, turn)
+    on_slot(now, turn)
     if turn.sleep >= end - now { break }
     now += 1 + turn.sleep
   }

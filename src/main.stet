@@ -19,62 +19,67 @@ import ./volume { Volume }
 const default_block_size = 256
 const default_bit_rate = 9600
 
-// This leaves room to count on through the longest patience, or the longest watch.
-type Slot = Int where 0 <= it <= 1_000_000_000_000_000
-type Slots = Int where 1 <= it <= 1_000_000_000_000_000
+// Where a listener or an edition starts. This leaves room to count on through the longest patience,
+// or the longest watch.
+type StartSlot = Int where 0 <= it <= 1_000_000_000_000_000
+type WatchLength = Int where 1 <= it <= 1_000_000_000_000_000
 
 // A path in the volume, as it was typed.
 type TypedPath = Text where not it.split('/').has(".."), "can't have the name .."
 
 // Broadcasts a folder as a repeating cycle of blocks, and simulates its receivers.
 type Command =
-  | build(folder: cli.File, Build)       // write a folder's cycle of blocks to a file
-  | schedule(folder: cli.File, Listing)  // list what each slot of the cycle carries
-  | report(folder: cli.File, Report)     // list each file's worst wait and listening time
+  // write a folder's cycle of blocks to a file
+  | build(folder: cli.File, BuildOptions)
+  // list what each slot of the cycle carries
+  | schedule(folder: cli.File, ScheduleOptions)
+  // list each file's worst wait and listening time
+  | report(folder: cli.File, ReportOptions)
   // run one receiver, and print the file that it gets
-  | fetch(cycle: cli.File, path: TypedPath, Fetch)
+  | fetch(cycle: cli.File, path: TypedPath, FetchOptions)
   // keep watch on a folder, and print what changes
-  | watch(cycle: cli.File, path: TypedPath, Watch)
-  | simulate(folder: cli.File, Simulate)  // run many receivers, and sum up how they did
+  | watch(cycle: cli.File, path: TypedPath, WatchOptions)
+  // run many receivers, and sum up how they did
+  | simulate(folder: cli.File, SimulateOptions)
 
-data Build {
+data BuildOptions {
   out: cli.File,                               // where to write the cycle
   block_size: BlockSize = default_block_size,  // bytes in each block
 }
 
-data Listing {
+data ScheduleOptions {
   block_size: BlockSize = default_block_size,  // bytes in each block
 }
 
-data Report {
+data ReportOptions {
   block_size: BlockSize = default_block_size,  // bytes in each block
   bit_rate: Positive = default_bit_rate,       // bits that are sent each second
 }
 
-data Fetch {
-  start: Slot = 0,  // the slot to tune in at
-  then: List<(Slot, cli.File)>,  // put another edition on the air at this slot
+data FetchOptions {
+  start: StartSlot = 0,  // the slot to tune in at
+  then: List<(StartSlot, cli.File)>,  // put another edition on the air at this slot
   loss: Percent = 0,  // the share of blocks that noise damages
   patience: Patience = channel.default_patience,  // how many cycles to try for
   seed: Int = 0,  // the same seed gives the same noise
   trace: Bool,  // describe each slot that the receiver is awake in
 }
 
-data Watch {
-  interval: Positive,            // how often to start a check
-  slots: Slots,                  // how long to watch
-  show: Bool,                    // print the contents of each new or changed file
-  max_size: MaxSize?,            // pass over any file of more bytes than this
-  start: Slot = 0,               // the slot to tune in at
-  then: List<(Slot, cli.File)>,  // put another edition on the air at this slot
-  loss: Percent = 0,             // the share of blocks that noise damages
-  seed: Int = 0,                 // the same seed gives the same noise
-  trace: Bool,                   // describe each slot that the receiver is awake in
+data WatchOptions {
+  interval: Positive,                 // how often to start a check
+  slots: WatchLength,                 // how long to watch
+  show: Bool,                         // print the contents of each new or changed file
+  max_size: MaxSize?,                 // pass over any file of more bytes than this
+  start: StartSlot = 0,               // the slot to tune in at
+  then: List<(StartSlot, cli.File)>,  // put another edition on the air at this slot
+  loss: Percent = 0,                  // the share of blocks that noise damages
+  seed: Int = 0,                      // the same seed gives the same noise
+  trace: Bool,                        // describe each slot that the receiver is awake in
 }
 
-data Simulate {
+data SimulateOptions {
   receivers: Size = 1000,                         // how many tune in
-  then: List<(Slot, cli.File)>,                   // put another edition on the air at this slot
+  then: List<(StartSlot, cli.File)>,              // put another edition on the air at this slot
   loss: Percent = 0,                              // the share of blocks that noise damages
   patience: Patience = channel.default_patience,  // how many cycles each one tries for
   seed: Int = 0,                                  // the same seed gives the same run
@@ -83,13 +88,13 @@ data Simulate {
 }
 
 Command is cli.Cli
-Build is cli.Cli { out as "-o --out CYCLE" }
+BuildOptions is cli.Cli { out as "-o --out CYCLE" }
 
-Fetch is cli.Cli {
+FetchOptions is cli.Cli {
   start as "--start SLOT", then as "--then SLOT CYCLE", loss as "--loss PERCENT"
 }
 
-Watch is cli.Cli {
+WatchOptions is cli.Cli {
   interval as "--every SLOTS",
   slots as "--for SLOTS",
   max_size as "--max-size BYTES",
@@ -98,7 +103,7 @@ Watch is cli.Cli {
   loss as "--loss PERCENT"
 }
 
-Simulate is cli.Cli { then as "--then SLOT FOLDER", loss as "--loss PERCENT" }
+SimulateOptions is cli.Cli { then as "--then SLOT FOLDER", loss as "--loss PERCENT" }
 
 // Stops the command, with a message for the user.
 data Failure { message: Text, exit_code: u8 = 2 }
@@ -108,7 +113,7 @@ spec fn was_read(built: Volume, tree: Path, block_size: BlockSize) -> Bool {
     and any folder.read_volume(path, _) returned read { path == tree and identical(read, built) }
 }
 
-fn build(tree: Path, options: Build) {
+fn build(tree: Path, options: BuildOptions) {
   // What's saved is the cycle of this folder, in blocks of the size that was asked for.
   claim before io.save(_, bytes, _) {
     any cycle.record(built) returned recorded {
@@ -139,7 +144,7 @@ fn print_schedule(built: Volume) {
   })
 }
 
-fn print_report(tree: Path, options: Report) {
+fn print_report(tree: Path, options: ReportOptions) {
   // What's printed is the table of this folder, at the block size and rate that were asked for.
   claim before print(output) {
     any report.table_of_waits(built, bit_rate) returned table {
@@ -153,7 +158,7 @@ fn print_report(tree: Path, options: Report) {
   print(report.table_of_waits(built, options.bit_rate))
 }
 
-fn fetch(first: Path, path: Str, options: Fetch) {
+fn fetch(first: Path, path: Str, options: FetchOptions) {
   air = read_channel(first, options.then)
   var noise = random.new(options.seed)
   conditions = Conditions { loss: options.loss, patience: options.patience }
@@ -175,7 +180,7 @@ fn fetch(first: Path, path: Str, options: Fetch) {
   }
 }
 
-fn watch(first: Path, path: Str, options: Watch) {
+fn watch(first: Path, path: Str, options: WatchOptions) {
   // No line is for a file of more than --max-size bytes.
   claim before diary.announcement(_, update, _) {
     if update.what is :new(contents) | :changed(contents) and options.max_size is some(limit) {
@@ -203,7 +208,7 @@ fn watch(first: Path, path: Str, options: Watch) {
   io.print_error(diary.watch_summary(options.slots, listening))
 }
 
-fn read_channel(first: Path, later: [(Slot, cli.File)]) -> Channel {
+fn read_channel(first: Path, later: [(StartSlot, cli.File)]) -> Channel {
   var air = Channel(read_cycle(first))
   for (slot, file) in later { air.switch_at(slot, read_cycle(file.path())) }
   air
@@ -218,7 +223,7 @@ fn read_cycle(path: Path) -> Cycle {
   cycle.parse(bytes) else fail refusal
 }
 
-fn simulate_crowd(tree: Path, options: Simulate) {
+fn simulate_crowd(tree: Path, options: SimulateOptions) {
   var volumes: List<Volume> = [folder.read_volume(tree, options.block_size)]
   var air = Channel(cycle.record(volumes[0]))
   for (slot, later) in options.then {

@@ -17,24 +17,25 @@ pub table Mistake | message: Str {
   unknown_level   | "the level must be critical, urgent, normal or background"
   no_path         | "a path must follow the level"
   repeated        | "that path already has a level"
-  no_match        | "that path has no file to broadcast"
+  no_such_path    | "that path has no file to broadcast"
 }
 
 pub data BadRule { line_number: Int, mistake: Mistake }
 
 const blank = ascii_set(" \t")
 
-data Rule { line_number: Int, level: Urgency, has_matched: Bool = false }
+data Rule { line_number: Int, level: Urgency, path_exists: Bool = false }
 
-// Returns the level of each path. A rule that matches none is refused, because a misspelled one
-// would quietly leave a warning at the normal level. But the top and `folders` may be empty.
+// Returns the level of each path. A rule for a path that doesn't exist is refused, because a
+// misspelled one would quietly leave a warning at the normal level. The top and `folders` exist
+// even if they're empty.
 pub fn assign(rules_text: Str, paths: [Text], folders: [Text] = []) -> List<Urgency> fails BadRule {
   var rules = parse(rules_text), levels = List<Urgency>()
   for path in paths {
     var closest: Urgency? = none
     for scope in scopes_of(path) {
       edit rule = rules.get(scope) else continue
-      rule.has_matched = true
+      rule.path_exists = true
       if closest is none { closest = rule.level }
     }
 
@@ -42,12 +43,12 @@ pub fn assign(rules_text: Str, paths: [Text], folders: [Text] = []) -> List<Urge
   }
 
   for folder in folders + ["."] {
-    if edit rules.get(folder) is some(rule) { rule.has_matched = true }
+    if edit rules.get(folder) is some(rule) { rule.path_exists = true }
   }
 
   for _, rule in rules {
-    if not rule.has_matched {
-      fail BadRule { line_number: rule.line_number, mistake: :no_match }
+    if not rule.path_exists {
+      fail BadRule { line_number: rule.line_number, mistake: :no_such_path }
     }
   }
 

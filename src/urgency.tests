@@ -16,7 +16,10 @@ test "a mistake is reported with its line" {
   expect assign("\nhigh a", ["a"]) fails BadRule { line_number: 2, mistake: :unknown_level }
   expect assign("urgent", ["a"]) fails BadRule { line_number: 1, mistake: :no_path }
   expect assign("urgent a\nnormal a/", ["a"]) fails BadRule { line_number: 2, mistake: :repeated }
-  expect assign("urgent warn", ["warnings/a"]) fails BadRule { line_number: 1, mistake: :no_match }
+  expect assign("urgent warn", ["warnings/a"]) fails BadRule {
+    line_number: 1,
+    mistake: :no_such_path,
+  }
 }
 
 test "a rule reaches a file however far below it" {
