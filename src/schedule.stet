@@ -80,22 +80,10 @@ pub fn Schedule.track(self, seat: Seat) -> Track {
   Track { head: @beat(seat), frame_slots: @frame_slots, width, column: seat.position % width }
 }
 
-// A receiver that works from a track gets the station's own times.
-pub proof fn tracks_are_true(schedule: Schedule, head: Seat, seat: Seat, file: Track) {
-  require schedule.has(seat), head.lane == seat.lane, head.position <= seat.position
-  require file == schedule.track(head)
-  claim file.beat(seat.position - head.position) == schedule.beat(seat)
-
-  width = schedule.lanes[seat.lane].width
-  along = head.position % width + seat.position - head.position
-  division_is_unique(seat.position, width, head.position / width + along / width, along % width)
-}
-
-// So it's awake in just the slots that have the block.
+// A receiver that works from a track is awake in just the slots that have the block.
 pub proof fn tracks_are_exact(schedule: Schedule, head: Seat, seat: Seat, file: Track, slot: Size) {
   require schedule.has(seat), head.lane == seat.lane, head.position <= seat.position
-  require file == schedule.track(head),
-    schedule.lanes[seat.lane].frames * schedule.frame_slots < 1 << 32
+  require file == schedule.track(head)
   claim file.falls_on(seat.position - head.position, slot) == (schedule.seat_at(slot) == seat)
 
   width = schedule.lanes[seat.lane].width

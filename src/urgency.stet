@@ -13,6 +13,10 @@ pub table Urgency | weight: Size {
   background      | 1
 }
 
+claim every one: Urgency {
+  every other: Urgency { (Int(one) <= Int(other)) == (one.weight >= other.weight) }
+}
+
 pub table Mistake | message: Str {
   unknown_level   | "the level must be critical, urgent, normal or background"
   no_path         | "a path must follow the level"

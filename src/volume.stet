@@ -451,17 +451,7 @@ pub proof fn every_file_is_in_every_cycle(
   schedule.every_block_is_in_every_cycle(built.schedule, built.files[file].seat(part), start, slot)
 }
 
-// A more urgent file never repeats less often than a less urgent one.
-pub proof fn urgent_files_repeat_as_often(built: Volume, more: File, less: File) {
-  require built.files.has(more), built.files.has(less)
-  require more.source.urgency.weight >= less.source.urgency.weight
-  claim built.schedule.period(more.head.lane) <= built.schedule.period(less.head.lane)
-
-  // The more urgent file is in the same lane or an earlier one.
-  schedule.earlier_lanes_repeat_as_often(built.schedule, more.head.lane, less.head.lane)
-}
-
-// The same goes for any two of their parts, by the slots that really carry them.
+// No part of a more urgent file repeats less often than any part of a less urgent one.
 pub proof fn urgent_parts_repeat_as_often(
   built: Volume,
   more: Size,
@@ -477,6 +467,13 @@ pub proof fn urgent_parts_repeat_as_often(
   require often == built.part_beat(more, more_part), seldom == built.part_beat(less, less_part)
   claim built.keeps(often, :part(more, more_part)) and built.keeps(seldom, :part(less, less_part))
   claim often.period <= seldom.period
+
+  // The more urgent file is in the same lane or an earlier one.
+  schedule.earlier_lanes_repeat_as_often(
+    built.schedule,
+    built.files[more].head.lane,
+    built.files[less].head.lane,
+  )
 }
 
 // ## What it means for a block to tell the truth
