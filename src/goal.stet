@@ -30,7 +30,7 @@ pub spec fn Goal.route_from(self, first: Size, depth: Int) -> List<Size> {
 }
 
 pub spec fn Goal.can_be_met(self, start: Int) -> Bool {
-  @has_time(@route_from(@built.pages.size - 1, 0), start)
+  @has_time(@route_from(@built.root(), 0), start)
 }
 
 // It does no harm to be early, and there's no time left at the deadline.
@@ -53,13 +53,7 @@ pub proof fn worst_wait_is_enough(goal: Goal, trip: Itinerary, wait: Size, start
   require goal.deadline == start + wait
   claim goal.can_be_met(start)
 
-  beats_leave_time(
-    goal,
-    goal.route_from(goal.built.pages.size - 1, 0),
-    trip.route,
-    trip.parts,
-    start,
-  )
+  beats_leave_time(goal, goal.route_from(goal.built.root(), 0), trip.route, trip.parts, start)
 }
 
 proof fn beats_leave_time(goal: Goal, pages: [Size], route: [Beat], parts: [Beat], now: Int) {

@@ -31,6 +31,15 @@ pub fn build(files: [Source], block_size: BlockSize) -> List<Page> fails NameToo
   builder.pages
 }
 
+pub fn root_of(pages: [Page]) -> Size {
+  require pages.size > 0
+
+  // Other claims name the root by this function, so they rely on this one.
+  claim result + 1 == pages.size
+
+  pages.size - 1
+}
+
 // Adds the pages of a folder that holds `files`, which are numbered from `first`. Returns the
 // number of its top page.
 fn Builder.add_folder(edit self, folder: Folder, files: [Source], first: Size) -> Size {
@@ -102,16 +111,16 @@ pub data Route { pages: List<Size>, file: Size }
 // Follows a path through the pages, as a receiver does through their bytes.
 pub fn find(pages: [Page], path: Str) -> Route? {
   require pages.size > 0
-  claim result?.file == file_from(pages, pages.size - 1, path, 0)
-  claim if result is some(route) { route.pages == route_from(pages, pages.size - 1, path, 0) }
+  claim result?.file == file_from(pages, root_of(pages), path, 0)
+  claim if result is some(route) { route.pages == route_from(pages, root_of(pages), path, 0) }
 
   names = path.split('/').list()
-  var heard = List<Size>(), number: Size = pages.size - 1, depth: Size = 0, folder = ""
+  var heard = List<Size>(), number: Size = root_of(pages), depth: Size = 0, folder = ""
   loop {
     invariant number < pages.size and depth < names.size and is_folder_at(folder, path, depth)
-    invariant file_from(pages, number, path, depth) == file_from(pages, pages.size - 1, path, 0)
+    invariant file_from(pages, number, path, depth) == file_from(pages, root_of(pages), path, 0)
     invariant heard + route_from(pages, number, path, depth)
-      == route_from(pages, pages.size - 1, path, 0)
+      == route_from(pages, root_of(pages), path, 0)
 
     if pages[number].folder != folder { return none }
     heard.push(number)
@@ -134,6 +143,8 @@ pub fn find(pages: [Page], path: Str) -> Route? {
 }
 
 // ## Following a path, for the claims
+
+pub spec fn below_root(pages: [Page]) -> [Page] { pages[..max(0, pages.size - 1)] }
 
 pub spec fn Entry.covers(self, name: [u8]) -> Bool {
   if @child is :range(_) { @name.bytes <= name } else { @name.bytes == name }

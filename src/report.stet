@@ -123,7 +123,7 @@ pub fn table_of_waits(built: Volume, bit_rate: Positive) -> Text {
 pub fn slot_line(built: Volume, slot: Size) -> Text {
   what = match built.cargo_at(slot) {
     none => "idle"
-    some(:page(number)) if number == built.pages.size - 1 => "root page"
+    some(:page(number)) if number == built.root() => "root page"
     some(:page(number)) => "page {number}, for /{built.pages[number].folder}"
     some(:part(file, number)) => "part {number} of /{built.files[file].source.path}"
   }

@@ -151,9 +151,8 @@ fn Sleeper.wake(edit self, on_air: Volume, slot: Size, event: Event) {
       next = want_after(on_air, number, @radio.path) else panic("the page led somewhere")
       is_further = match @want {
         :anything | :root => true
-        :page(before) => number != on_air.pages.size - 1
-          or next is :part
-          or next is :page(after) and after > before
+        :page(before) =>
+          number != on_air.root() or next is :part or next is :page(after) and after > before
         :part => false
       }
 

@@ -8,7 +8,7 @@ part proofs/volume
 import ./beat { Beat }
 import ./block { Block, BlockSize, Edition }
 import ./edition { IndexEdition }
-import ./index { Child, Page, Source }
+import ./index { Child, Page, Source, below_root, root_of }
 import ./layout { Layout, Load }
 import ./page { Link, Listing, Target }
 import ./schedule { Schedule, Seat }
@@ -45,12 +45,12 @@ pub type Volume {
   claim @pages.size > 0
     and are_pages_seated(@page_seats, @lanes)
     and @page_seats.size == @pages.size
-  claim @page_seats[@pages.size - 1] == Seat { lane: 0, position: 0 }
+  claim @page_seats[root_of(@pages)] == Seat { lane: 0, position: 0 }
   claim has_no_strays(@lanes, @page_seats, @files)
   claim @schedule.exact_cycle() < 1 << 32
   // Each file's path leads to it.
   claim every number, file in @files {
-    index.file_from(@pages, @pages.size - 1, file.source.path, 0) == number
+    index.file_from(@pages, root_of(@pages), file.source.path, 0) == number
   }
   // Each file comes around within its level's allowance, and so does each page that's as urgent.
   claim every file in @files {
@@ -64,8 +64,7 @@ pub type Volume {
 
 // Ten slots for each block and each page of this level or a more urgent one, and for the root.
 spec fn allowance(files: [File], pages: [Page], level: Urgency) -> Int {
-  below_root = pages[..max(0, pages.size - 1)]
-  10 * (1 + blocks_through(Int(level), files) + pages_through(Int(level), below_root))
+  10 * (1 + blocks_through(Int(level), files) + pages_through(Int(level), below_root(pages)))
 }
 
 spec fn blocks_through(level: Int, files: [File]) -> Int {
@@ -144,10 +143,10 @@ pub fn Volume.new(take sources: List<Source>, block_size: BlockSize) -> Volume {
   if u32.of(planned.schedule.cycle_slots()) is none { fail TooLarge.cycle }
 
   prove every lane in 0..5 {
-    pages[..pages.size - 1].count(each => planned.page_lane(each.urgency) == lane)
+    below_root(pages).count(each => planned.page_lane(each.urgency) == lane)
       == layout.pages_in(lane, loads, planned.is_ahead)
   } by {
-    pages_add_up(pages[..pages.size - 1], planned, lane)
+    pages_add_up(below_root(pages), planned, lane)
   }
 
   prove every level: Urgency {
@@ -170,19 +169,17 @@ pub fn Volume.new(take sources: List<Source>, block_size: BlockSize) -> Volume {
 
 fn loads_of(sources: [Source], pages: [Page], block_size: BlockSize) -> [Load; 4] {
   require pages.size > 0
-  claim if succeeds {
-    are_loads_of(result, sources, pages[..pages.size - 1], block_size)
-  }
+  claim if succeeds { are_loads_of(result, sources, below_root(pages), block_size) }
 
   var loads = [Load {}; 4]
-  for at, each in pages[..pages.size - 1] {
+  for at, each in pages[..root_of(pages)] {
     invariant are_loads_of(loads, [], pages[..at], block_size)
 
     loads[Int(each.urgency)].pages += 1
   }
 
   for at, source in sources {
-    invariant are_loads_of(loads, sources[..at], pages[..pages.size - 1], block_size)
+    invariant are_loads_of(loads, sources[..at], below_root(pages), block_size)
 
     loads[Int(source.urgency)].parts += blocks_of(source, block_size)
   }
@@ -205,7 +202,7 @@ fn seat_pages(pages: [Page], planned: Layout, edit lanes: [List<Cargo>]) -> List
     if pages.size > 0 {
       lane.size
         == Int(number == 0)
-          + pages[..pages.size - 1].count(each => planned.page_lane(each.urgency) == number)
+          + below_root(pages).count(each => planned.page_lane(each.urgency) == number)
     }
   }
 
@@ -223,11 +220,11 @@ fn seat_pages(pages: [Page], planned: Layout, edit lanes: [List<Cargo>]) -> List
           0
         } else {
           Int(at == 0)
-            + pages[number..pages.size - 1].count(done => planned.page_lane(done.urgency) == at)
+            + pages[number..root_of(pages)].count(done => planned.page_lane(done.urgency) == at)
         }
     }
 
-    lane = if number == pages.size - 1 { 0 } else { planned.page_lane(each.urgency) }
+    lane = if number == root_of(pages) { 0 } else { planned.page_lane(each.urgency) }
     seats[number] = Seat { lane, position: lanes[lane].size }
     lanes[lane].push(:page(number))
   }
@@ -290,6 +287,9 @@ fn seat_files(
 
 pub fn File.seat(self, number: Size) -> Seat { Seat { ..@head, position: @head.position + number } }
 
+// Returns the number of the root page.
+pub fn Volume.root(self) -> Size { root_of(@pages) }
+
 // Returns none for an idle slot.
 pub fn Volume.cargo_at(self, slot: Size) -> Cargo? {
   claim never panics
@@ -326,7 +326,7 @@ pub fn Volume.block_at(self, slot: Size) -> List<u8> {
     none => idle.encode(@block_size)
     some(:page(number)) => {
       payload = @page_at(number, slot)
-      kind: block.Kind = if number == @pages.size - 1 { :root } else { :page }
+      kind: block.Kind = if number == @root() { :root } else { :page }
       marked = edition.of_page(@index_edition, @pages[number].folder)
       Block { kind, edition: marked, number: u32(number), to_root, payload }.encode(@block_size)
     }
@@ -486,8 +486,7 @@ pub spec fn Volume.is_true_block(self, bytes: [u8], now: Size) -> Bool {
 pub spec fn Volume.tells_truth(self, heard: Block, now: Size) -> Bool {
   @is_next_root(now + heard.to_root, now) and match @cargo_at(now) {
     none => heard.kind is :idle
-    some(:page(number)) => heard.kind
-        == (if number == @pages.size - 1 { block.Kind.root } else { :page })
+    some(:page(number)) => heard.kind == (if number == @root() { block.Kind.root } else { :page })
       and heard.number == number
       and @is_page_edition(heard.edition, number)
       and @is_true_page(heard.payload, number, now)
@@ -507,7 +506,7 @@ pub spec fn Volume.is_page_edition(self, marked: Edition, number: Size) -> Bool 
 pub spec fn Volume.is_next_root(self, slot: Int, now: Size) -> Bool {
   slot > now and every later: Size {
     if now < later <= slot {
-      (@cargo_at(later) is some(:page(number)) and number == @pages.size - 1) == (later == slot)
+      (@cargo_at(later) is some(:page(number)) and number == @root()) == (later == slot)
     }
   }
 }
@@ -566,7 +565,7 @@ pub spec fn Volume.keeps(self, timing: Beat, cargo: Cargo) -> Bool {
 // parts.
 pub spec fn Volume.is_itinerary(self, trip: Itinerary, number: Size) -> Bool {
   file = @files.get(number) else return false
-  @keeps_route(trip.route, index.route_from(@pages, @pages.size - 1, file.source.path, 0))
+  @keeps_route(trip.route, index.route_from(@pages, @root(), file.source.path, 0))
     and trip.parts.size == file.blocks
     and every part, timing in trip.parts { @keeps(timing, :part(number, part)) }
 }

@@ -37,7 +37,7 @@ fn Steady.wants(self, on_air: Volume, slot: Size) -> Bool {
 
 // Returns the file that this slot completes.
 fn Steady.hear(edit self, on_air: Volume, slot: Size, is_lost: Bool) -> Update? {
-  root = on_air.pages.size - 1
+  root = on_air.root()
   if is_lost {
     if on_air.cargo_at(slot) == :page(root) and @pages.swap_remove(root) { @is_tuning_in = true }
     return none

@@ -8,10 +8,10 @@ pub spec fn Receiver.is_on_course(self, aim: Goal, now: Size) -> Bool {
   @is_after(aim) and match @state {
     :tuning_in => @file is none and aim.can_be_met(now)
     :awaiting_root =>
-      @file is none and aim.can_be_met(now) and built.cargo_at(now) == :page(built.pages.size - 1)
+      @file is none and aim.can_be_met(now) and built.cargo_at(now) == :page(built.root())
     :awaiting_page(sure, _, depth) => @file is none
       and sure is some(id)
-      and id.number < built.pages.size - 1
+      and id.number < built.root()
       and id.index == built.index_edition
       and id.is_for(built.pages[id.number].folder)
       and is_at_page(aim, id.number, depth, now)
@@ -84,7 +84,7 @@ pub proof fn courses_end_in_time(radio: Receiver, aim: Goal, now: Size) {
 
   match radio.state {
     :tuning_in | :awaiting_root =>
-      goal.time_runs_out(aim, aim.route_from(aim.built.pages.size - 1, 0), now, now)
+      goal.time_runs_out(aim, aim.route_from(aim.built.root(), 0), now, now)
     :awaiting_page(some(id), _, depth) =>
       goal.time_runs_out(aim, aim.route_from(id.number, depth)[1..], now + 1, now)
     :awaiting_page(none, _, _) | :awaiting_part(_, _) | :staying_awake(_) => {}
@@ -143,7 +143,7 @@ spec fn leads_on(aim: Goal, found: page.Target?, depth: Size, now: Size) -> Bool
 }
 
 spec fn is_next_page(aim: Goal, link: Link, depth: Size) -> Bool {
-  link.number < aim.built.pages.size - 1
+  link.number < aim.built.root()
     and Size.of(link.beat.first) is some(slot)
     and is_at_page(aim, link.number, depth, slot)
 }
@@ -196,13 +196,13 @@ proof fn links_are_soonest(aim: Goal, link: Link, from: Size) {
 // it.
 proof fn roots_are_awaited(aim: Goal, now: Slot, to_root: u32) {
   require aim.can_be_met(now), aim.built.is_next_root(now + to_root, now)
-  claim if aim.built.cargo_at(now) == :page(aim.built.pages.size - 1) {
-    is_at_page(aim, aim.built.pages.size - 1, 0, now)
+  claim if aim.built.cargo_at(now) == :page(aim.built.root()) {
+    is_at_page(aim, aim.built.root(), 0, now)
   } else {
     aim.can_be_met(now + to_root)
   }
 
-  root = aim.built.pages.size - 1
+  root = aim.built.root()
   first_airing_is_best(
     aim,
     root,

@@ -82,7 +82,7 @@ proof fn loads_add_up(
   level: Urgency,
 ) {
   require pages.size > 0, every file in files { has_enough_blocks(file, block_size) }
-  require are_loads_of(loads, files.map(file => file.source), pages[..pages.size - 1], block_size)
+  require are_loads_of(loads, files.map(file => file.source), below_root(pages), block_size)
   claim allowance(files, pages, level)
     == 10 * (1 + loads[..Int(level) + 1].sum(load => load.pages + load.parts))
   claim if files.any(file => file.source.urgency == level) { loads[Int(level)].parts > 0 }
@@ -94,13 +94,13 @@ proof fn loads_add_up(
   }
 
   prove every at in 0..4 {
-    pages_through(at, pages[..pages.size - 1])
-      == pages_through(at - 1, pages[..pages.size - 1]) + loads[at].pages
+    pages_through(at, below_root(pages))
+      == pages_through(at - 1, below_root(pages)) + loads[at].pages
   } by {
-    pages_grow(at, pages[..pages.size - 1])
+    pages_grow(at, below_root(pages))
   }
 
-  prove blocks_through(-1, files) == 0 and pages_through(-1, pages[..pages.size - 1]) == 0
+  prove blocks_through(-1, files) == 0 and pages_through(-1, below_root(pages)) == 0
 }
 
 proof fn blocks_grow(level: Int, files: [File], block_size: BlockSize) {
