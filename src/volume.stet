@@ -3,7 +3,7 @@
 // Lane 0 is sent whole in every frame, and starts with the root page. Each urgency level has one of
 // the lanes after it. A page goes in the lane of the most urgent file that it leads to, or the one
 // ahead, as layout.stet chooses. So a directory comes around at least as often as its files.
-part proofs/volume
+part encoding, proofs/allowance, proofs/truth, proofs/volume
 
 import ./beat { Beat }
 import ./block { Block, BlockSize, Edition }
@@ -61,19 +61,6 @@ pub type Volume {
       }
     }
   }
-
-// Ten slots for each block and each page of this level or a more urgent one, and for the root.
-spec fn allowance(files: [File], pages: [Page], level: Urgency) -> Int {
-  10 * (1 + blocks_through(Int(level), files) + pages_through(Int(level), below_root(pages)))
-}
-
-spec fn blocks_through(level: Int, files: [File]) -> Int {
-  files.sum(file => if Int(file.source.urgency) <= level { file.blocks } else { 0 })
-}
-
-spec fn pages_through(level: Int, pages: [Page]) -> Int {
-  pages.count(each => Int(each.urgency) <= level)
-}
 
 spec fn has_enough_blocks(file: File, block_size: BlockSize) -> Bool {
   room = block.payload_size(block_size)
@@ -298,108 +285,6 @@ pub fn Volume.cargo_at(self, slot: Size) -> Cargo? {
   @lanes[seat.lane][seat.position]
 }
 
-// Returns the bytes to send in a slot. Even an idle one points to the root page.
-pub fn Volume.block_at(self, slot: Size) -> List<u8> {
-  claim result.size == @block_size
-
-  // The bytes tell the truth in this slot of any cycle.
-  claim every now: Size {
-    if @schedule.is_same_phase(slot, now) { @is_true_block(result, now) }
-  }
-
-  prove every now: Size {
-    if @schedule.is_same_phase(slot, now) {
-      @cargo_at(now) == @cargo_at(slot)
-        and now % @schedule.frame_slots == slot % @schedule.frame_slots
-    }
-  } by {
-    schedule.cycles_are_alike(@schedule, slot, now)
-  }
-
-  prove every now: Size {
-    @is_next_root(now + @schedule.frame_slots - now % @schedule.frame_slots, now)
-  }
-
-  to_root = u32(@schedule.frame_slots - slot % @schedule.frame_slots)
-  idle = Block { kind: :idle, edition: 0, number: 0, to_root, payload: [] }
-  match @cargo_at(slot) {
-    none => idle.encode(@block_size)
-    some(:page(number)) => {
-      payload = @page_at(number, slot)
-      kind: block.Kind = if number == @root() { :root } else { :page }
-      marked = edition.of_page(@index_edition, @pages[number].folder)
-      Block { kind, edition: marked, number: u32(number), to_root, payload }.encode(@block_size)
-    }
-    some(:part(file, number)) => {
-      room = block.payload_size(@block_size)
-      payload = @files[file].source.contents[number * room..].first_items(room)
-      Block {
-        kind: :part,
-        edition: @files[file].edition,
-        number: u32(number),
-        to_root,
-        payload,
-      }.encode(@block_size)
-    }
-  }
-}
-
-fn Volume.page_at(self, number: Size, slot: Size) -> List<u8> {
-  claim every now: Size {
-    every padded: List<u8> {
-      if @schedule.is_same_phase(slot, now) and block.is_padding_of(padded, result) {
-        @is_true_page(padded, number, now)
-      }
-    }
-  }
-
-  entries = @entries(number)
-  payload = page.encode(entries, slot)
-  prove every now: Size {
-    every padded: List<u8> {
-      if @schedule.is_same_phase(slot, now) and block.is_padding_of(padded, payload) {
-        @is_true_page(padded, number, now)
-      }
-    }
-  } by {
-    cycle = @schedule.exact_cycle()
-    page.pages_repeat(entries, slot, cycle, (now - slot).floor_div(cycle))
-    page_is_true(self, number, entries, padded, now)
-  }
-
-  payload
-}
-
-fn Volume.entries(self, number: Size) -> List<page.Entry> {
-  claim @are_true(result, @pages[number].entries)
-  claim every entry in result { @schedule.exact_cycle() % entry.target.beat().period == 0 }
-
-  @pages[number].entries.map(entry => page.Entry { name: entry.name, target: @target(entry.child) })
-}
-
-fn Volume.target(self, child: Child) -> Target {
-  claim @is_true(result, child) and @schedule.exact_cycle() % result.beat().period == 0
-
-  match child {
-    :folder(number) => :folder(@link(number))
-    :range(number) => :range(@link(number))
-    :file(number) => {
-      file = @files[number]
-      size = u32(file.source.contents.size)
-      timing = @schedule.track(file.head)
-      prove every part in 0..file.blocks {
-        every slot: Size {
-          timing.falls_on(part, slot) == (@schedule.seat_at(slot) == file.seat(part))
-        }
-      } by {
-        schedule.tracks_are_exact(@schedule, file.head, file.seat(part), timing, slot)
-      }
-
-      :file(Listing { edition: file.edition, size, track: timing })
-    }
-  }
-}
-
 pub fn Volume.itinerary(self, file: Size) -> Itinerary {
   claim @is_itinerary(result, file)
 
@@ -433,143 +318,4 @@ fn Volume.beat_of(self, seat: Seat) -> Beat {
   }
 
   timing
-}
-
-// Every part of every file is sent within any stretch that's as long as a cycle.
-pub proof fn every_file_is_in_every_cycle(
-  built: Volume,
-  file: Size,
-  part: Size,
-  start: Size,
-  slot: Size,
-) {
-  require file < built.files.size, part < built.files[file].blocks
-  require slot == built.schedule.beat(built.files[file].seat(part)).next(start)
-  claim start <= slot < start + built.schedule.cycle_slots()
-  claim built.cargo_at(slot) == :part(file, part)
-
-  schedule.every_block_is_in_every_cycle(built.schedule, built.files[file].seat(part), start, slot)
-}
-
-// No part of a more urgent file repeats less often than any part of a less urgent one.
-pub proof fn urgent_parts_repeat_as_often(
-  built: Volume,
-  more: Size,
-  less: Size,
-  more_part: Size,
-  less_part: Size,
-  often: Beat,
-  seldom: Beat,
-) {
-  require more < built.files.size, more_part < built.files[more].blocks
-  require less < built.files.size, less_part < built.files[less].blocks
-  require Int(built.files[more].source.urgency) <= Int(built.files[less].source.urgency)
-  require often == built.part_beat(more, more_part), seldom == built.part_beat(less, less_part)
-  claim built.keeps(often, :part(more, more_part)) and built.keeps(seldom, :part(less, less_part))
-  claim often.period <= seldom.period
-
-  // The more urgent file is in the same lane or an earlier one.
-  schedule.earlier_lanes_repeat_as_often(
-    built.schedule,
-    built.files[more].head.lane,
-    built.files[less].head.lane,
-  )
-}
-
-// ## What it means for a block to tell the truth
-
-// Whether a receiver that decodes these bytes in slot `now` learns only what's true.
-pub spec fn Volume.is_true_block(self, bytes: [u8], now: Size) -> Bool {
-  block.decode(bytes) is some(heard) and @tells_truth(heard, now)
-}
-
-pub spec fn Volume.tells_truth(self, heard: Block, now: Size) -> Bool {
-  @is_next_root(now + heard.to_root, now) and match @cargo_at(now) {
-    none => heard.kind is :idle
-    some(:page(number)) => heard.kind == (if number == @root() { block.Kind.root } else { :page })
-      and heard.number == number
-      and @is_page_edition(heard.edition, number)
-      and @is_true_page(heard.payload, number, now)
-    some(:part(owner, number)) => heard.kind is :part
-      and heard.number == number
-      and @files.get(owner) is some(file)
-      and heard.edition == file.edition
-      and block.has_part_of(heard.payload, file.source.contents, number)
-  }
-}
-
-pub spec fn Volume.is_page_edition(self, marked: Edition, number: Size) -> Bool {
-  @pages.get(number) is some(listed) and marked == edition.of_page(@index_edition, listed.folder)
-}
-
-// Whether `slot` is the first after `now` that has the root page.
-pub spec fn Volume.is_next_root(self, slot: Int, now: Size) -> Bool {
-  slot > now and every later: Size {
-    if now < later <= slot {
-      (@cargo_at(later) is some(:page(number)) and number == @root()) == (later == slot)
-    }
-  }
-}
-
-// Whether any name that's looked up in these bytes gets the truth about the entry that covers it,
-// and a wait that ends at that target's very next airing.
-pub spec fn Volume.is_true_page(self, payload: [u8], number: Size, now: Size) -> Bool {
-  listed = @pages.get(number) else return false
-  every name: List<u8> {
-    page.look_up(payload, name, now) returns found
-      and match listed.entries.last_where(entry => entry.covers(name)) {
-        none => found is none
-        some(entry) => found is some(target)
-          and @is_true(target, entry.child)
-          and now < target.beat().first <= now + target.beat().period
-      }
-  }
-}
-
-spec fn Volume.are_true(self, entries: [page.Entry], listed: [index.Entry]) -> Bool {
-  entries.size == listed.size and every at, entry in listed {
-    entries[at].name == entry.name and @is_true(entries[at].target, entry.child)
-  }
-}
-
-// Whether the target leads to this child, and gives just the slots that it's sent in.
-pub spec fn Volume.is_true(self, target: Target, child: Child) -> Bool {
-  match child {
-    :folder(number) =>
-      target is :folder(link) and link.number == number and @keeps(link.beat, :page(number))
-    :range(number) =>
-      target is :range(link) and link.number == number and @keeps(link.beat, :page(number))
-    :file(number) => target is :file(listing)
-      and @files.get(number) is some(file)
-      and listing.edition == file.edition
-      and listing.size == file.source.contents.size
-      and @is_true_track(listing.track, number)
-  }
-}
-
-pub spec fn Volume.is_true_track(self, timing: Track, number: Size) -> Bool {
-  file = @files.get(number) else return false
-  timing.has_room_for(file.blocks) and every part in 0..file.blocks {
-    every slot: Size {
-      timing.falls_on(part, slot) == (@cargo_at(slot) == :part(number, part))
-    }
-  }
-}
-
-// Whether the cargo is sent in each slot that the beat falls on, and in no other.
-pub spec fn Volume.keeps(self, timing: Beat, cargo: Cargo) -> Bool {
-  every slot: Size { timing.falls_on(slot) == (@cargo_at(slot) == cargo) }
-}
-
-// Whether these are the true times of the pages that the file's path leads through, and of its
-// parts.
-pub spec fn Volume.is_itinerary(self, trip: Itinerary, number: Size) -> Bool {
-  file = @files.get(number) else return false
-  @keeps_route(trip.route, index.route_from(@pages, @root(), file.source.path, 0))
-    and trip.parts.size == file.blocks
-    and every part, timing in trip.parts { @keeps(timing, :part(number, part)) }
-}
-
-pub spec fn Volume.keeps_route(self, route: [Beat], pages: [Size]) -> Bool {
-  route.size == pages.size and every at, number in pages { @keeps(route[at], :page(number)) }
 }
