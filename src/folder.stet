@@ -2,6 +2,7 @@
 import io
 import ./block { BlockSize }
 import ./index { Source }
+import ./seating
 import ./urgency
 import ./volume { Volume }
 
@@ -32,8 +33,8 @@ pub fn read_volume(path: Path, block_size: BlockSize) -> Volume {
       message: match e {
         index.NameTooLong(long) =>
           "{tree.name_of(long.path)}: names can have {long.max_size} bytes at this --block-size"
-        volume.TooLarge(:file(name)) => too_large(tree.name_of(name))
-        volume.TooLarge(:cycle) => "{tree.name}: a cycle must have under 2^32 slots"
+        seating.TooLarge(:file(name)) => too_large(tree.name_of(name))
+        seating.TooLarge(:cycle) => "{tree.name}: a cycle must have under 2^32 slots"
       },
     }
   }

@@ -2,7 +2,8 @@
 // This module is for claims. A receiver meets any goal that can be met, and the report's can be.
 import ./beat { Beat }
 import ./index
-import ./volume { Cargo, File, Itinerary, Volume }
+import ./seating { File }
+import ./volume { Itinerary, Volume }
 import ./waits
 
 // To have one of a volume's files before the slot `deadline`.

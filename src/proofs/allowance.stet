@@ -1,8 +1,8 @@
 // What a level's allowance is, and why it's the one that layout.stet works out from the loads.
-part of volume
+part of seating
 
 // Ten slots for each block and each page of this level or a more urgent one, and for the root.
-spec fn allowance(files: [File], pages: [Page], level: Urgency) -> Int {
+pub spec fn allowance(files: [File], pages: [Page], level: Urgency) -> Int {
   10 * (1 + parts_through(Int(level), files) + pages_through(Int(level), below_root(pages)))
 }
 
@@ -38,13 +38,13 @@ spec fn parts_at(level: Int, sources: [Source], block_size: BlockSize) -> Int {
   })
 }
 
-proof fn pages_add_up(pages: [Page], planned: Layout, lane: Int) {
+pub proof fn pages_add_up(pages: [Page], planned: Layout, lane: Int) {
   claim pages.count(each => planned.page_lane(each.urgency) == lane)
     == (if planned.is_ahead.get(lane) == true { pages_at(lane, pages) } else { 0 })
       + if planned.is_ahead.get(lane - 1) == false { pages_at(lane - 1, pages) } else { 0 }
 }
 
-proof fn loads_add_up(
+pub proof fn loads_add_up(
   files: [File],
   pages: [Page],
   loads: [Load; 4],
