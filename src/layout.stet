@@ -1,72 +1,117 @@
-// Chooses a lane for each level's pages, so that every level comes around within its allowance.
+// Chooses a lane for each level's files and pages, so that every level comes around within its
+// allowance. Only this module knows which lanes go with which levels:
 //
-// Levels are numbered from the most urgent, and level n has its files in lane n + 1. Its pages go a
-// lane ahead of that, so that a reader soon finds its file. But if they'd hold up the files of that
-// lane, they go with their own.
+//   lane          0 (lead)   1          2        3            4
+//   files                    critical   urgent   normal       background
+//   pages ahead   critical   urgent     normal   background
+//
+// A level's pages go a lane ahead of its files, so that a reader soon finds its file. But if they'd
+// hold up the files of that lane, they go with their own. The lead lane also has the root page.
 import ./planner { Demand }
-import ./schedule { Schedule }
-import ./urgency { Urgency }
+import ./schedule { Schedule, lead_lane }
+import ./urgency { Urgency, level_count }
+
+pub const lane_count = 1 + level_count
 
 // What one level has to send. The root page is no level's.
 pub data Load { pages: Size = 0, parts: Size = 0 }
 
+// These have an item for each level.
+pub type Loads = [Load; level_count]
+pub type IsAhead = [Bool; level_count]
+
 // `is_ahead` says where each level's pages go.
-pub data Layout { is_ahead: [Bool; 4], schedule: Schedule }
+pub data Layout { is_ahead: IsAhead, schedule: Schedule }
 
-pub fn plan(loads: [Load; 4]) -> Layout {
-  claim result.is_ahead[0] and result.schedule.lanes.size == 5
+pub fn file_lane(level: Urgency) -> Size { 1 + Int(level) }
 
-  // Beside its pages, lane 0 has the root, and each other lane has a level's parts.
+fn lane_ahead(level: Urgency) -> Size { file_lane(level) - 1 }
+
+pub fn page_lane(level: Urgency, is_ahead: IsAhead) -> Size {
+  if is_ahead[Int(level)] { lane_ahead(level) } else { file_lane(level) }
+}
+
+pub fn plan(loads: Loads) -> Layout {
+  claim page_lane(:critical, result.is_ahead) == lead_lane
+  claim result.schedule.lanes.size == lane_count
   claim every number, lane in result.schedule.lanes {
-    lane.blocks == pages_in(number, loads, result.is_ahead) + (loads.get(number - 1)?.parts else 1)
+    lane.blocks
+      == Int(number == lead_lane)
+        + pages_in(number, loads, result.is_ahead)
+        + parts_in(number, loads)
   }
 
   // Each level that has files comes around within its allowance.
-  claim every level, load in loads {
-    if load.parts > 0 {
-      result.schedule.exact_period(level + 1)
-        <= 10 * (1 + loads[..level + 1].sum(each => each.pages + each.parts))
+  claim every level: Urgency {
+    if loads[Int(level)].parts > 0 {
+      result.schedule.exact_period(file_lane(level)) <= 10 * (1 + load_through(level, loads))
     }
   }
 
-  var is_ahead = [true; 4]
+  var is_ahead = [true; level_count]
   loop {
-    invariant is_ahead[0]
+    invariant page_lane(:critical, is_ahead) == lead_lane
 
-    demands = List.filled_by(loads.size, level => demand_of(level, loads, is_ahead))
-    planned = planner.plan(1 + loads[0].pages, demands)
-    crowding = [1, 2, 3].filter(level => is_ahead[level] and is_late(level - 1, loads, planned))
+    planned = planner.plan(demands_of(loads, is_ahead))
+    crowding = Urgency.all.filter(
+      level => is_ahead[Int(level)] and is_late(lane_ahead(level), loads, planned)
+    )
 
     // One crowded lane can make others late too, so the level with the most pages moves first.
-    worst = crowding.max_by(level => loads[level].pages)
+    worst = crowding.max_by(level => loads[Int(level)].pages)
       else return Layout { is_ahead, schedule: planned }
-    is_ahead[worst] = false
+    is_ahead[Int(worst)] = false
   }
 }
 
-// Returns what's sent in the lane of this level's files.
-fn demand_of(level: Size, loads: [Load; 4], is_ahead: [Bool; 4]) -> Demand {
-  own_pages = if is_ahead[level] { 0 } else { loads[level].pages }
-  next_pages = if is_ahead.get(level + 1) == true { loads[level + 1].pages } else { 0 }
-  Demand {
-    blocks: own_pages + next_pages + loads[level].parts,
-    weight: if loads[level].parts > 0 { Urgency.all[level].weight } else { 0 },
-    has_own_pages: not is_ahead[level],
+fn demands_of(loads: Loads, is_ahead: IsAhead) -> [Demand; lane_count] {
+  var demands = [Demand {}; lane_count]
+  demands[lead_lane].blocks = 1
+  for level in Urgency.all {
+    load = loads[Int(level)]
+    demands[page_lane(level, is_ahead)].blocks += load.pages
+
+    edit files = demands[file_lane(level)]
+    files.blocks += load.parts
+    files.weight = if load.parts > 0 { level.weight } else { 0 }
+    files.page_lane = page_lane(level, is_ahead)
   }
+
+  demands
 }
 
-// Whether the level has files, and they take longer than its allowance to come around.
-fn is_late(level: Size, loads: [Load; 4], planned: Schedule) -> Bool {
-  blocks = 1 + loads[..level + 1].sum(load => load.pages + load.parts)
-  loads[level].parts > 0 and planned.period(level + 1) > planner.max_stretch * blocks
+// Whether the lane has files, and they take longer than their level's allowance to come around.
+fn is_late(lane: Size, loads: Loads, planned: Schedule) -> Bool {
+  Urgency.all.any(level => {
+    file_lane(level) == lane
+      and loads[Int(level)].parts > 0
+      and planned.period(lane) > allowance(level, loads)
+  })
 }
 
-pub fn Layout.page_lane(self, level: Urgency) -> Size {
-  if @is_ahead[Int(level)] { Int(level) } else { Int(level) + 1 }
+// This counts only what's at least as urgent. The planner's own limit counts all that's in the
+// lanes, so it's looser by any less urgent pages that ride along, and the same once those have
+// moved.
+fn allowance(level: Urgency, loads: Loads) -> Int {
+  planner.max_stretch * (1 + loads[..Int(level) + 1].sum(load => load.pages + load.parts))
 }
+
+// ## Totals, for the claims
 
 // How many pages a lane has, apart from the root.
-pub spec fn pages_in(lane: Int, loads: [Load; 4], is_ahead: [Bool; 4]) -> Int {
-  (if is_ahead.get(lane) == true { loads[lane].pages } else { 0 })
-    + if is_ahead.get(lane - 1) == false { loads[lane - 1].pages } else { 0 }
+pub spec fn pages_in(lane: Int, loads: Loads, is_ahead: IsAhead) -> Int {
+  Urgency.all.sum(level => if page_lane(level, is_ahead) == lane {
+    loads[Int(level)].pages
+  } else {
+    0
+  })
+}
+
+pub spec fn parts_in(lane: Int, loads: Loads) -> Int {
+  Urgency.all.sum(level => if file_lane(level) == lane { loads[Int(level)].parts } else { 0 })
+}
+
+// How many pages and parts this level and the more urgent ones have.
+pub spec fn load_through(level: Urgency, loads: Loads) -> Int {
+  loads[..Int(level) + 1].sum(load => load.pages + load.parts)
 }

@@ -2,41 +2,42 @@
 part proofs/planner
 
 import ./beat { Positive }
-import ./schedule { Schedule }
+import ./schedule { Schedule, lead_lane }
 
 // A lane should come around within this many times what it and the lanes before it take to send.
 pub const max_stretch = 10
 
 // What a lane has to send, and how much a wait for it counts.
 pub data Demand {
-  blocks: Size,
-  weight: Size,
-  has_own_pages: Bool = false,  // otherwise its readers' directories are in the lane before it
+  blocks: Size = 0,
+  weight: Size = 0,
+  page_lane: Size = lead_lane,  // where its readers' directories are
 }
 
-// Returns a schedule whose first lane has `lead_blocks`, and whose others meet `demands` in order.
-pub fn plan(lead_blocks: Positive, demands: [Demand]) -> Schedule {
-  claim result.lanes.size == 1 + demands.size and result.lanes[0].blocks == lead_blocks
-  claim every at, demand in demands { result.lanes[1 + at].blocks == demand.blocks }
+// Returns a schedule with a lane for each demand. The first is the lead lane's.
+pub fn plan(demands: [Demand]) -> Schedule {
+  require demands.size > 0 and demands[lead_lane].blocks > 0
+  claim result.lanes.size == demands.size
+  claim every lane, demand in demands { result.lanes[lane].blocks == demand.blocks }
 
-  // With up to four demands, no lane that counts goes past `max_stretch`.
-  claim if demands.size <= 4 { is_in_time(result, demands) }
+  // If there aren't too many lanes, none that counts goes past `max_stretch`.
+  claim if demands.size <= max_timely_lanes { is_in_time(result, demands) }
 
-  best_completion(Schedule(lead_blocks), demands)
+  best_completion(Schedule(demands[lead_lane].blocks), demands)
 }
 
 // Tries a spread of speeds for each lane that `partial` still lacks.
 fn best_completion(partial: Schedule, demands: [Demand]) -> Schedule {
-  require partial.lanes.size <= 1 + demands.size
-  claim result.lanes.size == 1 + demands.size
+  require partial.lanes.size <= demands.size
+  claim result.lanes.size == demands.size
   claim every at, lane in result.lanes {
     lane.blocks
-      == if at < partial.lanes.size { partial.lanes[at].blocks } else { demands[at - 1].blocks }
+      == if at < partial.lanes.size { partial.lanes[at].blocks } else { demands[at].blocks }
   }
 
   claim if is_balanced(partial, demands) { is_in_time(result, demands) }
 
-  demand = demands.get(partial.lanes.size - 1) else return partial
+  demand = demands.get(partial.lanes.size) else return partial
   choices = slowdowns(demand.blocks, partial.cycle_frames())
   candidates = choices.map(slowdown => {
     var longer = copy partial
@@ -97,16 +98,19 @@ fn slowdowns(blocks: Size, frames: Positive) -> List<Positive> {
 
 // Returns how far the lanes go past `max_stretch`. By weights alone, a huge archive would hold up a
 // warning for minutes to take a few percent off its own wait.
+//
+// This counts every block in the lanes, whatever its level, since some schedule always keeps to
+// that. A level's allowance can be tighter, and layout.stet meets it by moving pages.
 fn overrun(schedule: Schedule, demands: [Demand]) -> Int {
   claim result >= 0 and (result == 0) == is_in_time(schedule, demands)
 
-  var total = 0, blocks = schedule.lanes[0].blocks
-  for before, demand in demands {
-    invariant blocks == blocks_through(before, schedule, demands)
-    invariant total >= 0 and (total == 0) == is_in_time(schedule, demands[..before])
+  var total = 0, blocks = 0
+  for lane, demand in demands {
+    invariant blocks == blocks_in(demands[..lane])
+    invariant total >= 0 and (total == 0) == is_in_time(schedule, demands[..lane])
 
     blocks += demand.blocks
-    total += demand.weight * max(0, schedule.period(before + 1) - max_stretch * blocks)
+    total += demand.weight * max(0, schedule.period(lane) - max_stretch * blocks)
   }
 
   total
@@ -116,9 +120,8 @@ fn overrun(schedule: Schedule, demands: [Demand]) -> Int {
 // its own lane to come around.
 fn weighted_wait(schedule: Schedule, demands: [Demand]) -> Int {
   var total = 0
-  for before, demand in demands {
-    page_lane = if demand.has_own_pages { before + 1 } else { before }
-    wait = schedule.frame_slots + schedule.period(page_lane) + schedule.period(before + 1)
+  for lane, demand in demands {
+    wait = schedule.frame_slots + schedule.period(demand.page_lane) + schedule.period(lane)
     total += demand.weight * wait
   }
 

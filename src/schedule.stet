@@ -17,6 +17,9 @@ pub data Lane {
   width: Size,       // how many slots of each frame it has
 }
 
+// This lane is sent whole at the head of every frame.
+pub const lead_lane = 0
+
 // A block, named by its lane and its position among that lane's blocks.
 pub data Seat { lane: Size, position: Size }
 
@@ -35,7 +38,7 @@ pub type Schedule { pub readonly lanes: List<Lane>, pub readonly frame_slots: Po
     every earlier in 0..=later { @lanes[later].frames % @lanes[earlier].frames == 0 }
   }
 
-// Starts a schedule with a lane that's sent whole at the head of every frame.
+// Starts a schedule with just its lead lane.
 pub fn Schedule.new(blocks: Positive) -> Schedule {
   Schedule { lanes: [Lane { blocks, frames: 1, offset: 0, width: blocks }], frame_slots: blocks }
 }

@@ -1,16 +1,15 @@
 // Gives each page and each part of a file a seat in a lane.
 //
-// Lane 0 is sent whole in every frame, and starts with the root page. Each urgency level has one of
-// the lanes after it. A page goes in the lane of the most urgent file that it leads to, or the one
-// ahead, as layout.stet chooses. So a directory comes around at least as often as its files.
+// A page has the level of the most urgent file that it leads to, and layout.stet puts it in that
+// file's lane or the one ahead. So a directory comes around at least as often as its files.
 part proofs/allowance
 
 import ./block { BlockSize, Edition }
 import ./edition
 import ./index { Page, Source, below_root, root_of }
-import ./layout { Layout, Load }
-import ./schedule { Seat }
-import ./urgency { Urgency }
+import ./layout { IsAhead, Load, Loads, file_lane, page_lane }
+import ./schedule { Seat, lead_lane }
+import ./urgency { Urgency, level_count }
 
 pub data File { source: Source, edition: Edition, head: Seat, blocks: Size }
 
@@ -20,13 +19,13 @@ pub type Cargo = page(Size) | part(file: Size, number: Size)
 // Sizes and waits are sent in 32 bits.
 pub type TooLarge = file(Text) | cycle
 
-pub fn lane_of(level: Urgency) -> Size { 1 + Int(level) }
+pub const root_seat = Seat { lane: lead_lane, position: 0 }
 
-pub fn loads_of(sources: [Source], pages: [Page], block_size: BlockSize) -> [Load; 4] {
+pub fn loads_of(sources: [Source], pages: [Page], block_size: BlockSize) -> Loads {
   require pages.size > 0
   claim if succeeds { are_loads_of(result, sources, below_root(pages), block_size) }
 
-  var loads = [Load {}; 4]
+  var loads = [Load {}; level_count]
   for at, each in pages[..root_of(pages)] {
     invariant are_loads_of(loads, [], pages[..at], block_size)
 
@@ -48,22 +47,22 @@ fn blocks_of(source: Source, block_size: BlockSize) -> Size {
 }
 
 // Seats each page before those that it leads to, so that a receiver can often descend in one pass.
-pub fn seat_pages(pages: [Page], planned: Layout, edit lanes: [List<Cargo>]) -> List<Seat> {
+pub fn seat_pages(pages: [Page], is_ahead: IsAhead, edit lanes: [List<Cargo>]) -> List<Seat> {
   require lanes.all(lane => lane.is_empty())
   claim result.size == pages.size and are_pages_seated(result, lanes)
   claim has_no_strays(lanes, result, [])
-  claim if result.last() is some(root) { root == Seat { lane: 0, position: 0 } }
+  claim if result.last() is some(root) { root == root_seat }
   claim every number, lane in lanes {
     if pages.size > 0 {
       lane.size
-        == Int(number == 0)
-          + below_root(pages).count(each => planned.page_lane(each.urgency) == number)
+        == Int(number == lead_lane)
+          + below_root(pages).count(each => page_lane(each.urgency, is_ahead) == number)
     }
   }
 
-  claim every number, seat in result { seat.lane <= lane_of(pages[number].urgency) }
+  claim every number, seat in result { seat.lane <= file_lane(pages[number].urgency) }
 
-  var seats = List.filled(pages.size, Seat { lane: 0, position: 0 })
+  var seats = List.filled(pages.size, root_seat)
   for number, each in reverse pages {
     invariant every lane in lanes {
       every cargo in lane { cargo is :page(done) and done >= number }
@@ -74,12 +73,12 @@ pub fn seat_pages(pages: [Page], planned: Layout, edit lanes: [List<Cargo>]) -> 
         == if number == pages.size {
           0
         } else {
-          Int(at == 0)
-            + pages[number..root_of(pages)].count(done => planned.page_lane(done.urgency) == at)
+          Int(at == lead_lane)
+            + pages[number..root_of(pages)].count(done => page_lane(done.urgency, is_ahead) == at)
         }
     }
 
-    lane = if number == root_of(pages) { 0 } else { planned.page_lane(each.urgency) }
+    lane = if number == root_of(pages) { lead_lane } else { page_lane(each.urgency, is_ahead) }
     seats[number] = Seat { lane, position: lanes[lane].size }
     lanes[lane].push(:page(number))
   }
@@ -115,18 +114,18 @@ pub fn seat_files(
 
   claim if succeeds {
     every number, lane in lanes {
-      lane.size == (old lanes)[number].size + parts_at(number - 1, old sources, block_size)
+      lane.size == (old lanes)[number].size + parts_of_lane(number, old sources, block_size)
     }
   }
 
   var files = List<File>()
   for at, source in take sources {
     invariant every number, lane in lanes {
-      lane.size == (old lanes)[number].size + parts_at(number - 1, (old sources)[..at], block_size)
+      lane.size == (old lanes)[number].size + parts_of_lane(number, (old sources)[..at], block_size)
     }
 
     blocks = blocks_of(source, block_size)
-    lane = lane_of(source.urgency)
+    lane = file_lane(source.urgency)
     head = Seat { lane, position: lanes[lane].size }
     lanes[lane].append(List.filled_by(blocks, number => Cargo.part(files.size, number)))
     files.push(File {
@@ -152,7 +151,10 @@ pub spec fn has_enough_blocks(file: File, block_size: BlockSize) -> Bool {
 
 // Whether the file's parts follow one another in its level's lane.
 pub spec fn is_seated(file: File, number: Int, lanes: [List<Cargo>]) -> Bool {
-  if file.head.lane != lane_of(file.source.urgency) or file.head.lane >= lanes.size { return false }
+  if file.head.lane != file_lane(file.source.urgency) or file.head.lane >= lanes.size {
+    return false
+  }
+
   lane = lanes[file.head.lane]
   file.head.position + file.blocks <= lane.size and every part in 0..file.blocks {
     lane[file.head.position + part] is :part(owner, seated) and owner == number and seated == part

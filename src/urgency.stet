@@ -13,6 +13,8 @@ pub table Urgency | weight: Size {
   background      | 1
 }
 
+pub const level_count = Urgency.all.size
+
 claim every one: Urgency {
   every other: Urgency { (Int(one) <= Int(other)) == (one.weight >= other.weight) }
 }

@@ -34,7 +34,7 @@ pub type Volume {
   claim @pages.size > 0
     and seating.are_pages_seated(@page_seats, @lanes)
     and @page_seats.size == @pages.size
-  claim @page_seats[root_of(@pages)] == Seat { lane: 0, position: 0 }
+  claim @page_seats[root_of(@pages)] == seating.root_seat
   claim seating.has_no_strays(@lanes, @page_seats, @files)
   claim @schedule.exact_cycle() < 1 << 32
   // Each file's path leads to it.
@@ -64,8 +64,8 @@ pub fn Volume.new(take sources: List<Source>, block_size: BlockSize) -> Volume {
   pages = index.build(sources, block_size)
   loads = seating.loads_of(sources, pages, block_size)
   planned = layout.plan(loads)
-  var lanes = List.filled(1 + Urgency.all.size, List<Cargo>())
-  page_seats = seating.seat_pages(pages, planned, edit lanes)
+  var lanes = List.filled(layout.lane_count, List<Cargo>())
+  page_seats = seating.seat_pages(pages, planned.is_ahead, edit lanes)
   files = seating.seat_files(sources, block_size, edit lanes, proof_only(page_seats))
 
   // A file that the index didn't lead to would be on the air, and yet out of everyone's reach.
@@ -75,16 +75,15 @@ pub fn Volume.new(take sources: List<Source>, block_size: BlockSize) -> Volume {
 
   if u32.of(planned.schedule.cycle_slots()) is none { fail TooLarge.cycle }
 
-  prove every lane in 0..5 {
-    below_root(pages).count(each => planned.page_lane(each.urgency) == lane)
+  prove every lane in 0..layout.lane_count {
+    below_root(pages).count(each => layout.page_lane(each.urgency, planned.is_ahead) == lane)
       == layout.pages_in(lane, loads, planned.is_ahead)
   } by {
-    seating.pages_add_up(below_root(pages), planned, lane)
+    seating.pages_add_up(below_root(pages), planned.is_ahead, lane)
   }
 
   prove every level: Urgency {
-    seating.allowance(files, pages, level)
-      == 10 * (1 + loads[..Int(level) + 1].sum(load => load.pages + load.parts))
+    seating.allowance(files, pages, level) == 10 * (1 + layout.load_through(level, loads))
   } by {
     seating.loads_add_up(files, pages, loads, block_size, level)
   }

@@ -15,72 +15,77 @@ spec fn pages_through(level: Int, pages: [Page]) -> Int {
 }
 
 spec fn are_loads_of(
-  loads: [Load; 4],
+  loads: Loads,
   sources: [Source],
   pages: [Page],
   block_size: BlockSize,
 ) -> Bool {
-  every level, load in loads {
-    load.pages == pages_at(level, pages) and load.parts == parts_at(level, sources, block_size)
+  every level: Urgency {
+    loads[Int(level)].pages == pages_of_level(level, pages)
+      and loads[Int(level)].parts == parts_of_lane(file_lane(level), sources, block_size)
   }
 }
 
-spec fn pages_at(level: Int, pages: [Page]) -> Int {
-  pages.count(each => Int(each.urgency) == level)
+spec fn pages_of_level(level: Urgency, pages: [Page]) -> Int {
+  pages.count(each => each.urgency == level)
 }
 
-spec fn parts_at(level: Int, sources: [Source], block_size: BlockSize) -> Int {
+spec fn parts_of_lane(lane: Int, sources: [Source], block_size: BlockSize) -> Int {
   room = block.payload_size(block_size)
-  sources.sum(source => if Int(source.urgency) == level {
+  sources.sum(source => if file_lane(source.urgency) == lane {
     max(1, source.contents.size.ceil_div(room))
   } else {
     0
   })
 }
 
-pub proof fn pages_add_up(pages: [Page], planned: Layout, lane: Int) {
-  claim pages.count(each => planned.page_lane(each.urgency) == lane)
-    == (if planned.is_ahead.get(lane) == true { pages_at(lane, pages) } else { 0 })
-      + if planned.is_ahead.get(lane - 1) == false { pages_at(lane - 1, pages) } else { 0 }
+pub proof fn pages_add_up(pages: [Page], is_ahead: IsAhead, lane: Int) {
+  claim pages.count(each => page_lane(each.urgency, is_ahead) == lane)
+    == Urgency.all.sum(level => if page_lane(level, is_ahead) == lane {
+      pages_of_level(level, pages)
+    } else {
+      0
+    })
 }
 
 pub proof fn loads_add_up(
   files: [File],
   pages: [Page],
-  loads: [Load; 4],
+  loads: Loads,
   block_size: BlockSize,
   level: Urgency,
 ) {
   require pages.size > 0, every file in files { has_enough_blocks(file, block_size) }
   require are_loads_of(loads, files.map(file => file.source), below_root(pages), block_size)
-  claim allowance(files, pages, level)
-    == 10 * (1 + loads[..Int(level) + 1].sum(load => load.pages + load.parts))
+  claim allowance(files, pages, level) == 10 * (1 + layout.load_through(level, loads))
   claim if files.any(file => file.source.urgency == level) { loads[Int(level)].parts > 0 }
 
-  prove every at in 0..4 {
-    parts_through(at, files) == parts_through(at - 1, files) + loads[at].parts
+  prove every each: Urgency {
+    parts_through(Int(each), files) == parts_through(Int(each) - 1, files) + loads[Int(each)].parts
   } by {
-    parts_grow(at, files, block_size)
+    parts_grow(each, files, block_size)
   }
 
-  prove every at in 0..4 {
-    pages_through(at, below_root(pages))
-      == pages_through(at - 1, below_root(pages)) + loads[at].pages
+  prove every each: Urgency {
+    pages_through(Int(each), below_root(pages))
+      == pages_through(Int(each) - 1, below_root(pages)) + loads[Int(each)].pages
   } by {
-    pages_grow(at, below_root(pages))
+    pages_grow(each, below_root(pages))
   }
 
   prove parts_through(-1, files) == 0 and pages_through(-1, below_root(pages)) == 0
 }
 
-proof fn parts_grow(level: Int, files: [File], block_size: BlockSize) {
+proof fn parts_grow(level: Urgency, files: [File], block_size: BlockSize) {
   require every file in files { has_enough_blocks(file, block_size) }
-  claim parts_through(level, files)
-    == parts_through(level - 1, files) + parts_at(level, files.map(file => file.source), block_size)
+  claim parts_through(Int(level), files)
+    == parts_through(Int(level) - 1, files)
+      + parts_of_lane(file_lane(level), files.map(file => file.source), block_size)
 
   if files.size > 0 { parts_grow(level, files[..files.size - 1], block_size) }
 }
 
-proof fn pages_grow(level: Int, pages: [Page]) {
-  claim pages_through(level, pages) == pages_through(level - 1, pages) + pages_at(level, pages)
+proof fn pages_grow(level: Urgency, pages: [Page]) {
+  claim pages_through(Int(level), pages)
+    == pages_through(Int(level) - 1, pages) + pages_of_level(level, pages)
 }

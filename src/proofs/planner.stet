@@ -4,32 +4,30 @@
 // at most five times the first, and trying only some slowdowns at most doubles a lane's frames.
 part of planner
 
+const max_timely_lanes = 5
+
 pub spec fn is_in_time(schedule: Schedule, demands: [Demand]) -> Bool {
-  demands.size < schedule.lanes.size and every before, demand in demands {
-    demand.weight == 0
-      or schedule.exact_period(before + 1) <= 10 * blocks_through(before + 1, schedule, demands)
+  demands.size <= schedule.lanes.size and every lane, demand in demands {
+    demand.weight == 0 or schedule.exact_period(lane) <= 10 * blocks_in(demands[..lane + 1])
   }
 }
 
-// How many blocks this lane and those before it have.
-pub spec fn blocks_through(lane: Int, schedule: Schedule, demands: [Demand]) -> Int {
-  schedule.lanes[0].blocks + demands.first_items(max(0, lane)).sum(demand => demand.blocks)
-}
+pub spec fn blocks_in(demands: [Demand]) -> Int { demands.sum(demand => demand.blocks) }
 
 spec fn is_balanced(schedule: Schedule, demands: [Demand]) -> Bool {
-  lead = schedule.lanes[0].blocks
-  demands.size <= 4
+  lead = schedule.lanes[lead_lane].blocks
+  schedule.lanes.size <= demands.size <= max_timely_lanes
+    and lead == demands[lead_lane].blocks
     and schedule.frame_slots <= lead * schedule.lanes.size
     and every number, lane in schedule.lanes {
-      lane.frames * lead <= 2 * blocks_through(number, schedule, demands)
+      lane.frames * lead <= 2 * blocks_in(demands[..number + 1])
     }
 }
 
 spec fn can_go_on(partial: Schedule, demands: [Demand], slowdown: Int) -> Bool {
-  last = partial.lanes.size - 1
   is_balanced(partial, demands)
-    and demands.get(last) is some(next)
-    and suits(slowdown, next.blocks, partial.lanes[last].frames, partial.lanes[0].blocks)
+    and demands.get(partial.lanes.size) is some(next)
+    and suits(slowdown, next.blocks, partial.cycle_frames(), partial.lanes[lead_lane].blocks)
 }
 
 // Whether this slowdown keeps a schedule balanced, if its first lane has `lead` blocks.
