@@ -1,5 +1,6 @@
 import random
 import ./samples { Sketch, fetch, source, truth, volume_of }
+import ./seasons { Season }
 import ./urgency { Urgency }
 import ./volume { Volume }
 
@@ -28,19 +29,6 @@ test "finding one name among a thousand takes a few pages" {
   }
 }
 
-fn switching(first: Volume, slot: Size, second: Volume) -> Channel {
-  var air = Channel(cycle.record(first))
-  air.switch_at(slot, cycle.record(second))
-  air
-}
-
-// Each edition is on the air for `gap` slots, and the last one stays.
-fn in_turn(editions: [Volume], gap: Size) -> Channel {
-  var air = Channel(cycle.record(editions[0]))
-  for next in editions[1..] { air.switch_at(air.last_switch() + gap, cycle.record(next)) }
-  air
-}
-
 // Both editions have the same layout, so only the edition in a block's header tells them apart.
 test "a file that changes mid-read arrives as the new edition, wherever the change falls" {
   before = Volume([source("a/b", :urgent, 150), source("c", :normal, 300)], 64)
@@ -48,7 +36,7 @@ test "a file that changes mid-read arrives as the new edition, wherever the chan
   slots = before.schedule.cycle_slots()
   path = each("a/b", "c")
   for change in 1..3 * slots {
-    air = switching(before, change, after)
+    air = Season([before, after], change, 1).air
     for start in 0..slots {
       reception = fetch(air, path, start)
       is_early = start + reception.wait <= change
@@ -80,12 +68,13 @@ test "through any run of editions, an answer is that of one which was on the air
 
 test "a long file still arrives, each part just once, while bulletins keep moving it" {
   map = source("map", :background, 2000)
-  var air = Channel(cycle.record(Volume([map], 64)))
+  var editions: List<Volume> = [Volume([map], 64)]
   for number in 1..100 {
     bulletin = source("news", :critical, 40 * (number % 3), salt: u8(number))
-    air.switch_at(20 * number, cycle.record(Volume([map, bulletin], 64)))
+    editions.push(Volume([map, bulletin], 64))
   }
 
+  air = Season(editions, 20, 99).air
   var parts_heard = 0, noise = random.new(0)
   reception = air.fetch("map", 0, Conditions {}, edit noise, (_, step) => {
     parts_heard += Int(step.event is :part(_))
@@ -101,7 +90,7 @@ test "a file in a large folder arrives while bulletins come more often than its 
     Volume(towns + [source("news", :critical, 40, salt: u8(number))], 64)
   })
 
-  air = in_turn(editions, 60)
+  air = Season(editions, 60, 99).air
   reception = fetch(air, "towns/30", 0)
   expect reception.outcome == :delivered(towns[30].contents)
   expect reception.wait < 2 * air.longest_cycle() < air.last_switch()
@@ -131,7 +120,7 @@ test "editions that leave a file and its pages in their slots cost its reader no
   is_noisy: Bool,
 ) {
   editions = with_bulletins(sketches, posting, level)
-  (steady, changing) = (in_turn(editions[..1], 1), in_turn(editions, 1 + gap % 20))
+  (steady, changing) = (Season(editions[..1], 1, 0).air, Season(editions, 1 + gap % 20, 9).air)
   conditions = Conditions { loss: if is_noisy { 30 } else { 0 } }
   for place in samples.Place.all {
     for start in 0..changing.last_switch() {
@@ -158,7 +147,7 @@ test "a receiver isn't misled by another page in the slot that it wakes for" {
 
   (before, after) = each((editions[0], editions[1]), (editions[1], editions[0]))
   for change in 1..2 * before.schedule.cycle_slots() {
-    air = switching(before, change, after)
+    air = Season([before, after], change, 1).air
     for digit in 1..8 {
       expect fetch(air, pattern.replace("#", "{digit}"), 0).outcome == :delivered([0])
     }
@@ -169,13 +158,13 @@ test "a folder with the same mark can't lead a receiver to a page that leaves it
   wanted = source("t25182/w/f", :normal, 1)
   (before, after) = (Volume([wanted], 256), Volume([wanted, source("t81869/w/g", :normal, 1)], 256))
   for change in 1..8 {
-    expect fetch(switching(before, change, after), wanted.path, 0).outcome == :delivered([0])
+    expect fetch(Season([before, after], change, 1).air, wanted.path, 0).outcome == :delivered([0])
   }
 }
 
 test "editions must come in order, and agree on the block size" {
-  expect switching(volume_of([]), 0, volume_of([])) fails :out_of_order
-  expect switching(volume_of([]), 1, volume_of([], 65)) fails :other_block_size
+  expect Season([volume_of([]), volume_of([])], 0, 1) fails :out_of_order
+  expect Season([volume_of([]), volume_of([], 65)], 1, 1) fails :other_block_size
 }
 
 test "in noise, a receiver never wakes again for a page or a part that it has" (

@@ -1,5 +1,6 @@
 import ./cycle
 import ./samples { source }
+import ./seasons { Season }
 
 test "on a clear channel, a large crowd meets the reported worst wait and never more" {
   built = Volume([source("a/b", :critical, 90), source("c", :urgent, 900)], 64)
@@ -12,8 +13,7 @@ test "a change restarts the readers of an edited file, and turns away those of a
   kept = source("kept", :normal, 400)
   before = Volume([source("edited", :critical, 400), source("removed", :urgent, 400), kept], 64)
   after = Volume([source("edited", :critical, 400, salt: 1), kept], 64)
-  var air = Channel(cycle.record(before))
-  air.switch_at(50, cycle.record(after))
+  air = Season([before, after], 50, 1).air
   tallies = run(air, [before, after], 500, Conditions { loss: 10 }, 1)
   expect tallies.map(tally => tally.restarted > 0) == [true, false, false, false]
   expect tallies.map(tally => tally.withdrawn > 0) == [false, true, false, false]
@@ -33,8 +33,7 @@ test "a row's means are over the files that were delivered" {
 test "receivers go on tuning in until a cycle after the last change" {
   before = Volume([source("a", :critical, 400)], 64)
   after = Volume([source("a", :urgent, 400)], 64)
-  var air = Channel(cycle.record(before))
-  air.switch_at(3 * air.longest_cycle(), cycle.record(after))
+  air = Season([before, after], 3 * before.schedule.cycle_slots(), 1).air
 
   // The second edition has a quarter of that time.
   expect 200 < run(air, [before, after], 1000, Conditions {}, 1)[1].delivered < 300
@@ -46,10 +45,8 @@ test "a crowd gets its files while bulletins keep moving them, and pays in liste
     Volume(towns + [source("news", :critical, 40 + 50 * (at % 3))], 64)
   })
 
-  var air = Channel(cycle.record(volumes[0]))
-  steady = run(air, volumes, 300, Conditions {}, 1)[2]
-  for later in volumes[1..] { air.switch_at(air.last_switch() + 25, cycle.record(later)) }
-  stormy = run(air, volumes, 300, Conditions { patience: 10 }, 1)[2]
+  steady = run(Channel(cycle.record(volumes[0])), volumes, 300, Conditions {}, 1)[2]
+  stormy = run(Season(volumes, 25, 99).air, volumes, 300, Conditions { patience: 10 }, 1)[2]
   expect stormy.delivered > 250 and stormy.gave_up + stormy.withdrawn + stormy.restarted == 0
   expect stormy.total_listening > 5 * steady.total_listening
 }

@@ -6,6 +6,7 @@ import ./edition
 import ./listener { Event }
 import ./receiver { Receiver }
 import ./samples { Place, Sketch, volume_of }
+import ./seasons { Season }
 import ./volume { Volume }
 
 type Gap = Int where 1 <= it <= 60
@@ -163,10 +164,10 @@ fn Sleeper.wake(edit self, on_air: Volume, slot: Size, event: Event) {
 }
 
 // Checks a whole run against the models, and returns whether the receiver stayed awake.
-fn check_run(air: Channel, volumes: [Volume], path: Str, start: Size, loss: Percent) -> Bool {
+fn check_run(season: Season, path: Str, start: Size, loss: Percent) -> Bool {
   var model = Sleeper { radio: LeftOn { path } }, noise = random.new(start), listening = 0
-  reception = air.fetch(path, start, Conditions { loss }, edit noise, (slot, step) => {
-    on_air = volumes[air.edition_at(slot) % volumes.size]
+  reception = season.air.fetch(path, start, Conditions { loss }, edit noise, (slot, step) => {
+    on_air = season.on_air(slot)
     listening += 1
     if step.next is :no_such_file {
       expect samples.truth(on_air, path) is :no_such_file
@@ -185,16 +186,9 @@ fn check_run(air: Channel, volumes: [Volume], path: Str, start: Size, loss: Perc
     }
   })
 
-  last_heard = volumes[air.edition_at(start + reception.wait - 1) % volumes.size]
+  last_heard = season.on_air(start + reception.wait - 1)
   expect reception.outcome == samples.truth(last_heard, path) and reception.listening == listening
   model.misses == 3
-}
-
-// The storm's first editions, of which the last one stays.
-fn Storm.passing(self, changes: Size) -> Channel {
-  var air = Channel(@cycles[0])
-  for change in 1..=changes { air.switch_at(change * @gap, @cycles[@turn(change * @gap)]) }
-  air
 }
 
 test "a receiver stays awake from just its third miss, and then wastes no chance" (
@@ -203,11 +197,10 @@ test "a receiver stays awake from just its third miss, and then wastes no chance
   gap: Gap,
   is_noisy: Bool,
 ) {
-  storm = Storm(others.map(sketches => volume_of(common + sketches)), gap)
-  air = storm.passing(20)
+  season = Season(others.map(sketches => volume_of(common + sketches)), gap, 20)
   for place in Place.all {
     for start in 0..3 * gap by 3 {
-      _ = check_run(air, storm.volumes, place.path, start, if is_noisy { 30 } else { 0 })
+      _ = check_run(season, place.path, start, if is_noisy { 30 } else { 0 })
     }
   }
 }
@@ -217,12 +210,11 @@ test "the same holds in a folder of many pages, where most receivers do stay awa
   loss = each(0, 30)
   var runs = 0, awake = 0
   for gap in 5..=40 {
-    storm = Storm([typhoon(5, 1), typhoon(4, 3), typhoon(5, 2)], gap)
-    air = storm.passing(30)
+    season = Season([typhoon(5, 1), typhoon(4, 3), typhoon(5, 2)], gap, 30)
     for town in [0, 2, 4, 7] {
       for start in 0..20 {
         runs += 1
-        awake += Int(check_run(air, storm.volumes, "towns/{town}", start, loss))
+        awake += Int(check_run(season, "towns/{town}", start, loss))
       }
     }
   }

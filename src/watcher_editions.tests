@@ -2,13 +2,14 @@
 // that each slot carries.
 import random { Rng }
 import ./block { BlockSize }
-import ./channel { Channel, Conditions, Duty, Percent }
+import ./channel { Conditions, Duty, Percent }
 import ./cycle { Cycle }
 import ./edition
 import ./hearing { Turn }
 import ./index { Source }
 import ./report
 import ./samples { fits, source, truth }
+import ./seasons { Season, taking_turns }
 import ./shelf { MaxSize }
 import ./urgency { Urgency }
 import ./volume { Volume }
@@ -27,23 +28,6 @@ const watched_paths: List<Text> = ["", "a", "a/3", "a/d", "m/d/1", "z"]
 
 fn is_watched(path: Str, watched: Str) -> Bool {
   watched == "" or "{path}/".starts_with("{watched}/")
-}
-
-// Editions that take turns, `gap` slots each, until the last one stays.
-type Season { volumes: List<Volume>, air: Channel }
-
-fn Season.new(take volumes: List<Volume>, gap: Size, changes: Size) -> Season {
-  Season { air: taking_turns(volumes.map(built => cycle.record(built)), gap, changes), volumes }
-}
-
-fn taking_turns(cycles: [Cycle], gap: Size, changes: Size) -> Channel {
-  var air = Channel(cycles[0])
-  for change in 1..=changes { air.switch_at(change * gap, cycles[change % cycles.size]) }
-  air
-}
-
-fn Season.on_air(self, slot: Size) -> read Volume {
-  @volumes[@air.edition_at(slot) % @volumes.size]
 }
 
 fn Season.turns(self, duty: Duty, loss: Percent = 0) -> List<(Size, Turn)> {
