@@ -1,5 +1,5 @@
 import random
-import ./samples { Sketch, fetch, source, truth, volume_of }
+import ./samples { Sketch, fetch, other_twin, source, truth, twin, volume_of }
 import ./seasons { Season }
 import ./urgency { Urgency }
 import ./volume { Volume }
@@ -155,8 +155,9 @@ test "a receiver isn't misled by another page in the slot that it wakes for" {
 }
 
 test "a folder with the same mark can't lead a receiver to a page that leaves its file out" {
-  wanted = source("t25182/w/f", :normal, 1)
-  (before, after) = (Volume([wanted], 256), Volume([wanted, source("t81869/w/g", :normal, 1)], 256))
+  wanted = source("{twin}/w/f", :normal, 1)
+  (before, after) =
+    (Volume([wanted], 256), Volume([wanted, source("{other_twin}/w/g", :normal, 1)], 256))
   for change in 1..8 {
     expect fetch(Season([before, after], change, 1).air, wanted.path, 0).outcome == :delivered([0])
   }

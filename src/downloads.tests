@@ -6,13 +6,13 @@ fn on_air(salt: u8 = 0) -> Volume { Volume([source("a", :normal, 100, salt)], 64
 
 fn Downloads.hear_listing(edit self, built: Volume, now: Slot) -> Event? {
   some(:file(listing)) =
-    page.look_up(built.block_at(now)[17..60], "a", now) else panic("it's listed")
+    page.look_up(samples.payload_at(built, now), "a", now) else panic("it's listed")
   @open("a", listing, now)
 }
 
 fn Downloads.hear_part(edit self, built: Volume, now: Slot) -> Progress {
   sent = built.block_at(now)
-  heard = block.decode(sent) else panic("it's undamaged")
+  heard = samples.decoded(sent)
   expect @next_slot() == now and @awaiting(heard, now) == ["a"] and @lacking(heard) == ["a"]
   @keep("a", heard, now)
 }

@@ -1,13 +1,12 @@
-import ./samples { Place, Sketch, source, volume_of }
+import ./samples { Place, Sketch, other_twin, source, twin, volume_of }
 import ./volume { Volume }
 import ./edition
 
 // Reads the page of this number, in place of the one that the lead is for.
 fn Lead.read_from(self, built: Volume, number: Size, watched: Span) -> Reading? {
-  var slot = 0
-  while built.cargo_at(slot) != :page(number) { slot += 1 }
+  slot = samples.slot_of_page(built, number)
   sent = built.block_at(slot)
-  heard = block.decode(sent) else panic("it's undamaged")
+  heard = samples.decoded(sent)
   @read(heard, page.decode(heard.payload, slot), watched)
 }
 
@@ -49,11 +48,11 @@ test "another page of the folder is read but isn't sure, and another folder's is
 }
 
 test "a folder with the same mark can't lead to a page that wrongly leaves a file out" {
-  built = Volume(["t25182/w/1", "t81869/w/2"].map(path => source(path, :normal, 1)), 64)
-  watched = span.of_tree("t25182")
-  twin = lead_to(built, "t81869/", watched).page.number
-  reading =
-    lead_to(built, "t25182/", watched).read_from(built, twin, watched) else panic("the marks match")
+  built = Volume(["{twin}/w/1", "{other_twin}/w/2"].map(path => source(path, :normal, 1)), 64)
+  watched = span.of_tree(twin)
+  stand_in = lead_to(built, "{other_twin}/", watched).page.number
+  reading = lead_to(built, "{twin}/", watched).read_from(built, stand_in, watched)
+    else panic("the marks match")
   (inner, _) = reading.links[0]
   expect not reading.is_sure and inner.read_from(built, inner.page.number, watched) is none
 }

@@ -178,7 +178,7 @@ fn measured_costs(built: Cycle, path: Str) -> (Size, Size) {
 fn parts_in(built: Cycle, file: Str) -> List<u32> {
   wanted = edition.of_file(file, read_file_bytes("am/{file}") else panic("the file is there"))
   List.filled_by(built.slots, slot => slot).filter_map(slot => {
-    heard = block.decode(built.block_at(slot)) else panic("build wrote a bad block")
+    heard = samples.decoded(built.block_at(slot))
     if heard.kind is :part and heard.edition == wanted { heard.number } else { none }
   })
 }
@@ -217,7 +217,7 @@ test "schedule lists the cycle that build writes, at any block size" with scenar
     listed = run_command("schedule am {width.option}").stdout
     expect listed.lines().size == built.slots
     for slot, line in listed.lines() {
-      heard = block.decode(built.block_at(slot)) else panic("build wrote a bad block")
+      heard = samples.decoded(built.block_at(slot))
       match heard.kind {
         :root => expect line == "{slot} root page"
         :page => expect line.starts_with("{slot} page {heard.number}, for /")

@@ -21,7 +21,7 @@ test "damage that gets past a checksum is caught, and the file is read again" {
 
 test "a bad page with a good checksum can't crash a receiver or send it back in time" {
   built = Volume([source("a", :normal, 100)], 64)
-  var payload = copy built.block_at(0)[17..60]
+  var payload = samples.payload_at(built, 0)
   payload[each(0..35)] = each(0, 1, 2, 255)
   root = Block { kind: :root, edition: 1, number: 0, to_root: 1, payload }.encode(64)
   var radio = Receiver("a", 64), now = 0
@@ -44,7 +44,7 @@ test "a bad page with a good checksum can't crash a receiver or send it back in 
 
 test "another file isn't delivered, even if a page lists it under the right name" {
   built = Volume([source("a", :normal, 3)], 64)
-  var renamed = copy built.block_at(0)[17..60]
+  var renamed = samples.payload_at(built, 0)
   renamed[1] = 'b'
   root = Block { kind: :root, edition: 1, number: 0, to_root: 2, payload: renamed }
 
@@ -82,7 +82,7 @@ fn answer(edit radio: Receiver, built: Volume, alter: fn(Block) -> Block) -> Nex
   slots = built.schedule.cycle_slots()
   for slot in 4 * slots..6 * slots {
     sent = built.block_at(slot)
-    step = radio.hear(slot, alter(block.decode(sent) else panic("it's undamaged")).encode(64))
+    step = radio.hear(slot, alter(samples.decoded(sent)).encode(64))
     if step.next != :wake_at(slot + 1) { return step.next }
   }
 

@@ -2,10 +2,9 @@
 import random
 import ./channel { Channel, Conditions, Percent }
 import ./cycle { Cycle }
-import ./edition
 import ./listener { Event }
 import ./receiver { Receiver }
-import ./samples { Place, Sketch, volume_of }
+import ./samples { Place, Sketch, other_twin, twin, volume_of }
 import ./seasons { Season }
 import ./volume { Volume }
 
@@ -95,17 +94,11 @@ test "every town's advisory arrives, at whatever pace bulletins come and go" {
   }
 }
 
-// Every page of the one folder passes for a page of the other.
 test "a folder with the same mark and the same file name doesn't keep the file from arriving" {
-  expect edition.folder_mark("t25182/") == edition.folder_mark("t81869/")
-  twins = [samples.source("t25182/f", :normal, 300), samples.source("t81869/f", :normal, 300, 1)]
-  editions = List.filled_by(2, extra => {
-    Volume(twins + [samples.source("news", :critical, 40 + 100 * extra)], 64)
-  })
-
+  editions = samples.twin_editions(300, other_salt: 1)
   for gap in 1..=60 {
     storm = Storm(editions, gap)
-    for twin in twins { expect_arrival(storm, twin.path, 0) }
+    for folder in [twin, other_twin] { expect_arrival(storm, "{folder}/f", 0) }
   }
 }
 

@@ -5,10 +5,9 @@ fn volume_with(paths: [Str]) -> Volume { Volume(paths.map(path => source(path, :
 
 // Returns whether something had led to the page.
 fn Survey.hear(edit self, built: Volume, number: Size) -> Bool {
-  var slot = 0
-  while built.cargo_at(slot) != :page(number) { slot += 1 }
+  slot = samples.slot_of_page(built, number)
   sent = built.block_at(slot)
-  heard = block.decode(sent) else panic("it's undamaged")
+  heard = samples.decoded(sent)
   @read(heard, page.decode(heard.payload, slot), span.of_tree("")) is not none
 }
 

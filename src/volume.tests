@@ -6,7 +6,7 @@ import ./samples { Sketch, source, volume_of }
 fn slots_with(built: Volume, file: File, number: Size) -> List<Int> {
   List.filled_by(built.schedule.cycle_slots(), slot => slot).filter(slot => {
     bytes = built.block_at(slot)
-    heard = block.decode(bytes) else panic("the station sent a bad block")
+    heard = samples.decoded(bytes)
     heard.kind is :part and heard.edition == file.edition and heard.number == number
   })
 }
@@ -16,7 +16,7 @@ test "a cycle's bytes hold every file, whole" (sketches: List<Sketch>) {
   for file in built.files {
     var joined = List<u8>()
     for number in 0..file.blocks {
-      joined.extend(built.block_at(slots_with(built, file, number)[0])[17..60])
+      joined.extend(samples.payload_at(built, slots_with(built, file, number)[0]))
     }
 
     expect joined.starts_with(file.source.contents)

@@ -12,10 +12,6 @@ type Interval = Int where 1 <= it <= 150
 
 const watched_paths: List<Text> = ["", "a", "a/b", "a/d", "a.txt", "m", "m/b/c", "q"]
 
-fn is_watched(path: Str, watched: Str) -> Bool {
-  watched == "" or "{path}/".starts_with("{watched}/")
-}
-
 // A model of a watcher with one edition on the air. It goes by what the station says that each slot
 // carries, and so needs no times.
 type Steady {
@@ -155,7 +151,7 @@ fn play(
   var lines = List<Update>(), now = from
   while now < from + 100 {
     sent = built.block_at(now)
-    turn = radio.hear(now, alter(now, block.decode(sent) else panic("it's undamaged")))
+    turn = radio.hear(now, alter(now, samples.decoded(sent)))
     lines.append(turn.updates.filter(update => update.what is not :progress(_)))
     expect turn.sleep >= 0
     now += 1 + turn.sleep

@@ -8,7 +8,7 @@ import ./edition
 import ./hearing { Turn }
 import ./index { Source }
 import ./report
-import ./samples { fits, source, truth }
+import ./samples { fits, is_watched, other_twin, source, truth, twin }
 import ./seasons { Season, taking_turns }
 import ./shelf { MaxSize }
 import ./urgency { Urgency }
@@ -25,10 +25,6 @@ const paths: List<Text> = [
 ]
 
 const watched_paths: List<Text> = ["", "a", "a/3", "a/d", "m/d/1", "z"]
-
-fn is_watched(path: Str, watched: Str) -> Bool {
-  watched == "" or "{path}/".starts_with("{watched}/")
-}
 
 fn Season.turns(self, duty: Duty, loss: Percent = 0) -> List<(Size, Turn)> {
   var found = List<(Size, Turn)>(), noise = random.new(duty.start)
@@ -281,33 +277,24 @@ test "editions that leave the watched files and their pages in their slots cost 
     == Season(editions, 1, 0).turns(duty, loss)
 }
 
-// Every page of the one folder passes for a page of the other.
 test "a folder with the same mark and the same file name doesn't hold up a watcher" {
-  twins = [source("t25182/f", :normal, 300), source("t81869/f", :normal, 300, 1)]
-  editions = List.filled_by(2, extra => {
-    Volume(twins + [source("news", :critical, 40 + 100 * extra)], 64)
-  })
-
-  (path, interval) = (each("", "t25182", "t81869/f"), each(9, 400))
+  editions = samples.twin_editions(300, other_salt: 1)
+  (path, interval) = (each("", twin, "{other_twin}/f"), each(9, 400))
   for gap in 1..=60 by 2 { Season(editions, gap, 12).check_watch(path, 0, interval, 0) }
 }
 
 test "a large file in a folder with the same mark doesn't keep out its namesake that fits" {
-  twins = [source("t25182/f", :normal, 300), source("t81869/f", :normal, 301)]
-  editions = List.filled_by(2, extra => {
-    Volume(twins + [source("news", :critical, 40 + 100 * extra)], 64)
-  })
-
-  (path, interval) = (each("", "t25182"), each(9, 400))
+  editions = samples.twin_editions(301)
+  (path, interval) = (each("", twin), each(9, 400))
   for gap in 1..=60 by 2 {
     Season(editions, gap, 12).check_watch(path, 0, interval, 0, 300)
   }
 }
 
 test "nor does it make a namesake that's held seem oversize, by taking its page's slot" {
-  wanted = source("t25182/f", :normal, 1)
-  editions = [Volume([wanted], 256), Volume([wanted, source("t81869/f", :normal, 2)], 256)]
-  for gap in 1..=30 { Season(editions, gap, 1).check_watch("t25182", 0, 15, 0, 1) }
+  wanted = source("{twin}/f", :normal, 1)
+  editions = [Volume([wanted], 256), Volume([wanted, source("{other_twin}/f", :normal, 2)], 256)]
+  for gap in 1..=30 { Season(editions, gap, 1).check_watch(twin, 0, 15, 0, 1) }
 }
 
 // Records a cycle as if its index's digest were 0. If it's from before pages had a folder's mark,
@@ -316,7 +303,7 @@ fn with_zero_digest(built: Volume, old_edition: u32?) -> Cycle {
   recorded = cycle.record(built)
   var bytes = copy recorded.bytes[..cycle.header_size]
   for slot in 0..recorded.slots {
-    var sent = block.decode(recorded.block_at(slot)) else panic("it's undamaged")
+    var sent = samples.decoded(recorded.block_at(slot))
     if sent.kind is :root | :page {
       sent.edition = old_edition else edition.mark_of(sent.edition)
     }
