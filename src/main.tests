@@ -5,13 +5,19 @@ import server/scenarios {
 }
 import ./edition
 import ./samples
+import ./trees { Tree, virac, virac_later }
 
-fn with_tool(scene: fn()) {
+// Runs a scene on a machine that has each of these folders, and its cycle in NAME.air.
+fn with_editions(editions: [Tree], scene: fn()) {
   scenarios.run(main, autostart: false, () => {
-    write_file("am/URGENCY", "critical warn\nbackground map\n")
-    write_file("am/warn/storm", "Signal 2. ".repeat(30))
-    write_file("am/map", "~".repeat(3000))
-    write_file("pm/warn/storm", "Signal 4! ".repeat(30))
+    for tree in editions {
+      for (path, contents) in tree.files { write_file("{tree.name}/{path}", contents) }
+
+      files = tree.files.count(((path, _)) => path != "URGENCY").with_noun("file", "files")
+      expect run_command("build {tree.name} -o {tree.name}.air --block-size {tree.block_size}")
+        == CommandResult { stderr: "{files} in a cycle of {tree.slots} slots\n" }
+    }
+
     scene()
   })
 }
@@ -21,15 +27,15 @@ fn refusal(message: Str, exit_code: Int = 2) -> CommandResult {
 }
 
 test "build writes a cycle" with scenarios {
-  with_tool(() => {
-    expect run_command("build am -o am.air")
+  with_editions(trees.day, () => {
+    expect run_command("build am -o out")
       == CommandResult { stderr: "2 files in a cycle of 65 slots\n" }
-    expect read_file_bytes("am.air")?.size == 12 + 65 * 256
+    expect read_file_bytes("out")?.size == 12 + 65 * 256
   })
 }
 
 test "build says what's wrong with a folder, and writes nothing" with scenarios {
-  with_tool(() => {
+  with_editions(trees.day, () => {
     expect run_command("build x -o out") == refusal("x: no such file or folder")
     expect run_command("build am -o am/out")
       == refusal("--out is inside the folder, where it would be broadcast")
@@ -44,18 +50,18 @@ test "build says what's wrong with a folder, and writes nothing" with scenarios 
 }
 
 test "whatever fails, the transmitter finds the old cycle or the new one" with scenarios {
-  with_tool(() => {
+  with_editions(trees.day, () => {
     _ = run_command("build am -o out")
     check_all_or_nothing("build pm -o out")
   })
 }
 
 test "two builds at once act as if one ran after the other" with scenarios {
-  with_tool(() => check_concurrent("build am -o out", "build pm -o out"))
+  with_editions(trees.day, () => check_concurrent("build am -o out", "build pm -o out"))
 }
 
 test "report lists the most urgent file first" with scenarios {
-  with_tool(() => {
+  with_editions(trees.day, () => {
     expect run_command("report am --bit-rate 2048").stdout == """
       Each slot carries 256 bytes, at 2048 bit/s.
       Slots in a cycle: 65 (0:01:05)
@@ -69,18 +75,8 @@ test "report lists the most urgent file first" with scenarios {
   })
 }
 
-fn with_cycles(scene: fn()) {
-  with_tool(() => {
-    for name in ["am", "pm"] {
-      expect run_command("build {name} -o {name}.air").exit_code == 0
-    }
-
-    scene()
-  })
-}
-
 test "fetch prints the file, and what it cost" with scenarios {
-  with_cycles(() => {
+  with_editions(trees.day, () => {
     expect run_command("fetch am.air warn/storm --start 1") == CommandResult {
       stdout: "Signal 2. ".repeat(30),
       stderr: "waited 8 slots, and listened for 5\n",
@@ -91,7 +87,7 @@ test "fetch prints the file, and what it cost" with scenarios {
 }
 
 test "a trace shows a new edition arriving mid-read" with scenarios {
-  with_cycles(() => {
+  with_editions(trees.day, () => {
     fetched = run_command("fetch am.air warn/storm --then 3 pm.air --trace")
     expect fetched.stdout == "Signal 4! ".repeat(30)
     expect fetched.stderr == """
@@ -110,7 +106,7 @@ test "a trace shows a new edition arriving mid-read" with scenarios {
 }
 
 test "fetch says why it has no file" with scenarios {
-  with_cycles(() => {
+  with_editions(trees.day, () => {
     expect run_command("fetch am.air URGENCY")
       == refusal("URGENCY: no such file on the air (waited 1 slot, and listened for 1)", 1)
     expect run_command("fetch am.air map --loss 100 --patience 2")
@@ -123,7 +119,7 @@ test "fetch says why it has no file" with scenarios {
 }
 
 test "simulate sums up a crowd, and a seed repeats it" with scenarios {
-  with_tool(() => {
+  with_editions(trees.day, () => {
     expect run_command("simulate pm --receivers 7 --loss 100").stdout == """
       urgency  delivered  withdrawn  gave up  restarted  mean wait  longest seen  mean listening
       normal           0          0        7          0          -             -               -
@@ -138,7 +134,7 @@ test "simulate sums up a crowd, and a seed repeats it" with scenarios {
 }
 
 test "schedule lists each slot" with scenarios {
-  with_tool(() => {
+  with_editions(trees.day, () => {
     expect run_command("schedule pm").stdout
       == "0 root page\n1 page 0, for /warn/\n2 part 0 of /warn/storm\n3 part 1 of /warn/storm\n"
   })
@@ -191,7 +187,7 @@ fn timed(slots: Size) -> Text {
 fn squeezed(line: Str) -> Text { line.words().list().join(" ") }
 
 test "report describes the cycle that build writes, at any block size" with scenarios {
-  with_tool(() => {
+  with_editions(trees.day, () => {
     width = each(Width.all)
     built = built_cycle("am", width)
     bit_rate = 8 * built.block_size
@@ -211,7 +207,7 @@ test "report describes the cycle that build writes, at any block size" with scen
 }
 
 test "schedule lists the cycle that build writes, at any block size" with scenarios {
-  with_tool(() => {
+  with_editions(trees.day, () => {
     width = each(Width.all)
     built = built_cycle("am", width)
     listed = run_command("schedule am {width.option}").stdout
@@ -233,7 +229,7 @@ test "schedule lists the cycle that build writes, at any block size" with scenar
 }
 
 test "simulate runs the cycle that build writes, at any block size" with scenarios {
-  with_tool(() => {
+  with_editions(trees.day, () => {
     width = each(Width.all)
     built = built_cycle("pm", width)
     (wait, _) = measured_costs(built, "warn/storm")
@@ -247,7 +243,7 @@ test "simulate runs the cycle that build writes, at any block size" with scenari
 }
 
 test "the options for noise reach the receivers" with scenarios {
-  with_cycles(() => {
+  with_editions(trees.day, () => {
     noisy = "fetch am.air map --loss 40"
     expect run_command("{noisy} --seed 1") != run_command(noisy)
 
@@ -262,7 +258,7 @@ test "the options for noise reach the receivers" with scenarios {
 }
 
 test "every --then goes on the air" with scenarios {
-  with_cycles(() => {
+  with_editions(trees.day, () => {
     changes = "--then 1 am.air --then 2 am.air --then 3 am.air --then 4 pm.air"
     expect run_command("fetch am.air warn/storm --start 4 {changes}").stdout
       == "Signal 4! ".repeat(30)
@@ -272,64 +268,20 @@ test "every --then goes on the air" with scenarios {
   })
 }
 
-// In these editions a bulletin comes and goes, which moves every town's advisory. The last one
-// also changes Virac's, and withdraws Naga's.
-
-const virac = "Virac: go to the sports center before noon. No boats may leave the port. "
-  + "Keep away from the shore.\n"
-
-const virac_later = "Virac: the sports center is full, so go to the college. No boats may leave. "
-  + "Keep away from the shore.\n"
-
-fn write_typhoon(tree: Str) {
-  write_file("{tree}/URGENCY", "critical warn\nbackground tides\n")
-  write_file("{tree}/warn/b1", "DRILL. Signal No. 2 over Albay.\n")
-  write_file(
-    "{tree}/towns/daraga",
-    "Daraga: go to the north central school. Bring water and food for three days.\n",
-  )
-  tides =
-    List.filled_by(8, at => "Day {at + 1}: high tide at {at + 6}:10, low tide at {at + 12}:25.\n")
-  write_file("{tree}/tides", tides.join(""))
-}
-
-fn with_typhoon(scene: fn()) {
-  scenarios.run(main, autostart: false, () => {
-    for tree in ["a", "b"] {
-      write_typhoon(tree)
-      write_file("{tree}/towns/naga", "Naga: the coliseum is open. The river road is closed.\n")
-      write_file("{tree}/towns/virac", virac)
-    }
-
-    write_typhoon("c")
-    write_file("c/towns/virac", virac_later)
-    for tree in ["b", "c"] {
-      write_file("{tree}/warn/b2", "DRILL. Signal No. 3 over Albay and Catanduanes.\n")
-    }
-
-    for (tree, slots) in [("a", 84), ("b", 108), ("c", 132)] {
-      built = run_command("build {tree} -o {tree}.air --block-size 64")
-      expect built.exit_code == 0 and built.stderr.contains("in a cycle of {slots} slots")
-    }
-
-    scene()
-  })
-}
-
 // Returns the options that put b on the air after `gap` slots, and then a, and so on.
 fn bulletins(count: Size, gap: Size = 30) -> Text {
   List.filled_by(count, at => "--then {(at + 1) * gap} {["b", "a"][at % 2]}.air").join(" ")
 }
 
 test "a town's advisory arrives while bulletins keep moving it" with scenarios {
-  with_typhoon(() => {
+  with_editions(trees.typhoon, () => {
     expect run_command("fetch a.air towns/virac --patience 2 {bulletins(7)}")
       == CommandResult { stdout: virac, stderr: "waited 139 slots, and listened for 56\n" }
   })
 }
 
 test "two misses, or noise alone, don't keep a receiver awake" with scenarios {
-  with_typhoon(() => {
+  with_editions(trees.typhoon, () => {
     expect run_command("fetch a.air towns/virac {bulletins(2)}")
       == CommandResult { stdout: virac, stderr: "waited 139 slots, and listened for 17\n" }
     expect run_command("fetch a.air towns/virac --loss 70 --seed 3")
@@ -339,7 +291,7 @@ test "two misses, or noise alone, don't keep a receiver awake" with scenarios {
 
 test "a receiver that's staying awake notices that its file is changed or withdrawn"
     with scenarios {
-  with_typhoon(() => {
+  with_editions(trees.typhoon, () => {
     expect run_command("fetch a.air towns/virac {bulletins(4)} --then 128 c.air")
       == CommandResult { stdout: virac_later, stderr: "waited 197 slots, and listened for 114\n" }
     expect run_command("fetch a.air towns/naga {bulletins(3, gap: 29)} --then 116 c.air")
@@ -348,7 +300,7 @@ test "a receiver that's staying awake notices that its file is changed or withdr
 }
 
 test "a trace marks the third miss, and has a line for each slot after it" with scenarios {
-  with_typhoon(() => {
+  with_editions(trees.typhoon, () => {
     trace = run_command("fetch a.air towns/virac {bulletins(7)} --trace").stderr
     lines = trace.lines()[12..]
     expect trace.count("staying awake") == 1
@@ -363,24 +315,6 @@ test "a trace marks the third miss, and has a line for each slot after it" with 
   })
 }
 
-// Edition b adds a warning in a new folder, changes Virac's advisory and withdraws Naga's.
-fn with_surge(scene: fn()) {
-  scenarios.run(main, autostart: false, () => {
-    write_file("a/towns/naga", "Naga: the coliseum is open. The river road is closed.\n")
-    write_file("a/towns/virac", virac)
-    write_file("b/towns/virac", virac_later)
-    write_file("b/warn/surge/albay", "DRILL. A surge of 3 m. Lumikas na ngayon.")
-    for (tree, slots) in [("a", 108), ("b", 130)] {
-      write_typhoon(tree)
-      write_file("{tree}/warnkey", "Signal No. 1 is the weakest.\n")
-      built = run_command("build {tree} -o {tree}.air --block-size 64")
-      expect built.exit_code == 0 and built.stderr.contains("in a cycle of {slots} slots")
-    }
-
-    scene()
-  })
-}
-
 fn watched(slots: Size, listening: Size, lines: [Str]) -> CommandResult {
   CommandResult {
     stdout: lines.map(line => "{line}\n").join(""),
@@ -389,7 +323,7 @@ fn watched(slots: Size, listening: Size, lines: [Str]) -> CommandResult {
 }
 
 test "watch announces each file once" with scenarios {
-  with_surge(() => {
+  with_editions(trees.surge, () => {
     expect run_command("watch a.air towns --every 200 --for 600 --start 3") == watched(600, 37, [
       "slot 43: new towns/naga",
       "slot 70: new towns/virac",
@@ -399,7 +333,7 @@ test "watch announces each file once" with scenarios {
 }
 
 test "watch announces what's changed and withdrawn" with scenarios {
-  with_surge(() => {
+  with_editions(trees.surge, () => {
     expect run_command(
       "watch a.air /towns/ --every 200 --for 600 --then 190 b.air --then 390 a.air"
     )
@@ -416,7 +350,7 @@ test "watch announces what's changed and withdrawn" with scenarios {
 }
 
 test "watch shows a warning that comes and goes, and can wait for its folder" with scenarios {
-  with_surge(() => {
+  with_editions(trees.surge, () => {
     changes = "--then 90 b.air --then 190 a.air --then 290 b.air"
     expect run_command("watch a.air warn --every 100 --for 400 {changes} --show")
       == watched(400, 28, [
@@ -437,7 +371,7 @@ test "watch shows a warning that comes and goes, and can wait for its folder" wi
 }
 
 test "watch keeps the parts of a file that a new edition only moves" with scenarios {
-  with_surge(() => {
+  with_editions(trees.surge, () => {
     expect run_command("watch a.air . --every 65 --for 300 --then 65 b.air").stdout.lines() == [
       "slot 4: new warn/b1",
       "slot 43: new towns/naga",
@@ -452,7 +386,7 @@ test "watch keeps the parts of a file that a new edition only moves" with scenar
 }
 
 test "watch prints a path as report does, and adds nothing to an empty file" with scenarios {
-  with_tool(() => {
+  with_editions([], () => {
     write_file("odd/a\nb", "")
     _ = run_command("build odd -o odd.air")
     expect run_command("watch odd.air {each(".", "/", "./")} --every 9 --for 5 --show")
@@ -461,7 +395,7 @@ test "watch prints a path as report does, and adds nothing to an empty file" wit
 }
 
 test "a watch's trace has a line for each slot that it listens in" with scenarios {
-  with_cycles(() => {
+  with_editions(trees.day, () => {
     expect run_command("watch am.air warn --every 20 --for 9 --then 3 pm.air --trace").stderr == """
       slot 0: read a page
       slot 1: read a page; found the file, and need 2 of 2 parts (warn/storm)
@@ -478,7 +412,7 @@ test "a watch's trace has a line for each slot that it listens in" with scenario
 }
 
 test "watch takes fetch's noise, and refuses bad arguments and cycles" with scenarios {
-  with_cycles(() => {
+  with_editions(trees.day, () => {
     command = "watch am.air map --every {Int.max_value()} --for 300"
     expect run_command("{command} --loss 100") == watched(300, 300, [])
     expect run_command("{command} --loss 40") != run_command("{command} --loss 40 --seed 1")
@@ -491,7 +425,7 @@ test "watch takes fetch's noise, and refuses bad arguments and cycles" with scen
 }
 
 test "a watcher stays awake while editions keep moving its file, and then sleeps" with scenarios {
-  with_surge(() => {
+  with_editions(trees.surge, () => {
     command = "watch a.air towns/daraga --every 1000 --for 600 {bulletins(7, gap: 25)}"
     expect run_command(command).stdout == "slot 218: new towns/daraga\n"
     trace = run_command("{command} --trace").stderr
@@ -503,38 +437,8 @@ test "a watcher stays awake while editions keep moving its file, and then sleeps
   })
 }
 
-// In edition a, the shelter has 64 bytes, the roads 107 and the map 360. Edition b changes the
-// warning, shortens the roads, and withdraws the map and the drill.
-fn with_albay(scene: fn()) {
-  scenarios.run(main, autostart: false, () => {
-    shelter = "Sto. Niño school is open. Bring water and food for three days.\n"
-    rows = List.filled_by(12, row => "{"~".repeat(3 + row).pad_end(29, '.')}\n")
-    write_file("a/URGENCY", "critical albay/warning\nbackground albay/map\n")
-    write_file("a/albay/warning", "DRILL. Signal No. 2 over Albay.\n")
-    write_file("a/albay/shelter", shelter)
-    write_file("a/albay/map", rows.join(""))
-    write_file("a/albay/drill", "")
-    write_file(
-      "a/albay/roads",
-      "Closed: the Daraga bridge, the coast road to Tiwi, the river road at Guinobatan, "
-        + "and every trail on Mayon.\n",
-    )
-
-    write_file("b/URGENCY", "critical albay/warning\n")
-    write_file("b/albay/warning", "DRILL. Signal No. 4 over Albay.\n")
-    write_file("b/albay/shelter", shelter)
-    write_file("b/albay/roads", "Every road is closed.\n")
-    for (tree, files, slots) in [("a", 5, 90), ("b", 3, 21)] {
-      expect run_command("build {tree} -o {tree}.air --block-size 64")
-        == CommandResult { stderr: "{files} files in a cycle of {slots} slots\n" }
-    }
-
-    scene()
-  })
-}
-
 test "watch collects a file of just --max-size bytes, and passes over a larger one" with scenarios {
-  with_albay(() => {
+  with_editions(trees.albay, () => {
     command = "watch a.air albay --every 300 --for 600"
     expect run_command("{command} --max-size 64") == watched(600, 28, [
       "slot 5: new albay/warning",
@@ -550,7 +454,7 @@ test "watch collects a file of just --max-size bytes, and passes over a larger o
 }
 
 test "--max-size applies to a critical file, and to one that's watched by name" with scenarios {
-  with_albay(() => {
+  with_editions(trees.albay, () => {
     expect run_command("watch a.air . --every 300 --for 600 --max-size 0")
       == watched(600, 25, ["slot 108: new albay/drill"])
     expect run_command("watch a.air albay/map --every 300 --for 900 --max-size 359")
@@ -559,7 +463,7 @@ test "--max-size applies to a critical file, and to one that's watched by name" 
 }
 
 test "watch collects a file that was too large once it fits" with scenarios {
-  with_albay(() => {
+  with_editions(trees.albay, () => {
     expect run_command("watch a.air albay --every 300 --for 900 --max-size 100 --then 290 b.air")
       == watched(900, 34, [
         "slot 5: new albay/warning",
@@ -573,7 +477,7 @@ test "watch collects a file that was too large once it fits" with scenarios {
 }
 
 test "--max-size is a whole number, which may be more than any file has" with scenarios {
-  with_albay(() => {
+  with_editions(trees.albay, () => {
     command = "watch a.air albay --every 300 --for 600"
     for bytes in [360, 1 << 32, Int.max_value()] {
       expect run_command("{command} --max-size {bytes}") == run_command(command)
@@ -588,7 +492,7 @@ test "--max-size is a whole number, which may be more than any file has" with sc
 }
 
 test "a warning isn't held up by many urgent files" with scenarios {
-  with_tool(() => {
+  with_editions([], () => {
     write_file("a/URGENCY", "critical warn\nurgent towns\n")
     write_file("a/warn/b1", "DRILL. Evacuate now.\n")
     for town in 10..60 { write_file("a/towns/t{town}", "Go to school {town}.\n") }
@@ -604,7 +508,7 @@ test "a warning isn't held up by many urgent files" with scenarios {
 }
 
 test "the last warning can be lifted, and its folder keeps its line in URGENCY" with scenarios {
-  with_cycles(() => {
+  with_editions(trees.day, () => {
     remove_file("am/warn/storm")
     for command in ["build am -o am.air", "schedule am", "report am", "simulate pm --then 5 am"] {
       expect run_command(command).exit_code == 0
@@ -615,23 +519,8 @@ test "the last warning can be lifted, and its folder keeps its line in URGENCY" 
   })
 }
 
-// These two lists of paths have the same 32-bit digest, and the warnings' page has another number.
-fn with_twin_indexes(scene: fn()) {
-  scenarios.run(main, autostart: false, () => {
-    write_file("c/warnings/typhoon.txt", "Prepare.\n")
-    write_file("c/bulletins/6903.txt", "")
-    write_file("d/warnings/typhoon.txt", "Evacuate now.\n")
-    write_file("d/weather/25894.txt", "")
-    for tree in ["c", "d"] {
-      expect run_command("build {tree} -o {tree}.air").stderr == "2 files in a cycle of 5 slots\n"
-    }
-
-    scene()
-  })
-}
-
 test "watch says when a held warning grows too large, and it's new once it fits" with scenarios {
-  with_twin_indexes(() => {
+  with_editions(trees.twin_indexes, () => {
     command = "watch c.air warnings --every 100 --for 400 --max-size 13 --show"
     expect run_command("{command} --then 50 d.air --then 250 c.air") == watched(400, 10, [
       "slot 4: new warnings/typhoon.txt",
@@ -644,7 +533,7 @@ test "watch says when a held warning grows too large, and it's new once it fits"
 }
 
 test "a path may start with a dot, and have empty names" with scenarios {
-  with_twin_indexes(() => {
+  with_editions(trees.twin_indexes, () => {
     command = "watch c.air ./warnings//./typhoon.txt --every 100 --for 200 --then 50 d.air"
     expect run_command(command) == watched(200, 6, [
       "slot 4: new warnings/typhoon.txt",
@@ -681,7 +570,7 @@ fn respelled(path: Str, fillers: [Fillers]) -> Text {
 test "every spelling of a path gets the same answer, and any with .. is refused" (
   fillers: [Fillers; 4],
 ) with scenarios {
-  with_cycles(() => {
+  with_editions(trees.day, () => {
     for command in ["fetch am.air", "watch am.air --every 40 --for 80"] {
       for path in [".", "warn", "warn/storm", "warn/...", "warn/.storm", "..warn"] {
         spelling = respelled(path, fillers)
@@ -700,7 +589,7 @@ test "every spelling of a path gets the same answer, and any with .. is refused"
 }
 
 test "a warning isn't called missing when a new index has the same digest" with scenarios {
-  with_twin_indexes(() => {
+  with_editions(trees.twin_indexes, () => {
     fetched = run_command("fetch c.air warnings/typhoon.txt --then 1 d.air")
     expect fetched.stdout == "Evacuate now.\n" and fetched.exit_code == 0
     expect run_command("watch c.air warnings --every 600 --for 1500 --then 601 d.air").stdout
