@@ -33,6 +33,21 @@ pub fn tides(days: Size) -> Text {
   lines.join("")
 }
 
+// Three levels, in blocks so small that the top folder takes three pages.
+pub const coast: List<Tree> = [
+  Tree {
+    name: "v",
+    block_size: 100,
+    slots: 35,
+    files: [
+      ("URGENCY", "critical warn\nbackground tides\n"),
+      ("warn/b1", "DRILL. Signal No. 3 over Albay. Evacuate now.\n"),
+      ("roads", "The river road is closed.\n"),
+      ("tides", tides(7)),
+    ],
+  },
+]
+
 // A warning, Daraga's advisory, the tides and these other files, in tiny blocks.
 fn region(name: Str, slots: Int, others: [(Text, Text)]) -> Tree {
   common: List<(Text, Text)> = [

@@ -24,6 +24,8 @@ test "build says what's wrong with a folder, and writes nothing" with scenarios 
     write_file("am/URGENCY", "critical wran\n")
     expect run_command("build am -o out")
       == refusal("am/URGENCY:1: that path has no file to broadcast")
+    write_file("am/URGENCY", "# Levels\ncritical wran\n")
+    expect run_command("report am") == refusal("am/URGENCY:2: that path has no file to broadcast")
     expect read_file_bytes("out") is none
   })
 }

@@ -26,6 +26,13 @@ test "fetch says why it has no file" with scenarios {
   })
 }
 
+test "patience is counted in cycles" with scenarios {
+  with_editions(trees.coast, () => {
+    expect run_command("fetch v.air warn/b1 --loss 100 --patience 3")
+      == refusal("warn/b1: gave up (waited 105 slots, and listened for 105)", 1)
+  })
+}
+
 test "a trace shows a new edition arriving mid-read" with scenarios {
   with_editions(trees.day, () => {
     fetched = run_command("fetch am.air warn/storm --then 3 pm.air --trace")

@@ -1,5 +1,5 @@
 // The commands that describe a folder's cycle: report, schedule and simulate.
-import server/scenarios { read_file_bytes, run_command }
+import server/scenarios { read_file_bytes, run_command, write_file }
 import /src/channel { Channel }
 import /src/cycle { Cycle }
 import /src/edition
@@ -22,10 +22,46 @@ test "report lists the most urgent file first" with scenarios {
   })
 }
 
+test "report rounds its times up" with scenarios {
+  with_editions(trees.coast, () => {
+    expect run_command("report v --block-size 100 --bit-rate 300").stdout == """
+      Each slot carries 100 bytes, at 300 bit/s.
+      Slots in a cycle: 35 (0:01:34)
+      Slots from one root page to the next: 7 (0:00:19)
+
+      urgency     blocks  per cycle    worst wait    listening  file
+      critical         1          5  10 (0:00:27)  5 (0:00:14)  warn/b1
+      normal           1          5  12 (0:00:32)  4 (0:00:11)  roads
+      background       5          1  41 (0:01:50)  8 (0:00:22)  tides
+
+      """
+  })
+}
+
 test "schedule lists each slot" with scenarios {
   with_editions(trees.day, () => {
     expect run_command("schedule pm").stdout
       == "0 root page\n1 page 0, for /warn/\n2 part 0 of /warn/storm\n3 part 1 of /warn/storm\n"
+  })
+}
+
+test "schedule shows the same pages in each frame, and a background file's parts in turn"
+    with scenarios {
+  with_editions(trees.coast, () => {
+    frame = [
+      "root page", "page 2, for /", "page 0, for /warn/", "part 0 of /warn/b1", "page 1, for /",
+      "part 0 of /roads",
+    ]
+    expect run_command("schedule v --block-size 100").stdout
+      == List
+        .filled_by(35, slot => {
+          if frame.get(slot % 7) is some(what) {
+            "{slot} {what}\n"
+          } else {
+            "{slot} part {slot / 7} of /tides\n"
+          }
+        })
+        .join("")
   })
 }
 
@@ -41,6 +77,19 @@ test "simulate sums up a crowd, and a seed repeats it" with scenarios {
     expect first.stdout.lines().map(line => line.cut(' ').0)
       == ["urgency", "critical", "normal", "background"]
     expect run_command(command) == first and run_command("{command} --seed 1") != first
+  })
+}
+
+test "simulate has a row only for a level that was asked for, even if nobody got a file"
+    with scenarios {
+  with_editions([], () => {
+    write_file("s/URGENCY", "urgent .\n")
+    write_file("s/roads", "The river road is closed.\n")
+    expect run_command("simulate s --receivers 5 --loss 100").stdout == """
+      urgency  delivered  withdrawn  gave up  restarted  mean wait  longest seen  mean listening
+      urgent           0          0        5          0          -             -               -
+
+      """
   })
 }
 
