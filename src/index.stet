@@ -54,7 +54,7 @@ fn Builder.add_folder(edit self, folder: Folder, files: [Source], first: Size) -
       entries.push((Entry { name, child: :file(first + at) }, files[at].urgency))
       at += 1
     } else {
-      inner = "{folder}{name}/"
+      inner = spelling.subfolder(folder, name)
       end = at + files[at..].partition_point(file => file.path.starts_with(inner))
       top = @add_folder(inner, files[at..end], first + at)
       entries.push((Entry { name, child: :folder(top) }, @pages[top].urgency))

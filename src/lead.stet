@@ -58,7 +58,7 @@ pub fn Lead.read(self, heard: Block, entries: [Entry], watched: Span) -> Reading
         links.push((Lead { page: below, folder: @folder, paths, trust }, link.beat))
       }
       :folder(link) => {
-        folder = "{@folder}{entry.name}/"
+        folder = spelling.subfolder(@folder, entry.name)
         inner = Lead {
           page: id.through_folder(link, @folder, folder),
           folder,

@@ -220,6 +220,13 @@ fn Receiver.follow(edit self, now: Slot, heard: Block) -> Step {
     roots_are_awaited(aim, now, heard.to_root)
   }
 
+  // The root never comes in place of another block.
+  prove every aim: Goal {
+    if @is_on_course(aim, now) and aim.built.tells_truth(heard, now) and heard.kind is :root {
+      @state is :tuning_in | :awaiting_root
+    }
+  }
+
   if heard.kind is :root { return @read_page(now, heard, 0, is_sure: true) }
 
   match @state {
@@ -271,6 +278,7 @@ fn Receiver.keep_waiting(edit self, now: Slot) -> Next {
 fn Receiver.read_page(edit self, now: Slot, heard: Block, depth: Size, is_sure: Bool) -> Step {
   proved require depth < @path.parts('/').size
   claim result.next is not :deliver(_)
+  claim if is_sure { result.event is not :stray | :unwanted }
   claim every aim: Goal {
     if is_sure and (old self).is_reading(aim, heard, depth, now) {
       @has_kept_course(aim, result.next)
@@ -297,8 +305,8 @@ fn Receiver.read_page(edit self, now: Slot, heard: Block, depth: Size, is_sure: 
     some(:range(link)) =>
       @descend(if is_sure { id.through_range(link) } else { none }, link.beat, depth)
     some(:folder(link)) if not is_last => {
-      subfolder = spelling.folder_at(@path, depth + 1)
-      @descend(id.through_folder(link, folder, subfolder), link.beat, depth + 1)
+      below = id.through_folder(link, folder, spelling.subfolder(folder, name))
+      @descend(below, link.beat, depth + 1)
     }
     some(:file(listing)) if is_last => @open(now, listing)
     _ if not is_sure => @start_over(now, heard)

@@ -16,6 +16,18 @@ pub fn as_folder(path: PlainPath) -> Folder {
   if path.is_empty() { "" } else { "{path}/" }
 }
 
+pub fn subfolder(folder: Folder, name: Str) -> Folder {
+  claim every path: Text {
+    every depth: Size {
+      if is_folder_at(folder, path, depth) and path.parts('/').get(depth) == name.bytes {
+        is_folder_at(result, path, depth + 1)
+      }
+    }
+  }
+
+  "{folder}{name}/"
+}
+
 // Returns the folder that has the path's last name.
 pub fn parent_of(path: Str) -> Folder { folder_at(path, path.split('/').list().size - 1) }
 
