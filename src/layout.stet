@@ -98,17 +98,31 @@ fn allowance(level: Urgency, loads: Loads) -> Int {
 
 // ## Totals, for the claims
 
+// The picture at the top, written out apart from the code that it checks.
+spec fn pictured_lane(level: Urgency, is_ahead: Bool) -> Int {
+  (ahead, own) = match level {
+    :critical => (0, 1)
+    :urgent => (1, 2)
+    :normal => (2, 3)
+    :background => (3, 4)
+  }
+
+  if is_ahead { ahead } else { own }
+}
+
 // How many pages a lane has, apart from the root.
 pub spec fn pages_in(lane: Int, loads: Loads, is_ahead: IsAhead) -> Int {
-  Urgency.all.sum(level => if page_lane(level, is_ahead) == lane {
-    loads[Int(level)].pages
-  } else {
-    0
+  Urgency.all.sum(level => {
+    load = loads[Int(level)]
+    if pictured_lane(level, is_ahead[Int(level)]) == lane { load.pages } else { 0 }
   })
 }
 
 pub spec fn parts_in(lane: Int, loads: Loads) -> Int {
-  Urgency.all.sum(level => if file_lane(level) == lane { loads[Int(level)].parts } else { 0 })
+  Urgency.all.sum(level => {
+    load = loads[Int(level)]
+    if pictured_lane(level, is_ahead: false) == lane { load.parts } else { 0 }
+  })
 }
 
 // How many pages and parts this level and the more urgent ones have.
