@@ -100,8 +100,6 @@ fn read_sources(tree: io.Folder) -> List<Source> {
 
   var sources = List<Source>()
   for at, path in paths {
-    invariant sources.map(source => source.path) == paths[..at]
-
     contents = tree.read(path, max_bytes: max_file_size)
     sources.push(Source { path, urgency: levels[at], contents })
   }

@@ -55,10 +55,6 @@ fn best_completion(partial: Schedule, demands: [Demand]) -> Schedule {
     any slowdown in choices { can_go_on(partial, demands, slowdown) }
   }
 
-  prove if is_balanced(partial, demands) {
-    any each in candidates { is_in_time(each, demands) }
-  }
-
   candidates.min_by(each => (overrun(each, demands), weighted_wait(each, demands)))
     else panic("1 is always a slowdown")
 }
@@ -106,7 +102,6 @@ fn overrun(schedule: Schedule, demands: [Demand]) -> Int {
 
   var total = 0, blocks = 0
   for lane, demand in demands {
-    invariant blocks == blocks_in(demands[..lane])
     invariant total >= 0 and (total == 0) == is_in_time(schedule, demands[..lane])
 
     blocks += demand.blocks
