@@ -65,8 +65,20 @@ pub fn plan(loads: Loads) -> Layout {
 }
 
 fn demands_of(loads: Loads, is_ahead: IsAhead) -> [Demand; lane_count] {
+  claim every lane, demand in result {
+    demand.blocks
+      == Int(lane == lead_lane) + pages_in(lane, loads, is_ahead) + parts_in(lane, loads)
+  }
+
+  // Unless the next level's pages ride along, the planner counts just what the allowance does.
+  claim every level: Urgency {
+    if is_ahead.get(Int(level) + 1) != true {
+      planner.blocks_in(result[..file_lane(level) + 1]) == 1 + load_through(level, loads)
+    }
+  }
+
   var demands = [Demand {}; lane_count]
-  demands[lead_lane].blocks = 1
+  demands[lead_lane].blocks = 1  // This is the root page.
   for level in Urgency.all {
     load = loads[Int(level)]
     demands[page_lane(level, is_ahead)].blocks += load.pages
@@ -85,14 +97,14 @@ fn is_late(lane: Size, loads: Loads, planned: Schedule) -> Bool {
   Urgency.all.any(level => {
     file_lane(level) == lane
       and loads[Int(level)].parts > 0
-      and planned.period(lane) > allowance(level, loads)
+      and planned.period(lane) > allowed_period(level, loads)
   })
 }
 
-// This counts only what's at least as urgent. The planner's own limit counts all that's in the
-// lanes, so it's looser by any less urgent pages that ride along, and the same once those have
-// moved.
-fn allowance(level: Urgency, loads: Loads) -> Int {
+// The level's allowance counts only what's at least as urgent. The planner's own limit counts all
+// that's in the lanes, so it's looser by any less urgent pages that ride along, and the same once
+// those have moved.
+fn allowed_period(level: Urgency, loads: Loads) -> Int {
   planner.max_stretch * (1 + loads[..Int(level) + 1].sum(load => load.pages + load.parts))
 }
 
