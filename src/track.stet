@@ -95,9 +95,9 @@ proof fn delay_wraps(track: Track, count: Int, part: Int, slot: Int, phase: Int)
 
   place = track.column + track.offset(part)
   period = track.head.period
+  passed = phase / track.frame_slots * track.width + min(phase % track.frame_slots, track.width)
 
   // A part's place is behind the phase just if the lane has already sent that many blocks.
-  passed = phase / track.frame_slots * track.width + min(phase % track.frame_slots, track.width)
   prove (place < phase) == (track.column + part < passed)
 
   beat.laps_are_alike(

@@ -82,6 +82,16 @@ pub fn Volume.new(take sources: List<Source>, block_size: BlockSize) -> Volume {
     seating.pages_add_up(below_root(pages), planned.is_ahead, lane)
   }
 
+  // So each lane has been given just the blocks that the layout planned for.
+  prove every lane in 0..layout.lane_count {
+    lanes[lane].size
+      == Int(lane == schedule.lead_lane)
+        + layout.pages_in(lane, loads, planned.is_ahead)
+        + layout.parts_in(lane, loads)
+  } by {
+    cases lane
+  }
+
   prove every level: Urgency {
     seating.allowance(files, pages, level) == 10 * (1 + layout.load_through(level, loads))
   } by {
