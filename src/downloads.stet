@@ -46,8 +46,12 @@ pub fn Downloads.next_slot(self) -> Int? { @by_slot.first().map(first => first.0
 
 // Starts a file or goes on with it. Returns none if this edition was under way already.
 pub fn Downloads.open(edit self, path: Str, listing: Listing, now: Slot) -> Event? {
-  parts = Assembly(listing.edition, listing.size, @block_size)
-  edit file = @files.get_or_insert(path, Download { parts, track: listing.track, listed_at: now })
+  edit file = @files.get_or_insert_by(path, () => Download {
+    parts: Assembly(listing.edition, listing.size, @block_size),
+    track: listing.track,
+    listed_at: now,
+  })
+
   (file.track, file.listed_at) = (listing.track, now)
 
   var event: Event? = none

@@ -50,9 +50,10 @@ pub fn Lead.read(self, heard: Block, entries: [Entry], watched: Span) -> Reading
   trust = try @trust_in(id)
   var files = List<(Text, Listing)>(), links = List<(Lead, Beat)>(), covered = List<Span>()
   for at, entry in entries {
-    paths = @span_of(entries, at).clipped(watched) else continue
+    path = "{@folder}{entry.name}"
+    paths = @span_of(path, entries, at).clipped(watched) else continue
     match entry.target {
-      :file(listing) => files.push(("{@folder}{entry.name}", listing))
+      :file(listing) => files.push((path, listing))
       :range(link) => {
         below = id.through_range(link)
         links.push((Lead { page: below, folder: @folder, paths, trust }, link.beat))
@@ -76,9 +77,8 @@ pub fn Lead.read(self, heard: Block, entries: [Entry], watched: Span) -> Reading
   Reading { page: id, is_sure: trust is not :adrift, files, links, gaps: @paths.gaps(covered) }
 }
 
-// Returns the paths that one of a page's entries stands for.
-fn Lead.span_of(self, entries: [Entry], at: Size) -> Span {
-  path = "{@folder}{entries[at].name}"
+// Returns the paths that one of a page's entries stands for, given its own.
+fn Lead.span_of(self, path: Str, entries: [Entry], at: Size) -> Span {
   match entries[at].target {
     :file(_) => span.of_file(path)
     :folder(_) => span.of_folder("{path}/")

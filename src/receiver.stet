@@ -286,9 +286,10 @@ fn Receiver.read_page(edit self, now: Slot, heard: Block, depth: Size, is_sure: 
   }
 
   names = @path.split('/').list()
-  folder = spelling.folder_at(@path, depth)
   id = id_of(heard)
-  if not is_sure and not id.is_for(folder) { return @start_over(now, heard) }
+  if not is_sure and not id.is_for(spelling.folder_at(@path, depth)) {
+    return @start_over(now, heard)
+  }
 
   is_last = depth == names.size - 1
   name = names[depth]
@@ -305,6 +306,7 @@ fn Receiver.read_page(edit self, now: Slot, heard: Block, depth: Size, is_sure: 
     some(:range(link)) =>
       @descend(if is_sure { id.through_range(link) } else { none }, link.beat, depth)
     some(:folder(link)) if not is_last => {
+      folder = spelling.folder_at(@path, depth)
       below = id.through_folder(link, folder, spelling.subfolder(folder, name))
       @descend(below, link.beat, depth + 1)
     }
